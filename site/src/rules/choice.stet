@@ -1,0 +1,119 @@
+// Which of the lines at a stop are worth boarding, for someone who's going to one destination.
+//
+// Riders know how often each line runs, but not when its next bus is due. So they settle on a set
+// of lines, and take whichever comes first. A larger set shortens the wait, and may lengthen the
+// ride.
+
+// Frequencies count the buses in a thousand hours, so that all of this is exact in whole numbers.
+pub const period = 3_600_000
+
+pub type Frequency = Int where it >= 1
+pub type Seconds = Int where it >= 0
+
+// What one line offers in one direction. `onward` is the expected time from boarding it to reaching
+// the destination, with any later changes. `service` and `get_off` are the caller's own numbers.
+pub data Offer { service: Int, get_off: Int, frequency: Frequency, onward: Seconds }
+
+// Waiting for the first bus of a set takes `period / total_frequency` seconds, and each line comes
+// first in proportion to its frequency. So the expected result is `total_time / total_frequency`.
+spec fn total_frequency(set: [Offer]) -> Int { set.sum(offer => offer.frequency) }
+
+spec fn total_time(set: [Offer]) -> Int {
+  period + set.sum(offer => offer.frequency * offer.onward)
+}
+
+// Anything beats waiting for an empty set, since no bus would ever come.
+spec fn beats_waiting(offer: Offer, set: [Offer]) -> Bool {
+  offer.onward * total_frequency(set) < total_time(set)
+}
+
+// The offers are ranked from the best, and the rider's set is the first `taken` of them.
+pub type Choice { pub readonly offers: List<Offer>, pub readonly taken: Size }
+  where taken <= offers.size
+  claim every later in 0..@offers.size {
+    every earlier in 0..later { @offers[earlier].onward <= @offers[later].onward }
+  }
+  // A line is in the set only if boarding it beats waiting for the better ones.
+  claim every rank in 0..@taken { beats_waiting(@offers[rank], @offers[..rank]) }
+  // No line is left out that would beat waiting for the set.
+  claim every rank in @taken..@offers.size { not beats_waiting(@offers[rank], @offers[..@taken]) }
+
+pub fn Choice.among(offers: [Offer]) -> Choice {
+  claim is_permutation(result.offers, offers)
+
+  ranked = offers.sorted_by(offer => offer.onward)
+  var taken = 0, frequency = 0, time = period
+  while taken < ranked.size and ranked[taken].onward * frequency < time {
+    frequency += ranked[taken].frequency
+    time += ranked[taken].frequency * ranked[taken].onward
+    taken += 1
+  }
+
+  Choice { offers: ranked, taken }
+}
+
+pub fn Choice.set(self) -> [Offer] { @offers[..@taken] }
+
+// How often some bus of the set comes.
+pub fn Choice.frequency(self) -> Int { @set().sum(offer => offer.frequency) }
+
+// The expected time to the destination, with the wait, rounded up. It's none if no line is on
+// offer.
+pub fn Choice.expected(self) -> Seconds? {
+  spec set = @offers[..@taken]
+  claim (result is none) == @offers.is_empty()
+  claim if result is some(seconds) {
+    (seconds - 1) * total_frequency(set) < total_time(set) <= seconds * total_frequency(set)
+  }
+
+  if @taken == 0 { return none }
+  (period + @set().sum(offer => offer.frequency * offer.onward)).ceil_div(@frequency())
+}
+
+// Following the rule never costs a rider time: no other set of the lines on offer does better.
+pub proof fn no_other_set_is_quicker(choice: Choice, services: [Int]) {
+  spec set = choice.offers[..choice.taken]
+  spec other = choice.offers.filter(offer => services.has(offer.service))
+  claim total_time(set) * total_frequency(other) <= total_time(other) * total_frequency(set)
+
+  if choice.taken > 0 {
+    spec time = total_time(set)
+    spec frequency = total_frequency(set)
+    spec last = choice.offers[choice.taken - 1]
+    prove beats_waiting(last, choice.offers[..choice.taken - 1])
+    prove beats_waiting(last, set)
+    set_saves_most(choice.offers, choice.taken, services, time, frequency)
+    savings_add_up(set, time, frequency)
+    savings_add_up(other, time, frequency)
+  }
+}
+
+// What a line saves on an expected result of `time / frequency`, weighted by how often it comes.
+spec fn saving(offer: Offer, time: Int, frequency: Int) -> Int {
+  offer.frequency * (time - offer.onward * frequency)
+}
+
+proof fn savings_add_up(set: [Offer], time: Int, frequency: Int) {
+  claim set.sum(offer => saving(offer, time, frequency))
+    == time * total_frequency(set) - frequency * (total_time(set) - period)
+
+  if set.size > 0 { savings_add_up(set[..set.size - 1], time, frequency) }
+}
+
+// Each of the first `taken` offers saves something and none of the rest does, so no set saves more.
+proof fn set_saves_most(offers: [Offer], taken: Int, services: [Int], time: Int, frequency: Int) {
+  require 0 <= taken <= offers.size
+  require every rank in 0..taken { offers[rank].onward * frequency <= time }
+  require every rank in taken..offers.size { offers[rank].onward * frequency >= time }
+
+  spec other = offers.filter(offer => services.has(offer.service))
+  claim other.sum(offer => saving(offer, time, frequency))
+    <= offers[..taken].sum(offer => saving(offer, time, frequency))
+
+  if offers.size > 0 {
+    spec last = offers.size - 1
+    set_saves_most(offers[..last], min(taken, last), services, time, frequency)
+    prove if last < taken { saving(offers[last], time, frequency) >= 0 }
+    prove if last >= taken { saving(offers[last], time, frequency) <= 0 }
+  }
+}
