@@ -1,0 +1,79 @@
+// The city's neighborhoods and stops. Places are in map units, with y running south.
+import shading { Vec2, vec2 }
+
+pub const meters_per_unit: F32 = 55
+
+// What a neighborhood is for, which decides when people go there.
+pub type Purpose = homes | offices | shops | college | docks | beach | stadium
+
+pub table Neighborhood | title: Str     | purpose: Purpose | residents: Size {
+  highfield            | "Highfield"    | :homes           | 3200
+  college_hill         | "College Hill" | :college         | 800
+  orchards             | "The Orchards" | :homes           | 3200
+  old_town             | "Old Town"     | :shops           | 1200
+  strand               | "The Strand"   | :beach           | 1200
+  northgate            | "Northgate"    | :homes           | 2800
+  exchange             | "The Exchange" | :offices         | 400
+  larkrise             | "Larkrise"     | :homes           | 3200
+  docks                | "The Docks"    | :docks           | 600
+  eel_island           | "Eel Island"   | :stadium         | 600
+}
+
+pub table Stop  | title: Str        | neighborhood: Neighborhood | x: F32 | y: F32 {
+  windmill      | "Windmill"        | :highfield                 | 11     | 13
+  beacon_road   | "Beacon Road"     | :highfield                 | 29     | 8
+  highfield     | "Highfield Cross" | :highfield                 | 27     | 27
+  quarry        | "Quarry"          | :highfield                 | 9      | 32
+  observatory   | "Observatory"     | :college_hill              | 46     | 10
+  library       | "Library"         | :college_hill              | 64     | 15
+  college_gate  | "College Gate"    | :college_hill              | 45     | 29
+  boathouse     | "Boathouse"       | :college_hill              | 63     | 33
+  pear_lane     | "Pear Lane"       | :orchards                  | 10     | 51
+  cider_press   | "Cider Press"     | :orchards                  | 28     | 45
+  orchard_green | "Orchard Green"   | :orchards                  | 27     | 63
+  beehives      | "Beehives"        | :orchards                  | 10     | 70
+  cathedral     | "Cathedral"       | :old_town                  | 46     | 47
+  market        | "Market"          | :old_town                  | 64     | 51
+  clock_tower   | "Clock Tower"     | :old_town                  | 45     | 65
+  fish_stairs   | "Fish Stairs"     | :old_town                  | 62     | 69
+  dunes         | "Dunes"           | :strand                    | 18     | 88
+  pavilion      | "Pavilion"        | :strand                    | 36     | 81
+  pier          | "Pier"            | :strand                    | 36     | 98
+  lido          | "Lido"            | :strand                    | 54     | 88
+  toll_house    | "Toll House"      | :northgate                 | 87     | 13
+  waterworks    | "Waterworks"      | :northgate                 | 105    | 9
+  northgate     | "Northgate Arch"  | :northgate                 | 106    | 27
+  tannery       | "Tannery"         | :northgate                 | 88     | 31
+  bridgefoot    | "Bridgefoot"      | :exchange                  | 89     | 49
+  exchange      | "Exchange Square" | :exchange                  | 107    | 45
+  customs_house | "Customs House"   | :exchange                  | 105    | 63
+  mint          | "Mint"            | :exchange                  | 123    | 56
+  skylark       | "Skylark Way"     | :larkrise                  | 123    | 14
+  heath         | "Heath"           | :larkrise                  | 141    | 21
+  larkrise      | "Larkrise Parade" | :larkrise                  | 124    | 35
+  allotments    | "Allotments"      | :larkrise                  | 141    | 41
+  gasworks      | "Gasworks"        | :docks                     | 141    | 62
+  ropewalk      | "Ropewalk"        | :docks                     | 120    | 76
+  shipyard      | "Shipyard"        | :docks                     | 138    | 81
+  ferry         | "Ferry"           | :docks                     | 123    | 94
+  eel_point     | "Eel Point"       | :eel_island                | 85     | 77
+  saltings      | "Saltings"        | :eel_island                | 78     | 95
+  stadium       | "Stadium"         | :eel_island                | 97     | 93
+}
+
+pub const stop_count = 39
+
+pub fn Stop.at(self) -> Vec2 { vec2(@x, @y) }
+
+pub fn Neighborhood.stops(self) -> List<Stop> { Stop.all.filter(stop => stop.neighborhood == self) }
+
+pub fn Neighborhood.center(self) -> Vec2 {
+  stops = @stops()
+  var total = Vec2.zero()
+  for stop in stops { total += stop.at() }
+  total / F32(stops.size)
+}
+
+pub fn nearest_stop(at: Vec2) -> Stop {
+  Stop.all.min_by(stop => (stop.at() - at).length_squared()) else panic("the city has stops")
+}
