@@ -1,0 +1,79 @@
+// The planner's lines, and how the fleet is divided among them. Other modules can only change a
+// Plan through these methods, so its rules hold whatever they do.
+import ./city { Stop }
+
+pub const fleet_size = 60
+
+// A line is known by its color.
+pub type Color = red | orange | yellow | green | teal | blue | violet | pink | white
+
+// The stops where a line calls, from one end to the other. It takes the shortest way between them,
+// so a line that leaves some out is an express.
+pub type Calls = List<Stop>
+  where it.size >= 2 and Stop.all.all(stop => it.count(s => s == stop) <= 1)
+
+pub type BusCount = Int where it >= 1
+
+pub data Line { calls: Calls, buses: BusCount }
+
+// The buses on all lines add up to the fleet.
+pub type Plan { pub readonly lines: Map<Color, Line> }
+  claim @lines.values().sum(line => line.buses) == fleet_size
+
+// It's none unless these lines use the whole fleet.
+pub fn Plan.of(take lines: Map<Color, Line>) -> Plan? {
+  if lines.values().sum(line => line.buses) != fleet_size { return none }
+  Plan { lines }
+}
+
+// The lines' colors, always in the order of the rainbow.
+pub fn Plan.colors(self) -> List<Color> { Color.all.filter(color => @lines.has(color)) }
+
+pub fn Plan.spare_color(self) -> Color? { Color.all.first_where(color => not @lines.has(color)) }
+
+pub fn Plan.buses(self, color: Color) -> Int { @lines.get(color)?.buses else 0 }
+
+// A line never gives up its last bus.
+pub fn Plan.move_bus(edit self, from: Color, to: Color) -> ignorable Bool {
+  claim result == (from != to and old @buses(from) > 1 and (old @lines).has(to))
+  claim if result {
+    @buses(from) == old @buses(from) - 1 and @buses(to) == old @buses(to) + 1
+  }
+
+  claim if not result { identical(self, old self) }
+  claim every color: Color {
+    color == from or color == to or @buses(color) == old @buses(color)
+  }
+
+  if from == to or @buses(from) <= 1 or not @lines.has(to) { return false }
+  @lines[from].buses -= 1
+  @lines[to].buses += 1
+  true
+}
+
+// Changes where a line calls. If there's no line of that color, it opens one with a share of the
+// fleet, taken a bus at a time from whichever line has most.
+pub fn Plan.draw(edit self, color: Color, calls: Calls) {
+  if @lines.has(color) {
+    @lines[color].calls = calls
+    return
+  }
+
+  donor = @largest_line()
+  @lines[donor].buses -= 1
+  @lines[color] = Line { calls, buses: 1 }
+  for _ in 1..min(calls.size, fleet_size / @lines.size) { @move_bus(@largest_line(), color) }
+}
+
+// Deals a line's buses out to the others. The last line can't be closed.
+pub fn Plan.close(edit self, color: Color) {
+  others = @colors().filter(other => other != color)
+  if others.is_empty() or not @lines.has(color) { return }
+
+  for turn in 1..@buses(color) { @move_bus(color, others[turn % others.size]) }
+  if @lines.swap_remove(color) is some(closed) { @lines[others[0]].buses += closed.buses }
+}
+
+fn Plan.largest_line(self) -> Color {
+  @colors().max_by(color => @buses(color)) else panic("the fleet is on some line")
+}
