@@ -3,6 +3,7 @@
 // Riders know how often each line runs, but not when its next bus is due. So they settle on a set
 // of lines, and take whichever comes first. A larger set shortens the wait, and may lengthen the
 // ride.
+import ./services { Service }
 
 // Frequencies count the buses in a thousand hours, so that all of this is exact in whole numbers.
 pub const period = 3_600_000
@@ -11,8 +12,8 @@ pub type Frequency = Int where it >= 1
 pub type Seconds = Int where it >= 0
 
 // What one line offers in one direction. `onward` is the expected time from boarding it to reaching
-// the destination, with any later changes. `service` and `get_off` are the caller's own numbers.
-pub data Offer { service: Int, get_off: Int, frequency: Frequency, onward: Seconds }
+// the destination, with any later changes.
+pub data Offer { service: Service, frequency: Frequency, onward: Seconds }
 
 // Waiting for the first bus of a set takes `period / total_frequency` seconds, and each line comes
 // first in proportion to its frequency. So the expected result is `total_time / total_frequency`.
@@ -71,7 +72,7 @@ pub fn Choice.expected(self) -> Seconds? {
 }
 
 // Following the rule never costs a rider time: no other set of the lines on offer does better.
-pub proof fn no_other_set_is_quicker(choice: Choice, services: [Int]) {
+pub proof fn no_other_set_is_quicker(choice: Choice, services: [Service]) {
   spec set = choice.offers[..choice.taken]
   spec other = choice.offers.filter(offer => services.has(offer.service))
   claim total_time(set) * total_frequency(other) <= total_time(other) * total_frequency(set)
@@ -101,7 +102,13 @@ proof fn savings_add_up(set: [Offer], time: Int, frequency: Int) {
 }
 
 // Each of the first `taken` offers saves something and none of the rest does, so no set saves more.
-proof fn set_saves_most(offers: [Offer], taken: Int, services: [Int], time: Int, frequency: Int) {
+proof fn set_saves_most(
+  offers: [Offer],
+  taken: Int,
+  services: [Service],
+  time: Int,
+  frequency: Int,
+) {
   require 0 <= taken <= offers.size
   require every rank in 0..taken { offers[rank].onward * frequency <= time }
   require every rank in taken..offers.size { offers[rank].onward * frequency >= time }

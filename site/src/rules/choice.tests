@@ -1,34 +1,37 @@
-fn every_so_often(service: Int, headway_minutes: Int, onward_minutes: Int) -> Offer {
+import ./plan { Color }
+
+fn every_so_often(color: Color, headway_minutes: Int, onward_minutes: Int) -> Offer {
   Offer {
-    service,
-    get_off: 0,
+    service: Service { color, is_outbound: true },
     frequency: period / (headway_minutes * 60),
     onward: onward_minutes * 60,
   }
 }
 
-fn services(choice: Choice) -> List<Int> { choice.set().map(offer => offer.service) }
+fn colors(choice: Choice) -> List<Color> { choice.set().map(offer => offer.service.color) }
 
 test "a slow bus now beats a fast bus later" {
-  choice = Choice.among([every_so_often(1, 10, 26), every_so_often(2, 10, 20)])
-  expect services(choice) == [2, 1]
+  choice = Choice.among([every_so_often(:red, 10, 26), every_so_often(:blue, 10, 20)])
+  expect colors(choice) == [:blue, :red]
 
   // Five minutes of waiting, and then an even chance of 20 or 26.
   expect choice.expected() == 28 * 60
 }
 
 test "the slow bus is dropped once the fast one comes often enough" {
-  choice = Choice.among([every_so_often(1, 10, 26), every_so_often(2, 5, 20)])
-  expect services(choice) == [2]
+  choice = Choice.among([every_so_often(:red, 10, 26), every_so_often(:blue, 5, 20)])
+  expect colors(choice) == [:blue]
   expect choice.expected() == 25 * 60
 }
 
 test "a line that only ties with waiting stays out" {
-  expect services(Choice.among([every_so_often(1, 10, 20), every_so_often(2, 10, 30)])) == [1]
+  expect colors(Choice.among([every_so_often(:red, 10, 20), every_so_often(:blue, 10, 30)]))
+    == [:red]
 }
 
 test "lines that are equally quick are taken together" {
-  expect services(Choice.among([every_so_often(1, 1, 20), every_so_often(2, 60, 20)])) == [1, 2]
+  expect colors(Choice.among([every_so_often(:red, 1, 20), every_so_often(:blue, 60, 20)]))
+    == [:red, :blue]
 }
 
 test "a stop with no lines has nothing to wait for" { expect Choice.among([]).expected() is none }

@@ -34,10 +34,12 @@ pub fn along(path: [Stop]) -> List<Street> {
 
 pub fn Street.reversed(self) -> Street { Street { from: @to, to: @from } }
 
-pub fn neighbors(stop: Stop) -> List<Stop> {
-  all.filter(street => street.from == stop).map(street => street.to)
+const neighbors_of_each: List<List<Stop>> = Stop.all.map(
+  stop => all.filter(street => street.from == stop).map(street => street.to)
     + all.filter(street => street.to == stop).map(street => street.from)
-}
+)
+
+pub fn neighbors(stop: Stop) -> [Stop] { neighbors_of_each[Int(stop)] }
 
 // The shortest way from one stop to another is this long, and goes to `next` first.
 data Way { meters: Int, next: Stop }

@@ -1,0 +1,84 @@
+// What riders know: for each stop and destination, which lines to take, or whether to walk.
+//
+// A line's onward time depends on the choices at the stops further along, so each destination's
+// advice is worked out again and again, until no stop's time improves. The result is Spiess and
+// Florian's optimal strategy.
+import ./choice { Choice, Offer }
+import ./city { Stop, stop_count }
+import ./plan { Plan }
+import ./services { Service }
+import ./streets
+
+// `seconds` is the expected time to the destination. `walk_to` is set if walking to a neighboring
+// stop is quicker than waiting here.
+pub data Advice { choice: Choice, walk_to: Stop?, seconds: Int }
+
+pub fn Advice.boards(self, service: Service) -> Bool {
+  @walk_to is none and @choice.set().any(offer => offer.service == service)
+}
+
+// Someone who's already aboard has no wait, so they stay unless getting off is quicker.
+pub fn Advice.stays_on(self, service: Service) -> Bool {
+  @choice.offers.any(offer => offer.service == service and offer.onward <= @seconds)
+}
+
+pub type Guide { pub readonly plan: Plan, by_destination: List<List<Advice>> }
+
+pub fn Guide.new(plan: Plan) -> Guide {
+  runs = services.all(plan).map(service => Run {
+    service,
+    calls: service.calls(plan),
+    frequency: services.frequency(plan.lines[service.color]),
+  })
+
+  Guide { plan, by_destination: Stop.all.map(destination => advice_toward(destination, runs)) }
+}
+
+pub fn Guide.advice(self, at: Stop, destination: Stop) -> read Advice {
+  @by_destination[Int(destination)][Int(at)]
+}
+
+data Run { service: Service, calls: List<Stop>, frequency: choice.Frequency }
+
+// It starts from the times on foot, which a bus can only improve, so the loop ends.
+fn advice_toward(destination: Stop, runs: [Run]) -> List<Advice> {
+  var remaining = Stop.all.map(stop => streets.walking_seconds(stop, destination))
+  loop {
+    offers = offers_at_each_stop(runs, remaining)
+    advice = Stop.all.map(stop => advise(stop, destination, offers[Int(stop)], remaining))
+    improved = advice.map(it => it.seconds)
+    if improved == remaining { return advice }
+    remaining = improved
+  }
+}
+
+// Works back from the end of each run. At every call, a rider either gets off or stays on.
+fn offers_at_each_stop(runs: [Run], remaining: [Int]) -> List<List<Offer>> {
+  var offers = List.filled(stop_count, List<Offer>())
+  for run in runs {
+    var onward = Int.max_value()
+    for call in reverse 1..run.calls.size {
+      (stop, next) = (run.calls[call - 1], run.calls[call])
+      onward = services.hop_seconds(stop, next) + min(remaining[Int(next)], onward)
+      offers[Int(stop)].push(Offer { service: run.service, frequency: run.frequency, onward })
+    }
+  }
+
+  offers
+}
+
+fn advise(stop: Stop, destination: Stop, offers: [Offer], remaining: [Int]) -> Advice {
+  if stop == destination {
+    return Advice { choice: Choice.among([]), walk_to: none, seconds: 0 }
+  }
+
+  choice = Choice.among(offers)
+  var seconds = choice.expected() else Int.max_value()
+  var walk_to: Stop? = none
+  for neighbor in streets.neighbors(stop) {
+    on_foot = streets.walking_seconds(stop, neighbor) + remaining[Int(neighbor)]
+    if on_foot < seconds { (walk_to, seconds) = (neighbor, on_foot) }
+  }
+
+  Advice { choice, walk_to, seconds }
+}
