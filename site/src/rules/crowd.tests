@@ -1,0 +1,47 @@
+fn ids(riders: [Rider]) -> List<Int> { riders.map(rider => rider.id) }
+
+// Even ids are going to the Pier, and odd ones to the Heath.
+fn queue_at_market(length: Int) -> Crowd {
+  var crowd = Crowd()
+  for id in 0..length {
+    crowd.set_out(:market, if id % 2 == 0 { :pier } else { :heath }, 0)
+  }
+
+  crowd
+}
+
+test "riders left by a full bus are ahead of anyone who comes later" {
+  var crowd = queue_at_market(64)
+  crowd.board(:market, 0, Set.of([Stop.pier]))
+  expect crowd.aboard[0].size == 30
+  expect ids(crowd.queue(:market)[28..]) == [57, 59, 60, 61, 62, 63]
+
+  crowd.set_out(:market, :pier, 1)
+  crowd.board(:market, 1, Set.of([Stop.pier]))
+  expect ids(crowd.aboard[1]) == [60, 62, 64]
+}
+
+test "only those who wanted the bus count as left behind" {
+  var crowd = queue_at_market(64)
+  crowd.board(:market, 0, Set.of([Stop.pier]))
+  crowd.mark_left_behind(:market, Set.of([Stop.pier]))
+  expect ids(crowd.queue(:market).filter(rider => rider.was_left_behind)) == [60, 62]
+}
+
+test "a rider gets off, walks the rest of the way and goes indoors" {
+  var crowd = queue_at_market(2)
+  crowd.board(:market, 7, Set.of([Stop.pier, Stop.heath]))
+  crowd.alight(:lido, 7, staying: Set.of([Stop.heath]))
+  expect ids(crowd.aboard[7]) == [1] and crowd.go_indoors(:lido).is_empty()
+
+  crowd.walk(:lido, :pier, Set.of([Stop.pier]), now: 100, seconds: 50)
+  crowd.end_walks(149)
+  expect crowd.walkers.size == 1
+  crowd.end_walks(150)
+  expect ids(crowd.go_indoors(:pier)) == [0]
+  expect crowd.indoors[Int(Stop.pier)] == 301 and crowd.indoors[Int(Stop.market)] == 298
+}
+
+test "nobody sets out from a stop where nobody is left" {
+  expect queue_at_market(310).queue(:market).size == 300
+}
