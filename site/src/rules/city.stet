@@ -3,20 +3,30 @@ import shading { Vec2, vec2 }
 
 pub const meters_per_unit: F32 = 55
 
-// What a neighborhood is for, which decides when people go there.
-pub type Purpose = homes | offices | shops | college | docks | beach | stadium
+// What a neighborhood is for, and how much each of its stops counts as a place to live, to work and
+// to visit.
+pub table Purpose | living: Int | working: Int | visiting: Int {
+  homes           | 12          | 1            | 3
+  offices         | 1           | 20           | 6
+  shops           | 4           | 9            | 10
+  college         | 3           | 9            | 6
+  docks           | 2           | 9            | 2
+  beach           | 5           | 2            | 7
+  stadium         | 3           | 2            | 2
+}
 
-pub table Neighborhood | title: Str     | purpose: Purpose | residents: Size {
-  highfield            | "Highfield"    | :homes           | 3200
-  college_hill         | "College Hill" | :college         | 800
-  orchards             | "The Orchards" | :homes           | 3200
-  old_town             | "Old Town"     | :shops           | 1200
+// `people` are there on the afternoon when the world begins.
+pub table Neighborhood | title: Str     | purpose: Purpose | people: Size {
+  highfield            | "Highfield"    | :homes           | 1200
+  college_hill         | "College Hill" | :college         | 2000
+  orchards             | "The Orchards" | :homes           | 1200
+  old_town             | "Old Town"     | :shops           | 2000
   strand               | "The Strand"   | :beach           | 1200
-  northgate            | "Northgate"    | :homes           | 2800
-  exchange             | "The Exchange" | :offices         | 400
-  larkrise             | "Larkrise"     | :homes           | 3200
-  docks                | "The Docks"    | :docks           | 600
-  eel_island           | "Eel Island"   | :stadium         | 600
+  northgate            | "Northgate"    | :homes           | 1200
+  exchange             | "The Exchange" | :offices         | 4000
+  larkrise             | "Larkrise"     | :homes           | 1200
+  docks                | "The Docks"    | :docks           | 2000
+  eel_island           | "Eel Island"   | :stadium         | 1200
 }
 
 pub table Stop  | title: Str        | neighborhood: Neighborhood | x: F32 | y: F32 {

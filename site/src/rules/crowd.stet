@@ -27,11 +27,11 @@ pub type Crowd {
 
 spec fn headcount(groups: [List<Rider>]) -> Int { groups.sum(riders => riders.size) }
 
-// Everyone starts at home.
+// Everyone starts indoors.
 pub fn Crowd.new() -> Crowd {
   indoors: List<Size> =
-    Stop.all.map(stop => stop.neighborhood.residents / stop.neighborhood.stops().size)
-  if indoors.sum() != population { panic("the residents add up to the population") }
+    Stop.all.map(stop => stop.neighborhood.people / stop.neighborhood.stops().size)
+  if indoors.sum() != population { panic("the neighborhoods add up to the population") }
   Crowd { indoors }
 }
 

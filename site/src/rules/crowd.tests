@@ -39,9 +39,9 @@ test "a rider gets off, walks the rest of the way and goes indoors" {
   expect crowd.walkers.size == 1
   crowd.end_walks(150)
   expect ids(crowd.go_indoors(:pier)) == [0]
-  expect crowd.indoors[Int(Stop.pier)] == 301 and crowd.indoors[Int(Stop.market)] == 298
+  expect crowd.indoors[Int(Stop.pier)] == 301 and crowd.indoors[Int(Stop.market)] == 498
 }
 
 test "nobody sets out from a stop where nobody is left" {
-  expect queue_at_market(310).queue(:market).size == 300
+  expect queue_at_market(510).queue(:market).size == 500
 }

@@ -1,0 +1,80 @@
+// One bus, and how it finds its way along its line.
+import ./city { Stop }
+import ./plan { Color, Plan }
+import ./services { Service }
+import ./streets
+
+// A bus is on the street that leads `from` one stop `to` the next, and before that it `came_from`
+// another. It drives the street from `started` to `until`, or else stands at its end until then.
+// `target` is its next call, or the one that it's standing at. It's out of service on its way to
+// join a line.
+pub data Bus {
+  service: Service,
+  target: Stop,
+  came_from: Stop,
+  from: Stop,
+  to: Stop,
+  started: Int,
+  until: Int,
+  is_standing: Bool = false,
+  is_in_service: Bool = false,
+}
+
+// A bus that's about to pull in at the start of its service.
+pub fn Bus.new(service: Service, plan: Plan, now: Int) -> Bus {
+  calls = service.calls(plan)
+  from = streets.next_stop(calls[0], calls[1])
+  Bus {
+    service,
+    target: calls[0],
+    came_from: from,
+    from,
+    to: calls[0],
+    started: now - 1,
+    until: now,
+  }
+}
+
+// How far along its street it is, from 0 to 1.
+pub fn Bus.progress(self, now: F64) -> F64 {
+  if @is_standing {
+    1.0
+  } else {
+    ((now - F64(@started)) / F64(@until - @started)).clamp(0.0, 1.0)
+  }
+}
+
+// The call after `target`, unless that's the end of the line.
+pub fn Bus.call_after(self, plan: Plan) -> Stop? {
+  calls = @service.calls(plan)
+  calls.get(try calls.find(@target) + 1)
+}
+
+pub fn Bus.stand(edit self, now: Int, until: Int) {
+  (@is_standing, @started, @until) = (true, now, until)
+}
+
+// Sets off along the next street toward its target. `traffic` is the time that it takes, as a
+// percentage of the usual.
+pub fn Bus.drive_on(edit self, now: Int, traffic: Int) {
+  (@came_from, @from, @to) = (@from, @to, streets.next_stop(@to, @target))
+  (@is_standing, @started) = (false, now)
+  @until = now + streets.driving_seconds(@from, @to) * traffic / 100
+}
+
+// Goes out of service, and heads for the nearest call of this line.
+pub fn Bus.join(edit self, service: Service, plan: Plan, now: Int) {
+  @target = service.calls(plan).min_by(stop => streets.meters(@to, stop))
+    else panic("the line is in the plan")
+  (@service, @is_in_service) = (service, false)
+  @look_again(now)
+}
+
+// If it's standing at a stop, it pulls in afresh, since what it does there may have changed.
+pub fn Bus.look_again(edit self, now: Int) {
+  if @is_standing { (@is_standing, @started, @until) = (false, now - 1, now) }
+}
+
+pub fn count_on(buses: [Bus], color: Color) -> Int {
+  buses.count(bus => bus.service.color == color)
+}

@@ -1,0 +1,188 @@
+// The town in motion: people set out, and the buses carry them as the guide advises.
+import random { Rng }
+import ./bus { Bus }
+import ./city { Stop }
+import ./crowd { BusId, Crowd }
+import ./day
+import ./guide { Advice, Guide }
+import ./plan { Color, fleet_size }
+import ./services { Service }
+import ./streets
+
+pub const step_seconds = 3
+
+// What has happened since the morning. Each time that a full bus leaves someone counts once.
+pub data Tally { arrivals: Int = 0, journey_seconds: Int = 0, left_behind: Int = 0 }
+
+pub type Town {
+  pub readonly now: Int,
+  pub readonly guide: Guide,
+  pub readonly crowd: Crowd = Crowd(),
+  pub readonly buses: List<Bus>,
+  pub readonly today: Tally = Tally {},
+  pub readonly yesterday: Tally? = none,
+  last_departures: Map<Service, Int> = Map(),
+  trips_due: Int = 0,
+  rng: Rng,
+} where buses.size == fleet_size
+
+// It begins at four in the afternoon, with every bus at one end of its line or the other.
+pub fn Town.new(take guide: Guide, seed: Int) -> Town {
+  now = 16 * day.hour
+  buses = guide.plan.colors().flat_map(
+    color => List.filled_by(
+      guide.plan.buses(color),
+      k => Bus(Service { color, is_outbound: k % 2 == 0 }, guide.plan, now),
+    )
+  )
+  Town { now, guide, buses, rng: random.new(seed) }
+}
+
+pub fn Town.run_until(edit self, time: Int) {
+  while @now + step_seconds <= time { @step() }
+}
+
+fn Town.step(edit self) {
+  @now += step_seconds
+  if day.is_daybreak(@now) { @yesterday = replace(edit @today, Tally {}) }
+  @start_trips()
+  @end_walks()
+  for id in 0..fleet_size {
+    if @now < @buses[id].until { continue }
+    if @buses[id].is_standing { @pull_out(id) } else { @reach_stop(id) }
+  }
+}
+
+// ## People
+
+fn Town.start_trips(edit self) {
+  period = day.period_at(@now - step_seconds)
+  @trips_due += period.tide.trips_per_hour * step_seconds
+  while @trips_due >= day.hour {
+    @trips_due -= day.hour
+    (from, destination) = period.random_trip(edit @rng)
+    @crowd.set_out(from, destination, @now)
+    @sort_out(from)
+  }
+}
+
+fn Town.end_walks(edit self) {
+  reached = @crowd.walkers.filter(walker => walker.ends <= @now).map(walker => walker.to)
+  @crowd.end_walks(@now)
+  for stop in reached { @sort_out(stop) }
+}
+
+// Sends on whoever in this queue has no reason to wait, because they've arrived or would rather
+// walk.
+fn Town.sort_out(edit self, stop: Stop) {
+  for rider in @crowd.go_indoors(stop) {
+    @today.arrivals += 1
+    @today.journey_seconds += @now - rider.set_out
+  }
+
+  for next in streets.neighbors(stop) {
+    walking = @destinations(stop, advice => advice.walk_to == next)
+    @crowd.walk(stop, next, walking, @now, streets.walking_seconds(stop, next))
+  }
+}
+
+// The destinations for which the advice at this stop passes a test.
+fn Town.destinations(self, stop: Stop, passes: fn(Advice) -> Bool) -> Set<Stop> {
+  Set.of(Stop.all.filter(destination => passes(@guide.advice(stop, destination))))
+}
+
+// ## Buses
+
+fn Town.reach_stop(edit self, id: BusId) {
+  if not @buses[id].is_in_service { @let_off(id, staying: Set()) }
+  if @buses[id].to == @buses[id].target { @pull_in(id) } else { @drive_on(id) }
+}
+
+fn Town.pull_in(edit self, id: BusId) {
+  @buses[id].is_in_service = true
+  var departure = @now + services.dwell_seconds
+  (service, stop) = (@buses[id].service, @buses[id].to)
+  if @buses[id].call_after(@guide.plan) is none {
+    @let_off(id, staying: Set())
+    @buses[id].service = service.reversed()
+    departure += services.layover_seconds
+  } else {
+    @let_off(id, staying: @destinations(stop, advice => advice.stays_on(service)))
+  }
+
+  if @buses[id].service.calls(@guide.plan)[0] == stop {
+    departure = @book_departure(@buses[id].service, departure)
+  }
+
+  @buses[id].stand(@now, departure)
+  @crowd.board(stop, id, @served_by(id))
+}
+
+// Buses that have caught each other up are spread out again at the start of a run.
+fn Town.book_departure(edit self, service: Service, earliest: Int) -> Int {
+  gap = services.headway_seconds(@guide.plan.lines[service.color]) * 4 / 5
+  departure = max(earliest, (@last_departures.get(service) else 0) + gap)
+  @last_departures[service] = departure
+  departure
+}
+
+fn Town.pull_out(edit self, id: BusId) {
+  (stop, served) = (@buses[id].to, @served_by(id))
+  @crowd.board(stop, id, served)
+  @crowd.mark_left_behind(stop, served)
+  @today.left_behind += @crowd.queue(stop).count(rider => served.has(rider.destination))
+  @buses[id].target =
+    @buses[id].call_after(@guide.plan) else panic("it turned round as it pulled in")
+  @drive_on(id)
+}
+
+fn Town.drive_on(edit self, id: BusId) { @buses[id].drive_on(@now, traffic: @rng.between(85, 115)) }
+
+fn Town.let_off(edit self, id: BusId, staying: Set<Stop>) {
+  @crowd.alight(@buses[id].to, id, staying)
+  @sort_out(@buses[id].to)
+}
+
+// The destinations whose set of lines, at the stop where this bus stands, has its service.
+fn Town.served_by(self, id: BusId) -> Set<Stop> {
+  @destinations(@buses[id].to, advice => advice.boards(@buses[id].service))
+}
+
+// ## A new plan
+
+// Riders learn of a new plan at once. The buses that change lines are the emptiest ones, and they
+// have to drive there.
+pub fn Town.adopt(edit self, take guide: Guide) {
+  before = replace(edit @guide, guide)
+  for color in @guide.plan.colors() {
+    while bus.count_on(@buses, color) < @guide.plan.buses(color) {
+      id = @emptiest_spare_bus()
+      @buses[id].join(Service { color, is_outbound: id % 2 == 0 }, @guide.plan, @now)
+    }
+
+    if before.plan.lines.get(color)?.calls != @guide.plan.lines[color].calls { @reroute(color) }
+  }
+
+  for stop in Stop.all { @sort_out(stop) }
+}
+
+fn Town.emptiest_spare_bus(self) -> BusId {
+  overstaffed = Color.all.filter(color => bus.count_on(@buses, color) > @guide.plan.buses(color))
+  List
+      .filled_by(fleet_size, id => id)
+      .filter(id => overstaffed.has(@buses[id].service.color))
+      .min_by(id => @crowd.aboard[id].size)
+    else panic("if one line is short, another has too many")
+}
+
+fn Town.reroute(edit self, color: Color) {
+  @last_departures.retain((service, _) => service.color != color)
+  for edit moved in @buses {
+    if moved.service.color != color { continue }
+    if @guide.plan.lines[color].calls.has(moved.target) {
+      moved.look_again(@now)
+    } else {
+      moved.join(moved.service, @guide.plan, @now)
+    }
+  }
+}

@@ -1,0 +1,105 @@
+import ./crowd { Rider }
+import ./inherited
+import ./plan { Plan }
+import ./samples { Edit }
+
+fn town_at(plan: Plan, hour: Int) -> Town {
+  var town = Town(Guide(plan), 1)
+  town.run_until(hour * day.hour)
+  town
+}
+
+fn ids(riders: [Rider]) -> List<Int> { riders.map(rider => rider.id) }
+
+// Takes one step, and checks it against the rules from the riders' side.
+fn step_and_check(edit town: Town) {
+  (queues, buses) = (copy town.crowd.queues, copy town.buses)
+  seated = town.crowd.aboard.map(riders => ids(riders))
+  town.step()
+  for stop in Stop.all {
+    waiting = ids(town.crowd.queue(stop))
+    expect waiting.starts_with(ids(queues[Int(stop)]).filter(id => waiting.has(id)))
+  }
+
+  for id, before in buses {
+    after = town.buses[id]
+    for rider in town.crowd.aboard[id] {
+      if seated[id].has(rider.id) { continue }
+      expect after.service.calls(town.guide.plan).has(before.to)
+      expect town.guide.advice(before.to, rider.destination).boards(after.service)
+    }
+
+    if after.is_standing and not before.is_standing and town.crowd.aboard[id].size < crowd.seats {
+      for rider in town.crowd.queue(after.to) {
+        had_been_waiting = ids(queues[Int(after.to)]).has(rider.id)
+        expect not (had_been_waiting
+          and town.guide.advice(after.to, rider.destination).boards(after.service))
+      }
+    }
+  }
+}
+
+test "riders keep their order, board only their own lines, and take the first with room" {
+  var town = town_at(inherited.plan(), 17)
+  for _ in 0..600 { step_and_check(edit town) }
+  expect town.today.left_behind > 0
+}
+
+test "the buses follow the plan, whatever the planner does meanwhile" (changes: List<Edit>) {
+  var plan = inherited.plan(), town = Town(Guide(plan), 2)
+  town.run_until(town.now + 600)
+  for change in changes[..min(changes.size, 6)] {
+    samples.apply(edit plan, change)
+    town.adopt(Guide(plan))
+    expect Color.all.all(color => bus.count_on(town.buses, color) == plan.buses(color))
+    for _ in 0..20 { step_and_check(edit town) }
+  }
+
+  town.run_until(town.now + day.hour)
+  expect town.buses.all(it => it.is_in_service)
+}
+
+test "two lines with the same calls share riders by their buses" {
+  calls: List<Stop> = [:cider_press, :market, :exchange, :larkrise]
+  var town = town_at(samples.plan_of([(:red, 45, calls), (:blue, 15, calls)]), 17)
+  var red = 0, all = 0
+  for _ in 0..120 {
+    town.run_until(town.now + 60)
+    for id, it in town.buses {
+      all += town.crowd.aboard[id].size
+      if it.service.color == :red { red += town.crowd.aboard[id].size }
+    }
+  }
+
+  expect 70 <= red * 100 / all <= 85
+}
+
+fn riders_on_red(plan: Plan) -> Int {
+  var town = town_at(plan, 17), total = 0
+  for _ in 0..60 {
+    town.run_until(town.now + 60)
+    for id, it in town.buses {
+      if it.service.color == :red { total += town.crowd.aboard[id].size }
+    }
+  }
+
+  total
+}
+
+test "adding buses to the express thins the crowd on the local, which has as many as before" {
+  expect riders_on_red(samples.corridor(20, 30)) < riders_on_red(samples.corridor(20, 2)) * 9 / 10
+}
+
+test "by dawn, everyone who set out in the evening has got there" {
+  town = town_at(inherited.plan(), 24 + 6)
+  travelers = town.crowd.queues.flat_map(it => it)
+    + town.crowd.aboard.flat_map(it => it)
+    + town.crowd.walkers.map(it => it.rider)
+  expect travelers.all(rider => town.now - rider.set_out < 2 * day.hour)
+  expect town.today.arrivals + travelers.size == 3 * 2600 + 4 * 1500 + 7 * 250
+}
+
+test "the tally starts afresh each morning" {
+  town = town_at(inherited.plan(), 24 + 7)
+  expect town.today.arrivals < 30 and (town.yesterday?.arrivals else 0) > 15_000
+}
