@@ -38,6 +38,15 @@ pub fn Guide.advice(self, at: Stop, destination: Stop) -> read Advice {
   @by_destination[Int(destination)][Int(at)]
 }
 
+// The calls of a ride on this service, from where a rider boards it to where they get off.
+pub fn Guide.ride(self, service: Service, from: Stop, destination: Stop) -> List<Stop> {
+  calls = service.calls(@plan)
+  first = calls.find(from) else panic("riders only board where a line calls")
+  var last = first + 1
+  while @advice(calls[last], destination).stays_on(service) { last += 1 }
+  calls[first..=last]
+}
+
 data Run { service: Service, calls: List<Stop>, frequency: choice.Frequency }
 
 // It starts from the times on foot, which a bus can only improve, so the loop ends.
