@@ -1,0 +1,43 @@
+// Helpers for the tests that open the page and look at its picture.
+import shading { Vec2, vec2 }
+import test_tabs { BrowserTab, TestColor, css, open_blank_tab, wait }
+import ./map/camera { Camera }
+import ./map/lanes
+import ./rules/plan { Color }
+
+// A page that's been drawn once, and that sees the whole city.
+pub data Viewer { tab: BrowserTab, camera: Camera }
+
+pub fn Viewer.new() -> Viewer {
+  tab = open_blank_tab()
+  tab.add_gpu()
+  tab.resize(1200, 860)
+  tab.set_frame_rate(10)
+  tab.visit("/")
+  wait(250ms)
+  tab.set_gpu_drawing(false)
+  canvas = tab.bounding_box(css("canvas"))
+  Viewer { tab, camera: Camera { size: vec2(F32(canvas.width), F32(canvas.height)) } }
+}
+
+// Drawing is slow in a test, so this only draws the last frames of the wait.
+pub fn Viewer.look_after(self, time: Duration) {
+  wait(time)
+  @tab.set_gpu_drawing(true)
+  wait(200ms)
+  @tab.set_gpu_drawing(false)
+}
+
+pub fn Viewer.color_at(self, at: Vec2) -> TestColor {
+  on_screen = @camera.to_screen(at)
+  @tab.color_at(css("canvas"), F64(on_screen.x), F64(on_screen.y))
+}
+
+pub fn is_near(seen: TestColor, hex: u32, slack: Int = 30) -> Bool {
+  (r, g, b) = (Int(hex >> 16), Int((hex >> 8) & 255), Int(hex & 255))
+  max((seen.r - r).abs(), max((seen.g - g).abs(), (seen.b - b).abs())) <= slack
+}
+
+pub fn Viewer.shows_line(self, color: Color, at: Vec2) -> Bool {
+  is_near(@color_at(at), lanes.hex(color))
+}
