@@ -29,7 +29,7 @@ pub fn plan() -> Plan {
     buses: 10,
     calls: [
       :windmill, :highfield, :college_gate, :cathedral, :clock_tower, :fish_stairs, :eel_point,
-      :customs_house, :ropewalk, :shipyard,
+      :customs_house, :ropewalk, :ferry, :stadium,
     ],
   }
 
@@ -43,15 +43,16 @@ pub fn plan() -> Plan {
   lines[:blue] = Line {
     buses: 8,
     calls: [
-      :waterworks, :northgate, :tannery, :bridgefoot, :customs_house, :ropewalk, :ferry, :stadium,
+      :waterworks, :northgate, :tannery, :bridgefoot, :market, :fish_stairs, :clock_tower,
+      :pavilion, :dunes,
     ],
   }
 
   lines[:violet] = Line {
     buses: 8,
     calls: [
-      :beacon_road, :observatory, :college_gate, :boathouse, :market, :fish_stairs, :clock_tower,
-      :pavilion, :dunes,
+      :beacon_road, :observatory, :college_gate, :boathouse, :market, :bridgefoot, :customs_house,
+      :ropewalk, :shipyard,
     ],
   }
 
