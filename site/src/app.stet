@@ -1,14 +1,16 @@
-// The page.
-import browser
+// The page: the map, and the panels around it.
+import widgets/tooltips
+import ./page/map_view
+import ./page/status { Status }
 import ./page/world
 
 view Page() {
-  <main>
-    <canvas
-      role="img"
-      aria-label="A map of the city and its bus lines"
-      on.mount={world.show_on(element)}
-    ></canvas>
-    if world.has_gpu == false { <p>"This page needs WebGPU."</p> }
+  <main class="dark">
+    <map_view.Map/>
+    <aside>
+      <h1>"Whichever Bus Comes First"</h1>
+      if world.latest is some(report) { <Status report={report}/> }
+    </aside>
+    <tooltips.Tooltips/>
   </main>
 }

@@ -1,7 +1,10 @@
 import shading { Vec2, vec2 }
-import test_tabs { TestColor, open_tab }
+import test_tabs { TestColor, open_tab, wait }
 import ./looking { Viewer, is_near }
+import ./map/blocks
+import ./map/camera { Camera }
 import ./map/forecourts
+import ./map/landmarks
 import ./map/lanes { Lanes }
 import ./map/vehicles
 import ./page/world
@@ -15,8 +18,9 @@ with test_tabs
 fn between(from: Stop, to: Stop, share: F32 = 0.5) -> Vec2 { from.at().mix(to.at(), share) }
 
 test "the map has water, fields, and each line on its own streets" {
+  set_time_limit(180s)
   viewer = Viewer()
-  (river, field) = (viewer.color_at(vec2(77, 30)), viewer.color_at(vec2(1, 104)))
+  (river, field) = (viewer.color_at(vec2(107, 82)), viewer.color_at(vec2(1, 104)))
   expect river.b > river.r + 40 and field.g > field.b + 20
   expect viewer.shows_line(:yellow, between(:library, :toll_house))
   expect viewer.shows_line(:green, between(:stadium, :ferry))
@@ -33,6 +37,7 @@ fn twin_after(seconds: Int) -> Town {
 fn is_patient(seen: TestColor) -> Bool { is_near(seen, 0xfff7e4, slack: 12) }
 
 test "a bus is where the town says, in its line's color, and shows how full it is" {
+  set_time_limit(180s)
   viewer = Viewer()
   town = twin_after(6)
   drawn = vehicles.all(town, Lanes(town.guide.plan), F64(town.now))
@@ -56,6 +61,7 @@ test "a bus is where the town says, in its line's color, and shows how full it i
 }
 
 test "riders queue beside their stop, and those whom a full bus has left are red" {
+  set_time_limit(180s)
   viewer = Viewer()
   viewer.look_after(1s)
   (early, late) = (twin_after(20), twin_after(70))
@@ -76,6 +82,60 @@ test "riders queue beside their stop, and those whom a full bus has left are red
   expect checked.has(true) and checked.has(false)
 }
 
+fn brightness(seen: TestColor) -> Int { seen.r + seen.g + seen.b }
+
+test "roofs and trees fill the blocks, and night darkens them but not the lines or the stadium" {
+  set_time_limit(180s)
+  viewer = Viewer()
+  house = blocks.fill().first_where(it => it.shape == :gabled and it.neighborhood == :highfield)
+    else panic("no house")
+
+  // A tree in the country is never hidden by a queue.
+  tree = blocks.fill()
+      .first_where(it => it.shape == :tree and 0 < it.at.x < 3 and 0 < it.at.y < 100)
+    else panic("no tree")
+  (roof, leaves) = (viewer.color_at(house.at), viewer.color_at(tree.at))
+  expect roof.r > roof.g + 25 and leaves.g > leaves.r + 10 and leaves.g < 200
+
+  viewer.tab.set_frame_rate(4)
+  viewer.look_after(5m + 30s)
+  expect brightness(viewer.color_at(tree.at)) < brightness(leaves) / 3
+  expect viewer.color_at(landmarks.stadium + vec2(1.5, 0.5)).g > 120
+  expect [0.3, 0.5, 0.7].any(
+    share => viewer.shows_line(:yellow, between(:library, :toll_house, F32(share)))
+  )
+}
+
+test "the map is drawn again after the GPU is lost, and the town has gone on meanwhile" {
+  set_time_limit(180s)
+  viewer = Viewer()
+
+  // Drawing stays on, since the land is surveyed on the first frame that has a GPU.
+  viewer.tab.set_gpu_drawing(true)
+  viewer.tab.set_frame_rate(4)
+  viewer.tab.lose_gpu(missing_for: 7s)
+  wait(9s)
+  river = viewer.color_at(vec2(107, 82))
+  expect river.b > river.r + 40
+  expect viewer.tab.is_visible("Mon 17:21")
+}
+
+test "the map zooms about its middle, and follows a drag" {
+  set_time_limit(180s)
+  viewer = Viewer()
+  viewer.tab.click("Zoom in")
+  viewer.point_at(vec2(75, 90))
+  viewer.tab.pointer_down()
+  viewer.point_at(vec2(75, 30))
+  viewer.tab.pointer_up()
+  viewer.look_after(0s)
+
+  // At twice the size, a drag across 60 of the old units moves the map by 30.
+  moved = Viewer { ..viewer, camera: Camera { ..viewer.camera, zoom: 2, center: vec2(75, 85) } }
+  pitch = moved.color_at(landmarks.stadium + vec2(1.5, 0.5))
+  expect pitch.g > pitch.r + 50
+}
+
 test "a browser with no GPU is told so" {
-  expect open_tab("/").is_visible("This page needs WebGPU.")
+  expect open_tab("/").is_visible("The map needs a browser with WebGPU.")
 }

@@ -11,7 +11,7 @@ pub data Viewer { tab: BrowserTab, camera: Camera }
 pub fn Viewer.new() -> Viewer {
   tab = open_blank_tab()
   tab.add_gpu()
-  tab.resize(1200, 860)
+  tab.resize(1400, 960)
   tab.set_frame_rate(10)
   tab.visit("/")
   wait(250ms)
@@ -24,13 +24,18 @@ pub fn Viewer.new() -> Viewer {
 pub fn Viewer.look_after(self, time: Duration) {
   wait(time)
   @tab.set_gpu_drawing(true)
-  wait(200ms)
+  wait(300ms)
   @tab.set_gpu_drawing(false)
 }
 
 pub fn Viewer.color_at(self, at: Vec2) -> TestColor {
   on_screen = @camera.to_screen(at)
   @tab.color_at(css("canvas"), F64(on_screen.x), F64(on_screen.y))
+}
+
+pub fn Viewer.point_at(self, at: Vec2) {
+  on_screen = @camera.to_screen(at)
+  @tab.point_at(css("canvas"), F64(on_screen.x), F64(on_screen.y))
 }
 
 pub fn is_near(seen: TestColor, hex: u32, slack: Int = 30) -> Bool {

@@ -28,6 +28,12 @@ pub fn distance(at: Vec2, from: Vec2, to: Vec2) -> F32 {
   (at - from.mix(to, share_along(at, from, to))).length()
 }
 
+// The distance to a rounded box around the origin, which is negative inside it.
+pub fn outside_box(at: Vec2, half: Vec2, rounding: F32) -> F32 {
+  corner = at.abs() - half + rounding
+  corner.max(Vec2.zero()).length() + min(max(corner.x, corner.y), 0) - rounding
+}
+
 // The nudge gives a dot a direction.
 pub fn quad_around(from: Vec2, to: Vec2, radius: F32) -> Quad {
   Quad.stroke(from, to + vec2(0.001, 0), radius)

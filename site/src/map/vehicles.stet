@@ -9,6 +9,7 @@ import ./lanes { Lane, Lanes }
 import ./light { Light, lamplight }
 import ./network { asphalt }
 import ./people
+import ./strokes { outside_box }
 
 const half_size = vec2(2.1, 0.9)
 
@@ -81,11 +82,6 @@ fn Vehicle.beam_quad(self) -> Quad {
     across: @heading * 2.8,
     down: @heading.perpendicular() * 1.9,
   }
-}
-
-pub fn outside_box(at: Vec2, half: Vec2, rounding: F32) -> F32 {
-  corner = at.abs() - half + rounding
-  corner.max(Vec2.zero()).length() + min(max(corner.x, corner.y), 0) - rounding
 }
 
 fn Vehicle.color_at(self, at: Vec2, light: Light) -> Rgba {

@@ -2,24 +2,33 @@
 import browser
 import gpu
 import graphics
-import shading { vec2 }
-import ../map/camera { Camera }
 import ../map/scene { Scene, Shot }
 import ../rules/day
 import ../rules/guide { Guide }
 import ../rules/inherited
+import ../rules/report { Report }
 import ../rules/town { Town }
+import ./map_view
 
 // The page opens in the evening rush, once the buses have had time to spread out.
 pub const opening_time = 17 * day.hour + 900
 
-// How many of the town's seconds pass in a real one.
-const pace = 40.0
+// `pace` is how many of the town's seconds pass in a real one.
+pub table Speed | label: Str | pace: F64 {
+  paused        | "Pause"    | 0.0
+  normal        | "Play"     | 40.0
+  fast          | "Fast"     | 160.0
+  fastest       | "Fastest"  | 640.0
+}
 
+// Little happens in the small hours, so they go by this many times faster.
+const night_hurry = 6.0
+
+pub var speed = Speed.normal
 pub var has_gpu: Bool? = none
-var screen: HTMLCanvasElement? = none
+pub var latest: Report? = none
 
-pub fn show_on(canvas: HTMLCanvasElement) { @screen = canvas }
+pub fn set_speed(chosen: Speed) { @speed = chosen }
 
 // A browser may take its GPU away, as after a long sleep, and then have none for a while.
 task find_gpu {
@@ -38,21 +47,30 @@ task play {
   var town = Town(Guide(inherited.plan()), 1), now = F64(opening_time)
   var scene: Scene? = none
   town.run_until(opening_time)
+  @latest = Report(town)
   var last_frame = await Window.next_frame()
   loop {
     frame = await Window.next_frame()
 
     // A hidden tab gets no frames, so the gap is limited.
     seconds = min(frame - last_frame, 250.0) / 1000.0
-    last_frame = frame
-    now += seconds * pace
+    now += seconds * pace_at(town.now)
     town.run_until(now.to_int_clamped())
+
+    // The figures would be unreadable if they changed on every frame.
+    if (frame / 250.0).floor() != (last_frame / 250.0).floor() { @latest = Report(town) }
+    last_frame = frame
     draw(edit scene, town, now, seconds)
   }
 }
 
+fn pace_at(now: Int) -> F64 {
+  is_asleep = now % day.day < 6 * day.hour
+  if is_asleep { min(@speed.pace * night_hurry, 2 * Speed.fastest.pace) } else { @speed.pace }
+}
+
 fn draw(edit scene: Scene?, town: Town, now: F64, seconds: F64) {
-  canvas = @screen else return
+  canvas = map_view.screen else return
   if @has_gpu != true {
     scene = none
     return
@@ -60,8 +78,13 @@ fn draw(edit scene: Scene?, town: Town, now: F64, seconds: F64) {
 
   if scene is none { scene = Scene() }
   graphics.resize_to_display(canvas)
-  camera = Camera { size: vec2(F32(canvas.client_width), F32(canvas.client_height)) }
-  if edit scene is some(shown) {
-    shown.draw(canvas, town, Shot { camera, now, seconds: F32(seconds) })
+  map_view.measure()
+  shot = Shot {
+    camera: map_view.camera,
+    now,
+    seconds: F32(seconds),
+    haste: F32(max(@speed.pace / Speed.normal.pace, 1.0).sqrt()),
   }
+
+  if edit scene is some(shown) { shown.draw(canvas, town, shot) }
 }

@@ -11,8 +11,12 @@ import ./streets
 
 pub const step_seconds = 3
 
-// What has happened since the morning. Each time that a full bus leaves someone counts once.
-pub data Tally { arrivals: Int = 0, journey_seconds: Int = 0, left_behind: Int = 0 }
+// The journeys that have ended since the morning.
+pub data Tally { arrivals: Int = 0, journey_seconds: Int = 0 }
+
+pub fn Tally.average_seconds(self) -> F64? {
+  if @arrivals == 0 { none } else { F64(@journey_seconds) / F64(@arrivals) }
+}
 
 pub type Town {
   pub readonly now: Int,
@@ -130,7 +134,6 @@ fn Town.pull_out(edit self, id: BusId) {
   (stop, served) = (@buses[id].to, @served_by(id))
   @crowd.board(stop, id, served)
   @crowd.mark_left_behind(stop, served)
-  @today.left_behind += @crowd.queue(stop).count(rider => served.has(rider.destination))
   @buses[id].target =
     @buses[id].call_after(@guide.plan) else panic("it turned round as it pulled in")
   @drive_on(id)

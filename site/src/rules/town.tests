@@ -42,7 +42,7 @@ fn step_and_check(edit town: Town) {
 test "riders keep their order, board only their own lines, and take the first with room" {
   var town = town_at(inherited.plan(), 17)
   for _ in 0..600 { step_and_check(edit town) }
-  expect town.today.left_behind > 0
+  expect town.crowd.queues.any(queue => queue.any(rider => rider.was_left_behind))
 }
 
 test "the buses follow the plan, whatever the planner does meanwhile" (changes: List<Edit>) {

@@ -1,0 +1,49 @@
+// The map's canvas, which can be dragged and zoomed.
+import browser
+import shading { vec2 }
+import extra/gestures { Motion }
+import extra/zoomable/buttons
+import ../map/camera { Camera, max_zoom }
+import ./world
+
+pub var screen: HTMLCanvasElement? = none
+pub var camera = Camera {}
+var pointers = gestures.Pointers.new()
+
+// Keeps the camera the size of the canvas.
+pub fn measure() {
+  canvas = @screen else return
+  size = vec2(F32(max(canvas.client_width, 1)), F32(max(canvas.client_height, 1)))
+  if size != @camera.size { @camera.size = size }
+}
+
+fn zoom_by(scale: F64) {
+  @camera.follow(Motion { x: F64(@camera.size.x) / 2.0, y: F64(@camera.size.y) / 2.0, scale })
+}
+
+pub view Map() {
+  <div class="map">
+    <canvas
+      role="img"
+      aria-label="A map of the city, with its bus lines, buses and queues"
+      tabindex="0"
+      on.mount={@screen = element}
+      on.pointerdown={@pointers.press(event)}
+      on.pointermove={if @pointers.move(event) is some(motion) { @camera.follow(motion) }}
+      on.pointerup={@pointers.lift(event)}
+      on.pointercancel={@pointers.cancel(event)}
+      on.wheel.prevent={@camera.follow(gestures.wheel(event, always_zooms: true))}
+      on.keydown={
+        if gestures.key(event, F64(@camera.size.x), F64(@camera.size.y)) is some(motion) {
+          @camera.follow(motion)
+        }
+      }
+    ></canvas>
+    if world.has_gpu == false { <p class="alert">"The map needs a browser with WebGPU."</p> }
+    <buttons.Buttons
+      can_zoom_in={@camera.zoom < max_zoom}
+      can_zoom_out={@camera.zoom > 1}
+      on.zoom={zoom_by(value)}
+    />
+  </div>
+}
