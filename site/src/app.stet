@@ -1,5 +1,6 @@
 // The page: the map, and the panels around it.
 import widgets/tooltips
+import ./page/fleet { Fleet }
 import ./page/map_view
 import ./page/status { Status }
 import ./page/world
@@ -9,7 +10,10 @@ view Page() {
     <map_view.Map/>
     <aside>
       <h1>"Whichever Bus Comes First"</h1>
-      if world.latest is some(report) { <Status report={report}/> }
+      if world.latest is some(report) { 
+        <Status report={report}/>
+        <Fleet report={report}/>
+      }
     </aside>
     <tooltips.Tooltips/>
   </main>

@@ -2,7 +2,7 @@
 import shading { Vec2, vec2 }
 import test_tabs { BrowserTab, TestColor, css, open_blank_tab, wait }
 import ./map/camera { Camera }
-import ./map/lanes
+import ./map/paints
 import ./rules/plan { Color }
 
 // A page that's been drawn once, and that sees the whole city.
@@ -44,5 +44,5 @@ pub fn is_near(seen: TestColor, hex: u32, slack: Int = 30) -> Bool {
 }
 
 pub fn Viewer.shows_line(self, color: Color, at: Vec2) -> Bool {
-  is_near(@color_at(at), lanes.hex(color))
+  is_near(@color_at(at), paints.hex(color))
 }

@@ -1,5 +1,5 @@
 // Where the lines run on the map. Lines that share a street lie side by side, each in its own lane.
-import shading { Rgb, Vec2, srgb }
+import shading { Vec2 }
 import ../rules/plan { Color, Plan }
 import ../rules/streets { Street }
 
@@ -7,22 +7,6 @@ pub const lane_width: F32 = 0.78
 
 // A lane is straight until it's this near a stop, and then bends into the next.
 const junction: F32 = 2.8
-
-pub table hex(color: Color) -> u32 {
-  :red    => 0xff5a52
-  :orange => 0xff9a3c
-  :yellow => 0xffdf4f
-  :green  => 0x6fd65b
-  :teal   => 0x2fd8c8
-  :blue   => 0x4c9dff
-  :violet => 0xb08aff
-  :pink   => 0xff8fd0
-  :white  => 0xf2f0ea
-}
-
-const paints: List<Rgb> = Color.all.map(color => srgb(hex(color)))
-
-pub fn paint(color: Color) -> Rgb { paints[Int(color)] }
 
 // A straight piece of road, in the direction of travel.
 pub data Lane { start: Vec2, end: Vec2 }

@@ -5,6 +5,7 @@ import ../rules/plan { Calls, Color, Plan }
 import ../rules/streets { Street }
 import ./lanes { Lanes, lane_width }
 import ./light { Light, lamplight }
+import ./paints
 import ./strokes { Stroke }
 
 pub const asphalt = rgb(0.022, 0.027, 0.042)
@@ -53,7 +54,7 @@ pub fn lines(plan: Plan, layout: Lanes, brightness: fn(Color) -> F32) -> List<St
   var painted = List<Stroke>(), beads = List<Stroke>()
   for color in plan.colors().sorted_by(color => brightness(color) > 0.5) {
     course = Course(layout, color, plan.lines[color].calls)
-    paint = asphalt.mix(lanes.paint(color), brightness(color))
+    paint = asphalt.mix(paints.of(color), brightness(color))
     painted.append(strokes.through(course.points, lane_width * 0.36, paint))
     for mark in course.marks {
       beads.push(strokes.dot(mark, 0.6, paint.opaque()))

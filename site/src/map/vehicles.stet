@@ -8,6 +8,7 @@ import ../rules/town { Town }
 import ./lanes { Lane, Lanes }
 import ./light { Light, lamplight }
 import ./network { asphalt }
+import ./paints
 import ./people
 import ./strokes { outside_box }
 
@@ -29,7 +30,7 @@ pub fn all(town: Town, layout: Lanes, now: F64) -> List<Vehicle> {
       at,
       heading: (at - behind).normalize() else vec2(1, 0),
       paint: rgb(0.3, 0.3, 0.3)
-        .mix(lanes.paint(bus.service.color), if bus.is_in_service { 1 } else { 0.3 }),
+        .mix(paints.of(bus.service.color), if bus.is_in_service { 1 } else { 0.3 }),
       riders: F32(town.crowd.aboard[id].size),
     }
   })

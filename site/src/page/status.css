@@ -14,3 +14,5 @@ dt, small { font-size: 12px; color: var(--faint); }
 .scores { display: grid; gap: 2px; }
 .scores div, .scores dd { display: flex; align-items: baseline; justify-content: space-between; gap: 8px; }
 .scores dt { font-size: 13px; }
+.scores .better { color: #7fe3a0; }
+.scores .worse { color: var(--crowded); }

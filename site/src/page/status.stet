@@ -3,6 +3,7 @@ import icons { Icon }
 import ../rules/day
 import ../rules/report { Report }
 import ./figures { minutes }
+import ./planner
 import ./world { Speed }
 
 pub view Status(report: Report) {
@@ -35,6 +36,18 @@ pub view Status(report: Report) {
             <small>"yesterday {minutes(seconds)}"</small>
           }
           <b>{report.today.average_seconds().map(seconds => minutes(seconds)) else "–"}</b>
+        </dd>
+      </div>
+      <div data-tip="The average that riders expect over a whole day, if no bus is ever full">
+        <dt>"Forecast for this plan"</dt>
+        <dd>
+          if planner.earlier_forecast is some(earlier) {
+            change = planner.forecast.journey_seconds - earlier.journey_seconds
+            <small class.better={change <= -0.5} class.worse={change >= 0.5}>
+              "{figures.signed(change)} s"
+            </small>
+          }
+          <b>{minutes(planner.forecast.journey_seconds)}</b>
         </dd>
       </div>
     </dl>

@@ -4,11 +4,10 @@ import gpu
 import graphics
 import ../map/scene { Scene, Shot }
 import ../rules/day
-import ../rules/guide { Guide }
-import ../rules/inherited
 import ../rules/report { Report }
 import ../rules/town { Town }
 import ./map_view
+import ./planner
 
 // The page opens in the evening rush, once the buses have had time to spread out.
 pub const opening_time = 17 * day.hour + 900
@@ -44,7 +43,7 @@ task find_gpu {
 }
 
 task play {
-  var town = Town(Guide(inherited.plan()), 1), now = F64(opening_time)
+  var town = Town(planner.guide, 1), now = F64(opening_time)
   var scene: Scene? = none
   town.run_until(opening_time)
   @latest = Report(town)
@@ -54,6 +53,7 @@ task play {
 
     // A hidden tab gets no frames, so the gap is limited.
     seconds = min(frame - last_frame, 250.0) / 1000.0
+    if town.guide.plan != planner.plan { town.adopt(planner.guide) }
     now += seconds * pace_at(town.now)
     town.run_until(now.to_int_clamped())
 

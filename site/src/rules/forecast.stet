@@ -3,7 +3,7 @@
 import ./city { Stop, stop_count }
 import ./day { Outing, Period, Tide }
 import ./guide { Guide }
-import ./plan { Color }
+import ./plan { Color, Plan }
 
 // `journey_seconds` is the average over all trips, and `boardings` has a day's for each color.
 pub data Forecast { journey_seconds: F64, boardings: List<F64> }
@@ -12,23 +12,32 @@ pub fn Forecast.riders(self, color: Color) -> Int {
   @boardings[Int(color)].round().to_int_clamped()
 }
 
+// The other lines, from the one with fewest riders for each bus to the one with most.
+pub fn Forecast.others_by_need(self, plan: Plan, color: Color) -> List<Color> {
+  plan.colors()
+    .filter(other => other != color)
+    .sorted_by(other => @riders(other) / plan.buses(other))
+}
+
 pub fn Forecast.new(guide: Guide) -> Forecast {
   var boardings = List.filled(Color.all.size, 0.0), seconds = 0.0, trips = 0.0
-  demand = daily_trips()
   for destination in Stop.all {
     for from in Stop.all {
-      trips += demand[Int(destination)][Int(from)]
-      seconds += demand[Int(destination)][Int(from)] * F64(guide.advice(from, destination).seconds)
+      trips += daily_trips[Int(destination)][Int(from)]
+      seconds += daily_trips[Int(destination)][Int(from)]
+        * F64(guide.advice(from, destination).seconds)
     }
 
-    count_boardings(edit boardings, guide, destination, demand[Int(destination)])
+    count_boardings(edit boardings, guide, destination, daily_trips[Int(destination)])
   }
 
   Forecast { journey_seconds: seconds / trips, boardings }
 }
 
 // The trips on an average day, by destination and then by origin.
-fn daily_trips() -> List<List<F64>> {
+const daily_trips: List<List<F64>> = add_up_the_tides()
+
+fn add_up_the_tides() -> List<List<F64>> {
   var trips = List.filled(stop_count, List.filled(stop_count, 0.0))
   for outing in Outing.all {
     for tide in Tide.all {

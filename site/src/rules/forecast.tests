@@ -2,7 +2,7 @@ import ./inherited
 import ./samples
 
 test "an average day has all of the tides' trips" {
-  total = daily_trips().sum(row => row.sum())
+  total = daily_trips.sum(row => row.sum())
   expect (total - F64(2 * 3 * 2600 + 6 * 1700 + 4 * 1500 + 8 * 250)).abs() < 0.01
 }
 

@@ -7,6 +7,8 @@ pub const fleet_size = 60
 // A line is known by its color.
 pub type Color = red | orange | yellow | green | teal | blue | violet | pink | white
 
+pub fn Color.title(self) -> Text { @name[..1].upper_ascii() + @name[1..] }
+
 // The stops where a line calls, from one end to the other. It takes the shortest way between them,
 // so a line that leaves some out is an express.
 pub type Calls = List<Stop>

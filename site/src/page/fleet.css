@@ -1,0 +1,24 @@
+.fleet { display: flex; flex: 1; flex-direction: column; gap: 8px; padding-top: 12px; border-top: 1px solid var(--rule); }
+header, footer { display: flex; align-items: center; justify-content: space-between; gap: 6px; }
+footer { margin-top: auto; }
+h2 { font: 600 16px var(--font-sans); }
+label { display: flex; align-items: center; gap: 6px; font-size: 12px; color: var(--faint); white-space: nowrap; }
+select { width: auto; background-color: var(--raised); }
+small, p { font-size: 12px; color: var(--faint); }
+
+.pips { display: flex; gap: 1.5px; }
+.pips i { flex: 1; height: 13px; border-radius: 2px; background: var(--line); }
+
+ul { margin: 0 -6px; padding: 0; list-style: none; }
+li { display: grid; grid-template-columns: 104px 1fr auto; align-items: center; gap: 8px; margin: 0; padding: 3px 6px; border-radius: 6px; }
+
+.name { display: grid; padding-left: 9px; border-left: 4px solid var(--line); line-height: 1.2; text-align: left; white-space: nowrap; }
+
+.use { display: grid; gap: 3px; line-height: 1.1; white-space: nowrap; }
+.use em { font-style: normal; font-weight: 600; color: var(--cream); }
+.gauge { height: 7px; margin-top: 4px; overflow: hidden; border-radius: 4px; background: var(--rule); }
+.gauge i { display: block; height: 100%; background: var(--line); transition: width 0.3s linear; }
+
+.stepper { display: flex; align-items: center; }
+.stepper b { width: 26px; font-size: 15px; text-align: center; }
+.stepper button { width: 28px; min-height: 28px; padding: 0; border-color: var(--rule); background: var(--raised); }

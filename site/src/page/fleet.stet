@@ -1,0 +1,112 @@
+// The list of lines, where the planner divides the fleet.
+import icons { Icon }
+import ../map/paints
+import ../rules/plan { Color, fleet_size }
+import ../rules/report { Load, Report }
+import ../rules/services
+import ./figures { minutes, signed }
+import ./planner
+
+pub view Fleet(report: Report) {
+  <section class="fleet" aria-label="The fleet">
+    <header>
+      <h2>"{fleet_size} buses"</h2>
+      <PartnerPicker/>
+    </header>
+    <div class="pips" aria-hidden="true">
+      for color in planner.plan.colors() {
+        for _ in 0..planner.plan.buses(color) { <i style.--line={paints.css(color)}></i> }
+      }
+    </div>
+    <ul>
+      for color in planner.plan.colors() { <LineRow color={color} load={report.load(color)}/> }
+    </ul>
+    <p role="status">{planner.last_change}</p>
+    <footer>
+      <button
+        class="icon"
+        aria-label="Undo"
+        data-tip="Undo"
+        disabled={not planner.history.can_undo()}
+        on.click={planner.undo_change()}
+      >
+        <Icon name={icons.undo_2}/>
+      </button>
+      <button
+        class="icon"
+        aria-label="Redo"
+        data-tip="Redo"
+        disabled={not planner.history.can_redo()}
+        on.click={planner.redo_change()}
+      >
+        <Icon name={icons.redo_2}/>
+      </button>
+    </footer>
+  </section>
+}
+
+view PartnerPicker() {
+  <label data-tip="Every bus is on some line, so one line's gain is another's loss">
+    "Trade with"
+    <select
+      value={planner.partner?.name else ""}
+      on.change={planner.choose_partner(Color.from_name(value))}
+    >
+      <option value="">"any line"</option>
+      for color in planner.plan.colors() { <option value={color.name}>{color.title()}</option> }
+    </select>
+  </label>
+}
+
+view LineRow(color: Color, load: Load) {
+  line = planner.plan.lines.get(color) else return
+  riders = planner.forecast.riders(color)
+
+  <li style.--line={paints.css(color)}>
+    <div class="name">
+      <b>{color.title()}</b>
+      <small>"every {minutes(F64(services.headway_seconds(line)))}"</small>
+    </div>
+    <div class="use">
+      <div
+        class="gauge"
+        data-tip="{load.percent}% of its seats are taken now, and {load.full_buses} of its buses are full"
+      >
+        <i style.width="{load.percent}%"></i>
+      </div>
+      <small data-tip="The forecast of its riders in a day, and what your last change did to it">
+        "{riders.with_commas()} "
+        if planner.earlier_forecast is some(earlier) {
+          <em>{signed(F64(riders - earlier.riders(color)))}</em>
+        } else {
+          "a day"
+        }
+      </small>
+    </div>
+    <Stepper color={color}/>
+  </li>
+}
+
+view Stepper(color: Color) {
+  (donor, heir) = (planner.donor_for(color), planner.heir_of(color))
+
+  <div class="stepper">
+    <button
+      aria-label="Take a bus from {color.title()}"
+      data-tip={heir.map(other => "Give one to {other.title()}")}
+      disabled={heir is none}
+      on.click={planner.move_bus(color, heir)}
+    >
+      <Icon name={icons.minus}/>
+    </button>
+    <b>{planner.plan.buses(color)}</b>
+    <button
+      aria-label="Add a bus to {color.title()}"
+      data-tip={donor.map(other => "Take one from {other.title()}")}
+      disabled={donor is none}
+      on.click={planner.move_bus(donor, color)}
+    >
+      <Icon name={icons.plus}/>
+    </button>
+  </div>
+}

@@ -1,0 +1,56 @@
+import test_tabs { BrowserTab, css, open_tab }
+import ../rules/forecast { Forecast }
+import ../rules/guide { Guide }
+import ../rules/inherited
+
+with test_tabs
+
+fn shares(tab: BrowserTab) -> Text { tab.texts(css(".stepper b")).join(" ") }
+
+test "a bus comes from the line that needs it least, and goes to the one that needs it most" {
+  tab = open_tab("/")
+  expect shares(tab) == "9 7 9 10 9 8 8"
+  tab.click("Add a bus to Red")
+  expect tab.texts(css(".fleet [role=status]")) == ["Moved a bus from Teal to Red."]
+  expect shares(tab) == "10 7 9 10 8 8 8"
+  tab.click("Take a bus from Yellow")
+  expect shares(tab) == "10 7 8 10 8 9 8"
+  expect tab.count(css(".pips i")) == 60
+}
+
+test "a chosen partner gives up all but its last bus" {
+  tab = open_tab("/")
+  tab.type(css(".fleet select"), "orange")
+  for _ in 0..6 { tab.click("Add a bus to Blue") }
+  expect shares(tab) == "9 1 9 10 9 14 8"
+  expect tab.is_disabled("Add a bus to Blue") and tab.is_disabled("Take a bus from Orange")
+}
+
+test "each line shows how often it runs, and how a change has moved its riders" {
+  var plan = inherited.plan()
+  before = Forecast(Guide(plan))
+  plan.move_bus(:teal, :red)
+  after = Forecast(Guide(plan))
+
+  tab = open_tab("/")
+
+  // Red's round trip is 2 × (8 calls of 60 s, about 1,275 s of driving and a rest of 90 s).
+  expect tab.texts(css(".name"))[0] == "Red every 6.8 min"
+  tab.click("Add a bus to Red")
+  expect tab.texts(css(".name"))[0] == "Red every 6.1 min"
+  expect tab.texts(css(".use small")) == plan.colors().map(
+    color => "{after.riders(color).with_commas()} {signed(F64(after.riders(color) - before.riders(color)))}"
+  )
+  expect tab.texts(css(".scores dd"))[1]
+    == "{signed(after.journey_seconds - before.journey_seconds)} s {minutes(after.journey_seconds)}"
+}
+
+test "a change can be undone and redone" {
+  tab = open_tab("/")
+  expect tab.is_disabled("Undo")
+  tab.click("Add a bus to Red")
+  tab.click("Undo")
+  expect shares(tab) == "9 7 9 10 9 8 8"
+  tab.click("Redo")
+  expect shares(tab) == "10 7 9 10 8 8 8" and tab.is_disabled("Redo")
+}
