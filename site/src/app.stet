@@ -10,7 +10,7 @@ view Page() {
     <map_view.Map/>
     <aside>
       <h1>"Whichever Bus Comes First"</h1>
-      if world.latest is some(report) { 
+      if world.latest is some(report) {
         <Status report={report}/>
         <Fleet report={report}/>
       }

@@ -98,12 +98,46 @@ test "roofs and trees fill the blocks, and night darkens them but not the lines 
   expect roof.r > roof.g + 25 and leaves.g > leaves.r + 10 and leaves.g < 200
 
   viewer.tab.set_frame_rate(4)
-  viewer.look_after(5m + 30s)
+  viewer.tab.click("Fastest")
+  viewer.look_after(20s)
   expect brightness(viewer.color_at(tree.at)) < brightness(leaves) / 3
   expect viewer.color_at(landmarks.stadium + vec2(1.5, 0.5)).g > 120
   expect [0.3, 0.5, 0.7].any(
     share => viewer.shows_line(:yellow, between(:library, :toll_house, F32(share)))
   )
+}
+
+// The most that one hue stands out, anywhere across a street.
+fn strongest(viewer: Viewer, from: Stop, to: Stop, hue: fn(TestColor) -> Int) -> Int {
+  across = (to.at() - from.at()).normalize_or_zero().perpendicular()
+  List
+      .filled_by(21, k => hue(viewer.color_at(between(from, to) + across * F32(k - 10) * 0.45)))
+      .max()
+    else 0
+}
+
+fn redness(seen: TestColor) -> Int { seen.r - seen.g }
+fn greenness(seen: TestColor) -> Int { seen.g - seen.b }
+
+test "a neighborhood's delta runs along the lines that its people take, until it's put away" {
+  set_time_limit(180s)
+  viewer = Viewer()
+  field = viewer.color_at(vec2(1, 104))
+  viewer.tab.click("The Orchards")
+  viewer.look_after(3s)
+  expect brightness(viewer.color_at(vec2(1, 104))) < brightness(field) / 4
+  expect strongest(viewer, :orchard_green, :cider_press, redness) > 100
+  expect strongest(viewer, :fish_stairs, :eel_point, greenness) > 50
+
+  // A tap on Larkrise's roofs moves the source there, and the water takes time to cross the city.
+  viewer.tap(vec2(132, 20))
+  viewer.look_after(300ms)
+  expect strongest(viewer, :orchard_green, :cider_press, redness) < 50
+  expect strongest(viewer, :heath, :allotments, redness) > 60
+
+  viewer.tap(vec2(125, 108))
+  viewer.look_after(2s)
+  expect (brightness(viewer.color_at(vec2(1, 104))) - brightness(field)).abs() < 10
 }
 
 test "the map is drawn again after the GPU is lost, and the town has gone on meanwhile" {

@@ -38,6 +38,12 @@ pub fn Viewer.point_at(self, at: Vec2) {
   @tab.point_at(css("canvas"), F64(on_screen.x), F64(on_screen.y))
 }
 
+pub fn Viewer.tap(self, at: Vec2) {
+  @point_at(at)
+  @tab.pointer_down()
+  @tab.pointer_up()
+}
+
 pub fn is_near(seen: TestColor, hex: u32, slack: Int = 30) -> Bool {
   (r, g, b) = (Int(hex >> 16), Int((hex >> 8) & 255), Int(hex & 255))
   max((seen.r - r).abs(), max((seen.g - g).abs(), (seen.b - b).abs())) <= slack

@@ -23,7 +23,13 @@ pub data Building {
   neighborhood: Neighborhood,
 }
 
-pub fn draw(edit pass: g.RenderPass, buildings: gpu.Buffer<Building>, light: Light) {
+pub fn draw(
+  edit pass: g.RenderPass,
+  buildings: gpu.Buffer<Building>,
+  lit: [Neighborhood],
+  light: Light,
+) {
+  (first, last) = (lit.first(), lit.last())
   pass.draw_quads(
     buildings,
     :alpha,
@@ -34,7 +40,11 @@ pub fn draw(edit pass: g.RenderPass, buildings: gpu.Buffer<Building>, light: Lig
     buildings,
     :alpha,
     building => Quad.square(building.at, building.half.length() + light.pixel),
-    (pixel, building) => building.color_at(pixel.position_2d(), light),
+    (pixel, building) => {
+      is_lit = building.shape != :tree
+        and (building.neighborhood == first or building.neighborhood == last)
+      building.color_at(pixel.position_2d(), if is_lit { light.spotlit() } else { light })
+    },
   )
 }
 

@@ -31,6 +31,13 @@ pub fn Lane.bend(self, next: Lane, t: F32) -> Vec2 {
   first.mix(middle, t).mix(middle.mix(last, t), t)
 }
 
+// The direction of a street in which its lanes are counted. Counting from the same side of the map
+// keeps lines from swapping places at every stop.
+pub fn listed(street: Street) -> Street {
+  across = street.to.at() - street.from.at()
+  if across.x + across.y * 0.8 > 0 { street } else { street.reversed() }
+}
+
 // The lines on each street, from left to right. Each street is listed in both directions.
 pub type Lanes { on_street: Map<Street, List<Color>> }
 
@@ -40,9 +47,7 @@ pub fn Lanes.new(plan: Plan) -> Lanes {
     for street in streets.along(streets.path_through(plan.lines[color].calls)) {
       if on_street.get(street)?.has(color) == true { continue }
 
-      // Counting from the same side of the map keeps lines from swapping places at every stop.
-      across = street.to.at() - street.from.at()
-      forward = if across.x + across.y * 0.8 > 0 { street } else { street.reversed() }
+      forward = listed(street)
       on_street.get_or_insert(forward, []).push(color)
       on_street.get_or_insert(forward.reversed(), []).insert(0, color)
     }

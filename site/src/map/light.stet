@@ -26,7 +26,7 @@ pub fn Light.new(hour: F32, veil: F32, pixel: F32, time: F32) -> Light {
   awake = 1 - smoothstep(8.5, 11.5, from_noon) * 0.8
   shadow = direction((hour - 13) * 0.26 - 1.1) * (0.45 + smoothstep(2, 7, from_noon) * 0.75)
   Light {
-    ambient: ambient.mix(rgb(0.012, 0.02, 0.048), veil),
+    ambient: ambient.mix(rgb(0.011, 0.018, 0.06), veil),
     night,
     awake,
     veil,
@@ -37,6 +37,11 @@ pub fn Light.new(hour: F32, veil: F32, pixel: F32, time: F32) -> Light {
 }
 
 pub fn Light.on(self, color: Rgb) -> Rgb { color * @ambient }
+
+// The light on a selected neighborhood, which the veil leaves in a warm glow.
+pub fn Light.spotlit(self) -> Light {
+  Light { ..self, ambient: @ambient + rgb(0.2, 0.15, 0.09) * @veil }
+}
 
 // How much of a pixel a shape covers, given the pixel's distance outside its edge.
 pub fn Light.coverage(self, outside: F32) -> F32 { smoothstep(0.7, -0.7, outside / @pixel) }

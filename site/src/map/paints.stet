@@ -14,9 +14,10 @@ pub table css(color: Color) -> Literal {
   :white  => "#f2f0ea"
 }
 
-pub fn hex(color: Color) -> u32 { u32(css(color)[1..].parse_digits(16) else panic("each color is in hex")) }
+pub fn hex(color: Color) -> u32 {
+  u32(css(color)[1..].parse_digits(16) else panic("each color is in hex"))
+}
 
 const all: List<Rgb> = Color.all.map(color => srgb(hex(color)))
 
 pub fn of(color: Color) -> Rgb { all[Int(color)] }
-

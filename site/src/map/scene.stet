@@ -2,12 +2,16 @@
 import browser
 import gpu
 import graphics as g
-import shading { black }
+import shading { black, exp, mix }
+import ../rules/city { Neighborhood }
 import ../rules/day
+import ../rules/journeys { Journey }
 import ../rules/town { Town }
 import ./blocks
+import ./braids { Strand }
 import ./buildings { Building }
 import ./camera { Camera }
+import ./delta
 import ./land
 import ./landmarks
 import ./lanes { Lanes }
@@ -15,41 +19,73 @@ import ./light { Light }
 import ./network
 import ./people { People }
 import ./strokes
-import ./vehicles
+import ./vehicles { Vehicle }
 
 // What the page wants of one frame. `now` is the town's time, with the fraction of a step that has
 // passed, and `seconds` is the real time since the last frame. `haste` is how much people hurry
-// when the clock is fast.
-pub data Shot { camera: Camera, now: F64, seconds: F32, haste: F32 }
+// when the clock is fast. The buildings of the `lit` neighborhoods stand out.
+pub data Shot { camera: Camera, now: F64, seconds: F32, haste: F32, lit: List<Neighborhood> }
 
-// Everything that's kept on the GPU, or that eases from one frame to the next.
+// Everything that's kept on the GPU, or that eases from one frame to the next. A delta's strands
+// stay after it's put away, so that it can fade.
 pub type Scene {
   distances: g.Texture,
   built: gpu.Buffer<Building>,
   crowd: People = People(),
+  strands: gpu.Buffer<Strand>,
+  has_delta: Bool = false,
+  delta_age: F32 = 0,
+  veil: F32 = 0,
   time: F32 = 0,
 }
 
+// How many map units a new delta spreads in a second.
+const flood_speed: F32 = 75
+
 pub fn Scene.new() -> Scene {
-  Scene { distances: land.survey(), built: gpu.Buffer.of(blocks.fill()) }
+  Scene {
+    distances: land.survey(),
+    built: gpu.Buffer.of(blocks.fill()),
+    strands: gpu.Buffer.of(List<Strand>()),
+  }
+}
+
+// With no journeys, the delta fades away. If it `floods`, it spreads afresh from its sources.
+pub fn Scene.show_delta(edit self, journeys: [Journey], floods: Bool) {
+  @has_delta = not journeys.is_empty()
+  if not @has_delta { return }
+  @strands = gpu.Buffer.of(braids.weave(journeys))
+  if floods { @delta_age = 0 }
 }
 
 pub fn Scene.draw(edit self, canvas: HTMLCanvasElement, town: Town, shot: Shot) {
   @time += shot.seconds
-  frame = g.Frame.new(canvas)
-  hour = F32(shot.now % F64(day.day)) / day.hour
-  light = Light(hour, 0, shot.camera.view().size.y / F32(frame.height), @time)
+  @delta_age += shot.seconds
+  @veil = mix(if @has_delta { 1 } else { 0 }, @veil, exp(-7 * shot.seconds))
+
+  var frame = g.Frame.new(canvas)
+  view = shot.camera.view()
+  light =
+    Light(F32(shot.now % F64(day.day)) / day.hour, @veil, view.size.y / F32(frame.height), @time)
   layout = Lanes(town.guide.plan)
-  painted = network.roads(layout, light) + network.lines(town.guide.plan, layout, _ => 1)
-  buses = vehicles.all(town, layout, shot.now)
+  painted =
+    network.roads(layout, light) + network.lines(town.guide.plan, layout, _ => mix(1, 0.05, @veil))
+  buses =
+    vehicles.all(town, layout, shot.now).map(bus => Vehicle { ..bus, opacity: mix(1, 0.1, @veil) })
   @crowd.follow(town.crowd, buses.map(bus => bus.at), shot.now, shot.seconds * shot.haste)
+  river = if @veil > 0.002 {
+    some(delta.render(edit frame, view, @strands, @delta_age * flood_speed, light))
+  } else {
+    none
+  }
 
   frame.render_to_screen(black, (edit pass) => {
-    pass.camera = shot.camera.view()
+    pass.camera = view
     land.draw(edit pass, @distances, light)
     landmarks.draw(edit pass, light)
-    buildings.draw(edit pass, @built, light)
-    strokes.draw(edit pass, gpu.Buffer.of(painted + @crowd.dots(1)), light)
+    buildings.draw(edit pass, @built, shot.lit, light)
+    strokes.draw(edit pass, gpu.Buffer.of(painted + @crowd.dots(mix(1, 0.15, @veil))), light)
     vehicles.draw(edit pass, buses, light)
+    if river is some(picture) { delta.draw(edit pass, picture, light) }
   })
 }

@@ -17,7 +17,7 @@ li { display: grid; grid-template-columns: 104px 1fr auto; align-items: center; 
 .use { display: grid; gap: 3px; line-height: 1.1; white-space: nowrap; }
 .use em { font-style: normal; font-weight: 600; color: var(--cream); }
 .gauge { height: 7px; margin-top: 4px; overflow: hidden; border-radius: 4px; background: var(--rule); }
-.gauge i { display: block; height: 100%; background: var(--line); transition: width 0.3s linear; }
+.gauge i { display: block; height: 100%; background: var(--line); }
 
 .stepper { display: flex; align-items: center; }
 .stepper b { width: 26px; font-size: 15px; text-align: center; }

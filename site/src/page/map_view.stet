@@ -4,6 +4,8 @@ import shading { vec2 }
 import extra/gestures { Motion }
 import extra/zoomable/buttons
 import ../map/camera { Camera, max_zoom }
+import ./focus
+import ./labels { Labels }
 import ./world
 
 pub var screen: HTMLCanvasElement? = none
@@ -30,7 +32,7 @@ pub view Map() {
       on.mount={@screen = element}
       on.pointerdown={@pointers.press(event)}
       on.pointermove={if @pointers.move(event) is some(motion) { @camera.follow(motion) }}
-      on.pointerup={@pointers.lift(event)}
+      on.pointerup={if @pointers.lift(event) { focus.tap(@camera.to_map(event.x, event.y)) }}
       on.pointercancel={@pointers.cancel(event)}
       on.wheel.prevent={@camera.follow(gestures.wheel(event, always_zooms: true))}
       on.keydown={
@@ -39,6 +41,7 @@ pub view Map() {
         }
       }
     ></canvas>
+    <Labels/>
     if world.has_gpu == false { <p class="alert">"The map needs a browser with WebGPU."</p> }
     <buttons.Buttons
       can_zoom_in={@camera.zoom < max_zoom}

@@ -15,9 +15,15 @@ pub var last_change = ""
 
 pub var history = undo.History<Plan>.new()
 
-// The line that gives or takes a bus when another gains or loses one. With none, it's chosen by need.
+// The line that gives or takes a bus when another gains or loses one. With none, it's chosen by
+// need.
 var chosen_partner: Color? = none
-pub live partner = if @chosen_partner is some(color) and @plan.lines.has(color) { some(color) } else { none }
+
+pub live partner = if @chosen_partner is some(color) and @plan.lines.has(color) {
+  some(color)
+} else {
+  none
+}
 
 pub fn choose_partner(color: Color?) { @chosen_partner = color }
 
@@ -36,7 +42,9 @@ fn candidates(color: Color) -> List<Color> {
 
 pub fn move_bus(from: Color?, to: Color?) {
   (some(giver), some(taker)) = (from, to) else return
-  change("Moved a bus from {giver.title()} to {taker.title()}.", (edit plan) => { plan.move_bus(giver, taker) })
+  change("Moved a bus from {giver.title()} to {taker.title()}.", (edit plan) => {
+    plan.move_bus(giver, taker)
+  })
 }
 
 fn change(description: Str, make_change: fn(edit Plan)) {

@@ -1,12 +1,11 @@
 // Keeps the town running, and draws it on each frame. The town goes on even while there's no GPU.
 import browser
 import gpu
-import graphics
-import ../map/scene { Scene, Shot }
 import ../rules/day
 import ../rules/report { Report }
 import ../rules/town { Town }
 import ./map_view
+import ./painter { Painter }
 import ./planner
 
 // The page opens in the evening rush, once the buses have had time to spread out.
@@ -44,7 +43,7 @@ task find_gpu {
 
 task play {
   var town = Town(planner.guide, 1), now = F64(opening_time)
-  var scene: Scene? = none
+  var painter: Painter? = none
   town.run_until(opening_time)
   @latest = Report(town)
   var last_frame = await Window.next_frame()
@@ -60,31 +59,13 @@ task play {
     // The figures would be unreadable if they changed on every frame.
     if (frame / 250.0).floor() != (last_frame / 250.0).floor() { @latest = Report(town) }
     last_frame = frame
-    draw(edit scene, town, now, seconds)
+    map_view.measure()
+    if @has_gpu != true { painter = none } else if painter is none { painter = Painter() }
+    if edit painter is some(ready) { ready.paint(town, now, seconds) }
   }
 }
 
 fn pace_at(now: Int) -> F64 {
   is_asleep = now % day.day < 6 * day.hour
   if is_asleep { min(@speed.pace * night_hurry, 2 * Speed.fastest.pace) } else { @speed.pace }
-}
-
-fn draw(edit scene: Scene?, town: Town, now: F64, seconds: F64) {
-  canvas = map_view.screen else return
-  if @has_gpu != true {
-    scene = none
-    return
-  }
-
-  if scene is none { scene = Scene() }
-  graphics.resize_to_display(canvas)
-  map_view.measure()
-  shot = Shot {
-    camera: map_view.camera,
-    now,
-    seconds: F32(seconds),
-    haste: F32(max(@speed.pace / Speed.normal.pace, 1.0).sqrt()),
-  }
-
-  if edit scene is some(shown) { shown.draw(canvas, town, shot) }
 }
