@@ -1,5 +1,6 @@
 // The page: the map, and the panels around it.
 import widgets/tooltips
+import ./page/board { Board }
 import ./page/fleet { Fleet }
 import ./page/map_view
 import ./page/status { Status }
@@ -8,6 +9,7 @@ import ./page/world
 view Page() {
   <main class="dark">
     <map_view.Map/>
+    <Board/>
     <aside>
       <h1>"Whichever Bus Comes First"</h1>
       if world.latest is some(report) {

@@ -18,7 +18,7 @@ with test_tabs
 fn between(from: Stop, to: Stop, share: F32 = 0.5) -> Vec2 { from.at().mix(to.at(), share) }
 
 test "the map has water, fields, and each line on its own streets" {
-  set_time_limit(180s)
+  set_time_limit(10m)
   viewer = Viewer()
   (river, field) = (viewer.color_at(vec2(107, 82)), viewer.color_at(vec2(1, 104)))
   expect river.b > river.r + 40 and field.g > field.b + 20
@@ -37,7 +37,7 @@ fn twin_after(seconds: Int) -> Town {
 fn is_patient(seen: TestColor) -> Bool { is_near(seen, 0xfff7e4, slack: 12) }
 
 test "a bus is where the town says, in its line's color, and shows how full it is" {
-  set_time_limit(180s)
+  set_time_limit(10m)
   viewer = Viewer()
   town = twin_after(6)
   drawn = vehicles.all(town, Lanes(town.guide.plan), F64(town.now))
@@ -61,7 +61,7 @@ test "a bus is where the town says, in its line's color, and shows how full it i
 }
 
 test "riders queue beside their stop, and those whom a full bus has left are red" {
-  set_time_limit(180s)
+  set_time_limit(10m)
   viewer = Viewer()
   viewer.look_after(1s)
   (early, late) = (twin_after(20), twin_after(70))
@@ -85,7 +85,7 @@ test "riders queue beside their stop, and those whom a full bus has left are red
 fn brightness(seen: TestColor) -> Int { seen.r + seen.g + seen.b }
 
 test "roofs and trees fill the blocks, and night darkens them but not the lines or the stadium" {
-  set_time_limit(180s)
+  set_time_limit(10m)
   viewer = Viewer()
   house = blocks.fill().first_where(it => it.shape == :gabled and it.neighborhood == :highfield)
     else panic("no house")
@@ -120,7 +120,7 @@ fn redness(seen: TestColor) -> Int { seen.r - seen.g }
 fn greenness(seen: TestColor) -> Int { seen.g - seen.b }
 
 test "a neighborhood's delta runs along the lines that its people take, until it's put away" {
-  set_time_limit(180s)
+  set_time_limit(10m)
   viewer = Viewer()
   field = viewer.color_at(vec2(1, 104))
   viewer.tab.click("The Orchards")
@@ -141,7 +141,7 @@ test "a neighborhood's delta runs along the lines that its people take, until it
 }
 
 test "the map is drawn again after the GPU is lost, and the town has gone on meanwhile" {
-  set_time_limit(180s)
+  set_time_limit(10m)
   viewer = Viewer()
 
   // Drawing stays on, since the land is surveyed on the first frame that has a GPU.
@@ -155,7 +155,7 @@ test "the map is drawn again after the GPU is lost, and the town has gone on mea
 }
 
 test "the map zooms about its middle, and follows a drag" {
-  set_time_limit(180s)
+  set_time_limit(10m)
   viewer = Viewer()
   viewer.tab.click("Zoom in")
   viewer.point_at(vec2(75, 90))

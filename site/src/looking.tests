@@ -11,7 +11,7 @@ pub data Viewer { tab: BrowserTab, camera: Camera }
 pub fn Viewer.new() -> Viewer {
   tab = open_blank_tab()
   tab.add_gpu()
-  tab.resize(1400, 960)
+  tab.resize(1400, 1060)
   tab.set_frame_rate(10)
   tab.visit("/")
   wait(250ms)

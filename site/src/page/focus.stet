@@ -21,7 +21,7 @@ pub live revealed: List<Journey> = match @current {
     planner.guide,
     @period,
     from.stops(),
-    to.map(it => it.stops()) else Stop.all,
+    stops_of(to),
     thread_count,
   )
   :nothing => []
@@ -32,6 +32,9 @@ pub live neighborhoods: List<Neighborhood> = match @current {
   :neighborhood(from, none) => [from]
   else => []
 }
+
+// With no neighborhood, it's every stop.
+pub fn stops_of(neighborhood: Neighborhood?) -> List<Stop> { neighborhood.map(it => it.stops()) else Stop.all }
 
 pub fn select(chosen: Focus) { @current = chosen }
 

@@ -1,0 +1,9 @@
+.destinations { display: grid; grid-template-columns: repeat(5, minmax(0, 1fr)); gap: 6px; }
+
+.destinations button { display: grid; align-content: center; padding: 4px 10px; border: 1px solid transparent; border-radius: 8px; text-align: left; background: var(--raised); }
+.destinations button:hover { border-color: var(--faint); }
+.destinations button[aria-pressed="true"] { border-color: var(--cream); color: var(--cream); }
+
+@media (max-width: 860px) {
+  .destinations { grid-template-columns: repeat(3, minmax(0, 1fr)); }
+}
