@@ -1,5 +1,5 @@
 import shading { Vec2, vec2 }
-import test_tabs { TestColor, open_tab, wait }
+import test_tabs { TestColor, css, open_tab, wait }
 import ./looking { Viewer, is_near }
 import ./map/blocks
 import ./map/camera { Camera }
@@ -138,6 +138,21 @@ test "a neighborhood's delta runs along the lines that its people take, until it
   viewer.tap(vec2(125, 108))
   viewer.look_after(2s)
   expect (brightness(viewer.color_at(vec2(1, 104))) - brightness(field)).abs() < 10
+}
+
+test "a tap on a stop names it, and pins it and its destination on the map" {
+  set_time_limit(10m)
+  viewer = Viewer()
+  viewer.tap(Stop.market.at())
+  viewer.tab.type("Going to", "pier")
+  viewer.look_after(2s)
+  expect viewer.tab.texts(css(".map .stop")) == ["Market", "Pier"]
+  expect is_near(viewer.color_at(Stop.pier.at() + vec2(1.1, 0)), 0xffffff, slack: 5)
+  expect brightness(viewer.color_at(Stop.heath.at() + vec2(1.1, 0))) < 300
+
+  // The next stop keeps the destination.
+  viewer.tap(Stop.lido.at())
+  expect viewer.tab.texts(css(".map .stop")) == ["Pier", "Lido"]
 }
 
 test "the map is drawn again after the GPU is lost, and the town has gone on meanwhile" {

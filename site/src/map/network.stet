@@ -31,6 +31,14 @@ fn along(street: Street, radius: F32, color: Rgb) -> Stroke {
   Stroke { from: street.from.at(), to: street.to.at(), radius, color: color.opaque() }
 }
 
+pub fn pins(stops: [Stop]) -> List<Stroke> {
+  stops.flat_map(stop => [
+    strokes.dot(stop.at(), 1.9, asphalt.opaque()),
+    strokes.dot(stop.at(), 1.5, white.opaque()),
+    strokes.dot(stop.at(), 0.7, asphalt.opaque()),
+  ])
+}
+
 // A line's course, and where along it each of its calls is marked.
 pub data Course { points: List<Vec2>, marks: List<Vec2> }
 

@@ -3,7 +3,7 @@ import browser
 import gpu
 import graphics as g
 import shading { black, exp, mix }
-import ../rules/city { Neighborhood }
+import ../rules/city { Neighborhood, Stop }
 import ../rules/day
 import ../rules/journeys { Journey }
 import ../rules/town { Town }
@@ -23,8 +23,16 @@ import ./vehicles { Vehicle }
 
 // What the page wants of one frame. `now` is the town's time, with the fraction of a step that has
 // passed, and `seconds` is the real time since the last frame. `haste` is how much people hurry
-// when the clock is fast. The buildings of the `lit` neighborhoods stand out.
-pub data Shot { camera: Camera, now: F64, seconds: F32, haste: F32, lit: List<Neighborhood> }
+// when the clock is fast. The buildings of the `lit` neighborhoods stand out, as do the `pinned`
+// stops.
+pub data Shot {
+  camera: Camera,
+  now: F64,
+  seconds: F32,
+  haste: F32,
+  lit: List<Neighborhood>,
+  pinned: List<Stop>,
+}
 
 // Everything that's kept on the GPU, or that eases from one frame to the next. A delta's strands
 // stay after it's put away, so that it can fade.
@@ -87,5 +95,6 @@ pub fn Scene.draw(edit self, canvas: HTMLCanvasElement, town: Town, shot: Shot) 
     strokes.draw(edit pass, gpu.Buffer.of(painted + @crowd.dots(mix(1, 0.15, @veil))), light)
     vehicles.draw(edit pass, buses, light)
     if river is some(picture) { delta.draw(edit pass, picture, light) }
+    strokes.draw(edit pass, gpu.Buffer.of(network.pins(shot.pinned)), light)
   })
 }

@@ -2,15 +2,19 @@
 import icons { Icon }
 import ./focus
 import ./neighborhood_board { NeighborhoodBoard }
+import ./stop_board { StopBoard }
 
 pub view Board() {
   <section class="board" aria-label="Selection">
     match focus.current {
       :nothing => <Welcome/>
       :neighborhood(from, to) => <NeighborhoodBoard from={from} to={to}/>
+      :stop(at, to) => <StopBoard at={at} to={to}/>
     }
     if focus.current != :nothing {
-      <button class="ghost icon close" aria-label="Put away" on.click={focus.select(:nothing)}><Icon name={icons.x}/></button>
+      <button class="ghost icon close" aria-label="Put away" on.click={focus.select(:nothing)}>
+        <Icon name={icons.x}/>
+      </button>
     }
   </section>
 }

@@ -3,7 +3,6 @@ header, footer { display: flex; align-items: center; justify-content: space-betw
 footer { margin-top: auto; }
 h2 { font: 600 16px var(--font-sans); }
 label { display: flex; align-items: center; gap: 6px; font-size: 12px; color: var(--faint); white-space: nowrap; }
-select { width: auto; background-color: var(--raised); }
 small, p { font-size: 12px; color: var(--faint); }
 
 .pips { display: flex; gap: 1.5px; }

@@ -7,23 +7,21 @@ import ../rules/journeys { Journey }
 import ./planner
 import ./world
 
-const thread_count = 360
-
 // A neighborhood's journeys may be narrowed to those that end in one other.
-pub type Focus = nothing | neighborhood(from: Neighborhood, to: Neighborhood?)
+pub type Focus =
+  | nothing
+  | neighborhood(from: Neighborhood, to: Neighborhood?)
+  | stop(at: Stop, to: Stop)
 
 pub var current = Focus.nothing
 
 pub live period = day.period_at(world.latest?.now else world.opening_time)
 
+// The narrower the question, the fewer threads it takes, since more of them share each street.
 pub live revealed: List<Journey> = match @current {
-  :neighborhood(from, to) => journeys.sample(
-    planner.guide,
-    @period,
-    from.stops(),
-    stops_of(to),
-    thread_count,
-  )
+  :neighborhood(from, none) => journeys.sample(planner.guide, @period, from.stops(), Stop.all, 360)
+  :neighborhood(from, some(to)) => journeys.sample(planner.guide, @period, from.stops(), to.stops(), 200)
+  :stop(at, to) => journeys.sample(planner.guide, @period, [at], [to], 120)
   :nothing => []
 }
 
@@ -33,8 +31,7 @@ pub live neighborhoods: List<Neighborhood> = match @current {
   else => []
 }
 
-// With no neighborhood, it's every stop.
-pub fn stops_of(neighborhood: Neighborhood?) -> List<Stop> { neighborhood.map(it => it.stops()) else Stop.all }
+pub live stops: List<Stop> = if @current is :stop(at, to) { [at, to] } else { [] }
 
 pub fn select(chosen: Focus) { @current = chosen }
 
@@ -44,10 +41,28 @@ pub fn toggle_neighborhood(chosen: Neighborhood) {
   @current = if is_selected { :nothing } else { :neighborhood(chosen, none) }
 }
 
-pub fn tap(at: Vec2) {
-  stop = city.nearest_stop(at)
-  if (stop.at() - at).length() < 14 and land.from_shore(at) > 0 {
-    toggle_neighborhood(stop.neighborhood)
+// The destination stays the same from one stop to the next, so that a journey can be followed.
+pub fn toggle_stop(chosen: Stop) {
+  @current = match @current {
+    :stop(at, _) if at == chosen => :nothing
+    :stop(_, to) if to != chosen => :stop(chosen, to)
+    else => :stop(chosen, hardest_choice(chosen))
+  }
+}
+
+// The destination with the most lines in its set, and of those the farthest.
+fn hardest_choice(at: Stop) -> Stop {
+  Stop.all.max_by(to => {
+    advice = planner.guide.advice(at, to)
+    (if advice.walk_to is none { advice.choice.taken } else { 0 }, advice.seconds)
+  }) else panic("the city has stops")
+}
+
+// A tap that misses the stops selects the neighborhood around it, unless it's out of town.
+pub fn tap_ground(at: Vec2) {
+  nearest = city.nearest_stop(at)
+  if (nearest.at() - at).length() < 14 and land.from_shore(at) > 0 {
+    toggle_neighborhood(nearest.neighborhood)
   } else {
     @current = :nothing
   }

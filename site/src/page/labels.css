@@ -14,3 +14,17 @@
 @media (max-width: 860px) {
   .neighborhood { padding: 1px 4px; font-size: 10px; }
 }
+
+.stop {
+  position: absolute;
+  z-index: 1;
+  translate: -50% -100%;
+  padding: 0 5px;
+  border-radius: 4px;
+  font-size: 11.5px;
+  font-weight: 600;
+  white-space: nowrap;
+  color: var(--panel);
+  background: #ffffffe0;
+  pointer-events: none;
+}

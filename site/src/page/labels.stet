@@ -1,6 +1,6 @@
 // The names that lie over the map.
 import shading { Vec2, vec2 }
-import ../rules/city { Neighborhood }
+import ../rules/city { Neighborhood, Stop }
 import ./focus
 import ./map_view
 
@@ -16,7 +16,18 @@ fn label_place(neighborhood: Neighborhood) -> Vec2 {
   }
 }
 
+// Every stop is named once there's room, and until then only those that are of interest.
+live named: List<Stop> = Stop.all.filter(
+  stop => map_view.camera.pixels_per_unit() > 11
+    or stop == map_view.hovered
+    or focus.stops.has(stop)
+)
+
 pub view Labels() {
+  for stop in @named {
+    at = map_view.camera.to_screen(stop.at() - vec2(0, 2.6))
+    <span class="stop" style.left="{at.x}px" style.top="{at.y}px">{stop.title}</span>
+  }
   for neighborhood in Neighborhood.all {
     at = map_view.camera.to_screen(label_place(neighborhood))
     <button

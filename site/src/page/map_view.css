@@ -1,3 +1,4 @@
 .map { grid-area: map; position: relative; overflow: hidden; background: #0b101c; }
 canvas { position: absolute; inset: 0; width: 100%; height: 100%; touch-action: none; outline-offset: -2px; }
 .alert { position: absolute; top: 16px; left: 16px; }
+.over-stop { cursor: pointer; }

@@ -4,12 +4,14 @@ import shading { vec2 }
 import extra/gestures { Motion }
 import extra/zoomable/buttons
 import ../map/camera { Camera, max_zoom }
+import ../rules/city { Stop }
 import ./focus
 import ./labels { Labels }
 import ./world
 
 pub var screen: HTMLCanvasElement? = none
 pub var camera = Camera {}
+pub var hovered: Stop? = none
 var pointers = gestures.Pointers.new()
 
 // Keeps the camera the size of the canvas.
@@ -17,6 +19,30 @@ pub fn measure() {
   canvas = @screen else return
   size = vec2(F32(max(canvas.client_width, 1)), F32(max(canvas.client_height, 1)))
   if size != @camera.size { @camera.size = size }
+}
+
+// A stop is at least 14 pixels in radius to the pointer, however small it's drawn.
+fn stop_under(event: PointerEvent) -> Stop? {
+  at = @camera.to_map(event.x, event.y)
+  nearest = city.nearest_stop(at)
+  if (nearest.at() - at).length() < max(3.2, 14 / @camera.pixels_per_unit()) {
+    nearest
+  } else {
+    none
+  }
+}
+
+fn move(event: PointerEvent) {
+  if @pointers.move(event) is some(motion) { @camera.follow(motion) }
+  @hovered = stop_under(event)
+}
+
+fn tap(event: PointerEvent) {
+  if stop_under(event) is some(stop) {
+    focus.toggle_stop(stop)
+  } else {
+    focus.tap_ground(@camera.to_map(event.x, event.y))
+  }
 }
 
 fn zoom_by(scale: F64) {
@@ -29,10 +55,12 @@ pub view Map() {
       role="img"
       aria-label="A map of the city, with its bus lines, buses and queues"
       tabindex="0"
+      class.over-stop={@hovered is not none}
       on.mount={@screen = element}
       on.pointerdown={@pointers.press(event)}
-      on.pointermove={if @pointers.move(event) is some(motion) { @camera.follow(motion) }}
-      on.pointerup={if @pointers.lift(event) { focus.tap(@camera.to_map(event.x, event.y)) }}
+      on.pointermove={move(event)}
+      on.pointerleave={@hovered = none}
+      on.pointerup={if @pointers.lift(event) { tap(event) }}
       on.pointercancel={@pointers.cancel(event)}
       on.wheel.prevent={@camera.follow(gestures.wheel(event, always_zooms: true))}
       on.keydown={

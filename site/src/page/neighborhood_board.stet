@@ -11,6 +11,11 @@ pub view NeighborhoodBoard(from: Neighborhood, to: Neighborhood?) {
     <p>
       "Each thread is a journey, in the color of the line that it rides. Dotted ones are walked."
     </p>
+    <div class="stops">
+      for stop in from.stops() {
+        <button class="link" on.click={focus.toggle_stop(stop)}>{stop.title}</button>
+      }
+    </div>
   </div>
   <div class="destinations" role="group" aria-label="Destination">
     <Destination from={from} to={none} is_chosen={to is none}/>
@@ -21,7 +26,8 @@ pub view NeighborhoodBoard(from: Neighborhood, to: Neighborhood?) {
 }
 
 view Destination(from: Neighborhood, to: Neighborhood?, is_chosen: Bool) {
-  trips = outlook.between(planner.guide, focus.period, from, focus.stops_of(to)) else return
+  ends: List<Stop> = to.map(it => it.stops()) else Stop.all
+  trips = outlook.between(planner.guide, focus.period, from, ends) else return
 
   <button class="plain" aria-pressed={is_chosen} on.click={focus.select(:neighborhood(from, to))}>
     <b>{to?.title else "Everywhere"}</b>

@@ -1,6 +1,7 @@
 // Turns the page's state into a frame of the map.
 import graphics
 import ../map/scene { Scene, Shot }
+import ../rules/city { Stop }
 import ../rules/day { Period }
 import ../rules/plan { Plan }
 import ../rules/town { Town }
@@ -29,5 +30,6 @@ pub fn Painter.paint(edit self, town: Town, now: F64, seconds: F64) {
     seconds: F32(seconds),
     haste: F32(max(world.speed.pace / Speed.normal.pace, 1.0).sqrt()),
     lit: focus.neighborhoods,
+    pinned: Stop.all.filter(stop => stop == map_view.hovered or focus.stops.has(stop)),
   })
 }

@@ -1,0 +1,34 @@
+import test_tabs { BrowserTab, css, open_tab }
+
+with test_tabs
+
+fn board_at(neighborhood: Str, stop: Str, destination: Stop) -> BrowserTab {
+  tab = open_tab("/")
+  tab.click(neighborhood)
+  tab.click(stop)
+  tab.type("Going to", destination.name)
+  tab
+}
+
+test "the local is worth boarding until the express comes often enough" {
+  tab = board_at("The Orchards", "Cider Press", :exchange)
+
+  // The drive takes 11 minutes, and each call on the way adds one.
+  expect tab.texts(css(".offers .service")) == ["Orange to Heath", "Red to Gasworks"]
+  expect tab.texts(css(".offers .bar")) == ["13.0 min", "15.0 min"]
+  expect tab.texts(css(".offers .share")) == ["46% board", "54% board"]
+  expect tab.attribute(css(".bar i"), "data-tip") == "Waiting for the better lines: 21.0 min"
+  expect tab.texts(css(".verdict"))
+    == ["Take Orange or Red, whichever comes first. Expect 17.8 min in all."]
+
+  // Orange's round trip is 56 minutes, so 30 buses bring its wait under the two that Red loses.
+  for _ in 0..23 { tab.click("Add a bus to Orange") }
+  expect tab.texts(css(".offers .share")) == ["100% board", "let it pass"]
+  expect tab.texts(css(".verdict")) == ["Wait for Orange, and expect 14.9 min in all."]
+}
+
+test "riders walk where that's quicker than any bus" {
+  tab = board_at("The Orchards", "Pear Lane", :beehives)
+  expect tab.texts(css(".verdict")) == ["Walk to Beehives, and expect 13.9 min in all."]
+  expect tab.texts(css(".offers .share")) == ["they walk"]
+}
