@@ -40,7 +40,7 @@ test "a bus is where the town says, in its line's color, and shows how full it i
   set_time_limit(10m)
   viewer = Viewer()
   town = twin_after(6)
-  drawn = vehicles.all(town, Lanes(town.guide.plan), F64(town.now))
+  drawn = vehicles.all(town, Lanes(town.guide.plan), F64(town.now), _ => 1)
   var checked = List<Bool>()
   for id, bus in town.buses {
     (at, heading, riders) = (drawn[id].at, drawn[id].heading, town.crowd.aboard[id].size)
@@ -153,6 +153,26 @@ test "a tap on a stop names it, and pins it and its destination on the map" {
   // The next stop keeps the destination.
   viewer.tap(Stop.lido.at())
   expect viewer.tab.texts(css(".map .stop")) == ["Pier", "Lido"]
+}
+
+test "a line is drawn by tapping and dragging, and then its buses come to run on it" {
+  set_time_limit(10m)
+  viewer = Viewer()
+  viewer.tab.click("Draw a new line")
+  viewer.tap(Stop.quarry.at())
+  viewer.point_at(Stop.pear_lane.at())
+  viewer.tab.pointer_down()
+  for stop in [Stop.beehives, Stop.dunes] { viewer.point_at(stop.at()) }
+  viewer.tab.pointer_up()
+  viewer.look_after(0s)
+  expect viewer.tab.texts(css(".chips button")) == ["Quarry", "Pear Lane", "Beehives", "Dunes"]
+  expect viewer.shows_line(:pink, between(:beehives, :dunes))
+  expect not viewer.shows_line(:yellow, between(:library, :toll_house))
+
+  viewer.tab.click("Open the line")
+  viewer.tab.click("Fastest")
+  viewer.look_after(5s)
+  expect viewer.tab.attribute(css("li:last-child .gauge"), "data-tip")?.starts_with("0%") == false
 }
 
 test "the map is drawn again after the GPU is lost, and the town has gone on meanwhile" {

@@ -31,10 +31,11 @@ fn along(street: Street, radius: F32, color: Rgb) -> Stroke {
   Stroke { from: street.from.at(), to: street.to.at(), radius, color: color.opaque() }
 }
 
-pub fn pins(stops: [Stop]) -> List<Stroke> {
+pub fn pins(stops: [Stop], line: Color?) -> List<Stroke> {
+  ring = line.map(color => paints.of(color)) else white
   stops.flat_map(stop => [
     strokes.dot(stop.at(), 1.9, asphalt.opaque()),
-    strokes.dot(stop.at(), 1.5, white.opaque()),
+    strokes.dot(stop.at(), 1.5, ring.opaque()),
     strokes.dot(stop.at(), 0.7, asphalt.opaque()),
   ])
 }

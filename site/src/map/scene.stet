@@ -6,6 +6,7 @@ import shading { black, exp, mix }
 import ../rules/city { Neighborhood, Stop }
 import ../rules/day
 import ../rules/journeys { Journey }
+import ../rules/plan { Color, Plan }
 import ../rules/town { Town }
 import ./blocks
 import ./braids { Strand }
@@ -19,17 +20,18 @@ import ./light { Light }
 import ./network
 import ./people { People }
 import ./strokes
-import ./vehicles { Vehicle }
+import ./vehicles
 
 // What the page wants of one frame. `now` is the town's time, with the fraction of a step that has
 // passed, and `seconds` is the real time since the last frame. `haste` is how much people hurry
-// when the clock is fast. The buildings of the `lit` neighborhoods stand out, as do the `pinned`
-// stops.
+// when the clock is fast. `plan` has the lines to draw, which may be only a proposal. The `featured` line, the `lit` neighborhoods and the `pinned` stops stand out.
 pub data Shot {
   camera: Camera,
   now: F64,
   seconds: F32,
   haste: F32,
+  plan: Plan,
+  featured: Color?,
   lit: List<Neighborhood>,
   pinned: List<Stop>,
 }
@@ -42,7 +44,7 @@ pub type Scene {
   crowd: People = People(),
   strands: gpu.Buffer<Strand>,
   has_delta: Bool = false,
-  delta_age: F32 = 0,
+  flooded: F32 = 0,
   veil: F32 = 0,
   time: F32 = 0,
 }
@@ -63,38 +65,45 @@ pub fn Scene.show_delta(edit self, journeys: [Journey], floods: Bool) {
   @has_delta = not journeys.is_empty()
   if not @has_delta { return }
   @strands = gpu.Buffer.of(braids.weave(journeys))
-  if floods { @delta_age = 0 }
+  if floods { @flooded = 0 }
 }
 
 pub fn Scene.draw(edit self, canvas: HTMLCanvasElement, town: Town, shot: Shot) {
-  @time += shot.seconds
-  @delta_age += shot.seconds
-  @veil = mix(if @has_delta { 1 } else { 0 }, @veil, exp(-7 * shot.seconds))
+  @ease(shot.seconds)
+  layout = Lanes(shot.plan)
+  buses = vehicles.all(town, layout, shot.now, color => @prominence(color, shot))
+  @crowd.follow(town.crowd, buses.map(bus => bus.at), shot.now, shot.seconds * shot.haste)
 
   var frame = g.Frame.new(canvas)
   view = shot.camera.view()
-  light =
-    Light(F32(shot.now % F64(day.day)) / day.hour, @veil, view.size.y / F32(frame.height), @time)
-  layout = Lanes(town.guide.plan)
-  painted =
-    network.roads(layout, light) + network.lines(town.guide.plan, layout, _ => mix(1, 0.05, @veil))
-  buses =
-    vehicles.all(town, layout, shot.now).map(bus => Vehicle { ..bus, opacity: mix(1, 0.1, @veil) })
-  @crowd.follow(town.crowd, buses.map(bus => bus.at), shot.now, shot.seconds * shot.haste)
-  river = if @veil > 0.002 {
-    some(delta.render(edit frame, view, @strands, @delta_age * flood_speed, light))
-  } else {
-    none
-  }
+  hour = F32(shot.now % F64(day.day)) / day.hour
+  light = Light(hour, @veil, view.size.y / F32(frame.height), @time)
+  painted = network.roads(layout, light)
+    + network.lines(shot.plan, layout, color => @prominence(color, shot))
+    + @crowd.dots(mix(1, 0.15, @veil))
+  pins = network.pins(shot.pinned, shot.featured)
+  var river: delta.Picture? = none
+  if @veil > 0.002 { river = delta.render(edit frame, view, @strands, @flooded, light) }
 
   frame.render_to_screen(black, (edit pass) => {
     pass.camera = view
     land.draw(edit pass, @distances, light)
     landmarks.draw(edit pass, light)
     buildings.draw(edit pass, @built, shot.lit, light)
-    strokes.draw(edit pass, gpu.Buffer.of(painted + @crowd.dots(mix(1, 0.15, @veil))), light)
+    strokes.draw(edit pass, gpu.Buffer.of(painted), light)
     vehicles.draw(edit pass, buses, light)
     if river is some(picture) { delta.draw(edit pass, picture, light) }
-    strokes.draw(edit pass, gpu.Buffer.of(network.pins(shot.pinned)), light)
+    strokes.draw(edit pass, gpu.Buffer.of(pins), light)
   })
+}
+
+fn Scene.ease(edit self, seconds: F32) {
+  @time += seconds
+  @flooded += seconds * flood_speed
+  @veil = mix(if @has_delta { 1 } else { 0 }, @veil, exp(-7 * seconds))
+}
+
+// How strongly a line and its buses show, from 0 to 1.
+fn Scene.prominence(self, color: Color, shot: Shot) -> F32 {
+  mix(if shot.featured is none or shot.featured == color { 1 } else { 0.14 }, 0.07, @veil)
 }

@@ -3,6 +3,7 @@ import gpu
 import graphics as g
 import shading { Quad, Rgb, Rgba, Vec2, abs, floor, fract, mix, rgb, smoothstep, step, vec2, white }
 import ../rules/bus { Bus }
+import ../rules/plan { Color }
 import ../rules/streets { Street }
 import ../rules/town { Town }
 import ./lanes { Lane, Lanes }
@@ -17,10 +18,10 @@ const half_size = vec2(2.1, 0.9)
 // Buses keep to the right of their line, so that two can pass.
 const keep_right: F32 = 0.75
 
-pub data Vehicle { at: Vec2, heading: Vec2, paint: Rgb, riders: F32, opacity: F32 = 1 }
+pub data Vehicle { at: Vec2, heading: Vec2, paint: Rgb, riders: F32, opacity: F32 }
 
 // `now` is the town's time, with the fraction of a step that has passed since.
-pub fn all(town: Town, layout: Lanes, now: F64) -> List<Vehicle> {
+pub fn all(town: Town, layout: Lanes, now: F64, opacity: fn(Color) -> F32) -> List<Vehicle> {
   List.filled_by(town.buses.size, id => {
     bus = town.buses[id]
     progress = F32(bus.progress(now))
@@ -32,6 +33,7 @@ pub fn all(town: Town, layout: Lanes, now: F64) -> List<Vehicle> {
       paint: rgb(0.3, 0.3, 0.3)
         .mix(paints.of(bus.service.color), if bus.is_in_service { 1 } else { 0.3 }),
       riders: F32(town.crowd.aboard[id].size),
+      opacity: opacity(bus.service.color),
     }
   })
 }

@@ -1,6 +1,7 @@
 // The strip under the map, which explains whatever is selected.
 import icons { Icon }
 import ./focus
+import ./line_board { LineBoard }
 import ./neighborhood_board { NeighborhoodBoard }
 import ./stop_board { StopBoard }
 
@@ -10,6 +11,7 @@ pub view Board() {
       :nothing => <Welcome/>
       :neighborhood(from, to) => <NeighborhoodBoard from={from} to={to}/>
       :stop(at, to) => <StopBoard at={at} to={to}/>
+      :line(draft) => <LineBoard draft={draft}/>
     }
     if focus.current != :nothing {
       <button class="ghost icon close" aria-label="Put away" on.click={focus.select(:nothing)}>

@@ -1,6 +1,7 @@
 .fleet { display: flex; flex: 1; flex-direction: column; gap: 8px; padding-top: 12px; border-top: 1px solid var(--rule); }
 header, footer { display: flex; align-items: center; justify-content: space-between; gap: 6px; }
 footer { margin-top: auto; }
+.draw { flex: 1; }
 h2 { font: 600 16px var(--font-sans); }
 label { display: flex; align-items: center; gap: 6px; font-size: 12px; color: var(--faint); white-space: nowrap; }
 small, p { font-size: 12px; color: var(--faint); }
@@ -11,7 +12,9 @@ small, p { font-size: 12px; color: var(--faint); }
 ul { margin: 0 -6px; padding: 0; list-style: none; }
 li { display: grid; grid-template-columns: 104px 1fr auto; align-items: center; gap: 8px; margin: 0; padding: 3px 6px; border-radius: 6px; }
 
-.name { display: grid; padding-left: 9px; border-left: 4px solid var(--line); line-height: 1.2; text-align: left; white-space: nowrap; }
+li:has(.name:hover), li:has(.name[aria-pressed="true"]) { background: var(--raised); }
+
+.name { display: grid; justify-content: start; gap: 0; border-radius: 0; padding-left: 9px; border-left: 4px solid var(--line); line-height: 1.2; text-align: left; white-space: nowrap; }
 
 .use { display: grid; gap: 3px; line-height: 1.1; white-space: nowrap; }
 .use em { font-style: normal; font-weight: 600; color: var(--cream); }

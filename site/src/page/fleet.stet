@@ -5,9 +5,12 @@ import ../rules/plan { Color, fleet_size }
 import ../rules/report { Load, Report }
 import ../rules/services
 import ./figures { minutes, signed }
+import ./focus
 import ./planner
 
 pub view Fleet(report: Report) {
+  spare = planner.plan.spare_color()
+
   <section class="fleet" aria-label="The fleet">
     <header>
       <h2>"{fleet_size} buses"</h2>
@@ -23,6 +26,13 @@ pub view Fleet(report: Report) {
     </ul>
     <p role="status">{planner.last_change}</p>
     <footer>
+      <button
+        class="draw"
+        disabled={spare is none or focus.drawing == spare}
+        on.click={if spare is some(color) { focus.toggle_line(color) }}
+      >
+        <Icon name={icons.pencil}/>"Draw a new line"
+      </button>
       <button
         class="icon"
         aria-label="Undo"
@@ -63,10 +73,15 @@ view LineRow(color: Color, load: Load) {
   riders = planner.forecast.riders(color)
 
   <li style.--line={paints.css(color)}>
-    <div class="name">
+    <button
+      class="plain name"
+      data-tip="Redraw or close this line"
+      aria-pressed={focus.drawing == color}
+      on.click={focus.toggle_line(color)}
+    >
       <b>{color.title()}</b>
       <small>"every {minutes(F64(services.headway_seconds(line)))}"</small>
-    </div>
+    </button>
     <div class="use">
       <div
         class="gauge"

@@ -3,7 +3,9 @@ import shading { Vec2 }
 import ../map/land
 import ../rules/city { Neighborhood, Stop }
 import ../rules/day
+import ../rules/draft { Draft }
 import ../rules/journeys { Journey }
+import ../rules/plan { Color, Plan }
 import ./planner
 import ./world
 
@@ -12,6 +14,7 @@ pub type Focus =
   | nothing
   | neighborhood(from: Neighborhood, to: Neighborhood?)
   | stop(at: Stop, to: Stop)
+  | line(Draft)
 
 pub var current = Focus.nothing
 
@@ -22,7 +25,7 @@ pub live revealed: List<Journey> = match @current {
   :neighborhood(from, none) => journeys.sample(planner.guide, @period, from.stops(), Stop.all, 360)
   :neighborhood(from, some(to)) => journeys.sample(planner.guide, @period, from.stops(), to.stops(), 200)
   :stop(at, to) => journeys.sample(planner.guide, @period, [at], [to], 120)
-  :nothing => []
+  :line(_) | :nothing => []
 }
 
 pub live neighborhoods: List<Neighborhood> = match @current {
@@ -31,7 +34,16 @@ pub live neighborhoods: List<Neighborhood> = match @current {
   else => []
 }
 
-pub live stops: List<Stop> = if @current is :stop(at, to) { [at, to] } else { [] }
+pub live stops: List<Stop> = match @current {
+  :stop(at, to) => [at, to]
+  :line(draft) => draft.calls
+  else => []
+}
+
+pub live drawing: Color? = if @current is :line(draft) { draft.color } else { none }
+
+// The plan as it would be with the line that's being drawn.
+pub live proposal: Plan? = if @current is :line(draft) { draft.applied_to(planner.plan) } else { none }
 
 pub fn select(chosen: Focus) { @current = chosen }
 
@@ -42,12 +54,25 @@ pub fn toggle_neighborhood(chosen: Neighborhood) {
 }
 
 // The destination stays the same from one stop to the next, so that a journey can be followed.
-pub fn toggle_stop(chosen: Stop) {
+pub fn tap_stop(chosen: Stop) {
+  if edit @current is :line(draft) {
+    draft.toggle(chosen)
+    return
+  }
+
   @current = match @current {
     :stop(at, _) if at == chosen => :nothing
     :stop(_, to) if to != chosen => :stop(chosen, to)
     else => :stop(chosen, hardest_choice(chosen))
   }
+}
+
+pub fn trace(from: Stop, to: Stop) {
+  if edit @current is :line(draft) { draft.trace(from, to) }
+}
+
+pub fn toggle_line(color: Color) {
+  @current = if @drawing == color { :nothing } else { :line(Draft(planner.plan, color)) }
 }
 
 // The destination with the most lines in its set, and of those the farthest.
@@ -60,6 +85,7 @@ fn hardest_choice(at: Stop) -> Stop {
 
 // A tap that misses the stops selects the neighborhood around it, unless it's out of town.
 pub fn tap_ground(at: Vec2) {
+  if @drawing is not none { return }
   nearest = city.nearest_stop(at)
   if (nearest.at() - at).length() < 14 and land.from_shore(at) > 0 {
     toggle_neighborhood(nearest.neighborhood)

@@ -28,6 +28,7 @@ pub view Labels() {
     at = map_view.camera.to_screen(stop.at() - vec2(0, 2.6))
     <span class="stop" style.left="{at.x}px" style.top="{at.y}px">{stop.title}</span>
   }
+  if focus.drawing is not none { return }
   for neighborhood in Neighborhood.all {
     at = map_view.camera.to_screen(label_place(neighborhood))
     <button

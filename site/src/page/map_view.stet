@@ -14,6 +14,9 @@ pub var camera = Camera {}
 pub var hovered: Stop? = none
 var pointers = gestures.Pointers.new()
 
+// A drag that begins on a stop while a line is being drawn traces the line. This is its latest stop.
+var traced: Stop? = none
+
 // Keeps the camera the size of the canvas.
 pub fn measure() {
   canvas = @screen else return
@@ -32,17 +35,25 @@ fn stop_under(event: PointerEvent) -> Stop? {
   }
 }
 
-fn move(event: PointerEvent) {
-  if @pointers.move(event) is some(motion) { @camera.follow(motion) }
-  @hovered = stop_under(event)
+fn press(event: PointerEvent) {
+  if event.button != 0 { return }
+  @pointers.press(event)
+  @traced = if focus.drawing is not none and @pointers.count() == 1 { stop_under(event) } else { none }
 }
 
-fn tap(event: PointerEvent) {
-  if stop_under(event) is some(stop) {
-    focus.toggle_stop(stop)
-  } else {
-    focus.tap_ground(@camera.to_map(event.x, event.y))
+fn move(event: PointerEvent) {
+  @hovered = stop_under(event)
+  motion = @pointers.move(event) else return
+  from = @traced else return @camera.follow(motion)
+  if @hovered is some(to) and to != from {
+    focus.trace(from, to)
+    @traced = to
   }
+}
+
+fn lift(event: PointerEvent) {
+  if not @pointers.lift(event) { return }
+  if stop_under(event) is some(stop) { focus.tap_stop(stop) } else { focus.tap_ground(@camera.to_map(event.x, event.y)) }
 }
 
 fn zoom_by(scale: F64) {
@@ -57,10 +68,10 @@ pub view Map() {
       tabindex="0"
       class.over-stop={@hovered is not none}
       on.mount={@screen = element}
-      on.pointerdown={@pointers.press(event)}
+      on.pointerdown={press(event)}
       on.pointermove={move(event)}
       on.pointerleave={@hovered = none}
-      on.pointerup={if @pointers.lift(event) { tap(event) }}
+      on.pointerup={lift(event)}
       on.pointercancel={@pointers.cancel(event)}
       on.wheel.prevent={@camera.follow(gestures.wheel(event, always_zooms: true))}
       on.keydown={

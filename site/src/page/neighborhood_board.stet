@@ -13,7 +13,7 @@ pub view NeighborhoodBoard(from: Neighborhood, to: Neighborhood?) {
     </p>
     <div class="stops">
       for stop in from.stops() {
-        <button class="link" on.click={focus.toggle_stop(stop)}>{stop.title}</button>
+        <button class="link" on.click={focus.tap_stop(stop)}>{stop.title}</button>
       }
     </div>
   </div>

@@ -1,5 +1,6 @@
 // The plan that's in force, and the changes that the planner makes to it.
 import extra/undo
+import ../rules/draft { Draft }
 import ../rules/forecast { Forecast }
 import ../rules/guide { Guide }
 import ../rules/inherited
@@ -45,6 +46,16 @@ pub fn move_bus(from: Color?, to: Color?) {
   change("Moved a bus from {giver.title()} to {taker.title()}.", (edit plan) => {
     plan.move_bus(giver, taker)
   })
+}
+
+pub fn draw_line(draft: Draft) {
+  drawn = draft.applied_to(@plan) else return
+  verb = if @plan.lines.has(draft.color) { "Redrew" } else { "Opened" }
+  change("{verb} the {draft.color.title()} line.", (edit plan) => { plan = drawn })
+}
+
+pub fn close_line(color: Color) {
+  change("Closed the {color.title()} line.", (edit plan) => plan.close(color))
 }
 
 fn change(description: Str, make_change: fn(edit Plan)) {

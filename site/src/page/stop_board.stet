@@ -26,7 +26,7 @@ pub view StopBoard(at: Stop, to: Stop) {
       "To"
       <StopPicker
         label="Going to"
-        except={at}
+        except={[at]}
         chosen={to}
         on.pick={focus.select(:stop(at, value))}
       />
@@ -49,7 +49,7 @@ pub view StopBoard(at: Stop, to: Stop) {
   </div>
 }
 
-pub view StopPicker(label: Str, except: Stop?, chosen: Stop?, on.pick: Stop) {
+pub view StopPicker(label: Str, except: [Stop], chosen: Stop?, on.pick: Stop) {
   <select
     aria-label={label}
     value={chosen?.name else ""}
@@ -58,7 +58,7 @@ pub view StopPicker(label: Str, except: Stop?, chosen: Stop?, on.pick: Stop) {
     if chosen is none { <option value="">{label}</option> }
     for neighborhood in Neighborhood.all {
       <optgroup label={neighborhood.title}>
-        for stop in neighborhood.stops().filter(it => it != except) {
+        for stop in neighborhood.stops().filter(it => not except.has(it)) {
           <option value={stop.name}>{stop.title}</option>
         }
       </optgroup>

@@ -1,0 +1,74 @@
+// The line that's being drawn, and what it would do.
+import icons { Icon }
+import ../map/paints
+import ../rules/draft { Draft }
+import ../rules/forecast { Forecast }
+import ../rules/guide { Guide }
+import ../rules/plan { Color, Plan }
+import ../rules/services
+import ./figures { minutes, signed }
+import ./focus
+import ./planner
+import ./stop_board { StopPicker }
+
+pub view LineBoard(draft: Draft) {
+  is_new = not planner.plan.lines.has(draft.color)
+
+  fn save() {
+    planner.draw_line(draft)
+    focus.select(:nothing)
+  }
+
+  fn close() {
+    planner.close_line(draft.color)
+    focus.select(:nothing)
+  }
+
+  <div class="lead">
+    <h2>
+      if is_new { "A new {draft.color.title()} line" } else { "The {draft.color.title()} line" }
+    </h2>
+    <p class="prospect">{prospect(focus.proposal, draft.color)}</p>
+    <div class="actions">
+      <button
+        class="primary"
+        disabled={focus.proposal is none or focus.proposal == planner.plan}
+        on.click={save()}
+      >
+        if is_new { "Open the line" } else { "Save" }
+      </button>
+      if not is_new {
+        <button disabled={planner.plan.lines.size == 1} on.click={close()}>"Close the line"</button>
+      }
+    </div>
+  </div>
+  <div class="calls" style.--line={paints.css(draft.color)}>
+    <p>
+      "Click stops to add or drop them, or drag through them. A line that skips stops is an express."
+    </p>
+    <div class="chips">
+      for stop in draft.calls {
+        <button class="plain" aria-label="Drop {stop.title}" on.click={focus.tap_stop(stop)}>
+          {stop.title}<Icon name={icons.x}/>
+        </button>
+      }
+      <StopPicker
+        key={draft.calls.size}
+        label="Add a stop"
+        except={draft.calls}
+        chosen={none}
+        on.pick={focus.tap_stop(value)}
+      />
+    </div>
+  </div>
+}
+
+fn prospect(proposal: Plan?, color: Color) -> Text {
+  plan = proposal else return "It needs at least two stops."
+  line = plan.lines[color]
+  service = "{line.buses.with_noun("bus", "buses")}, one every {minutes(F64(services.headway_seconds(line)))}"
+  forecast = Forecast(Guide(plan))
+  summary = "{service}, for {forecast.riders(color).with_commas()} riders a day."
+  if plan == planner.plan { return summary }
+  "{summary} The average journey would change by {signed(forecast.journey_seconds - planner.forecast.journey_seconds)} s."
+}

@@ -1,0 +1,50 @@
+// A line while it's being drawn, when it may still have too few calls to run.
+import ./city { Stop }
+import ./plan { Calls, Color, Plan }
+import ./streets
+
+pub data Draft { color: Color, calls: List<Stop> }
+
+// It starts from the line of that color, if there is one.
+pub fn Draft.new(plan: Plan, color: Color) -> Draft {
+  Draft { color, calls: if plan.lines.get(color) is some(line) { line.calls } else { [] } }
+}
+
+pub fn Draft.toggle(edit self, stop: Stop) {
+  if @calls.has(stop) { @calls.retain(call => call != stop) } else { @add(stop) }
+}
+
+// A stop that the line already passes becomes a call on the way. Any other extends the nearer end.
+pub fn Draft.add(edit self, stop: Stop) {
+  if @calls.has(stop) { return }
+  passing =
+    streets.along(@calls).find_where(hop => streets.path_through([hop.from, hop.to]).has(stop))
+  if passing is some(hop) {
+    @calls.insert(hop + 1, stop)
+  } else if @calls.size > 1
+      and streets.meters(@calls[0], stop) < streets.meters(@calls[@calls.size - 1], stop) {
+    @calls.insert(0, stop)
+  } else {
+    @calls.push(stop)
+  }
+}
+
+// A drag from one end of the line carries that end along, even past the other.
+pub fn Draft.trace(edit self, from: Stop, to: Stop) {
+  @add(from)
+  if streets.path_through(@calls).has(to) {
+    @add(to)
+  } else if @calls.last() == from {
+    @calls.push(to)
+  } else if @calls.first() == from {
+    @calls.insert(0, to)
+  } else {
+    @add(to)
+  }
+}
+
+// The plan with this line in it, unless the line can't run yet.
+pub fn Draft.applied_to(self, take plan: Plan) -> Plan? {
+  plan.draw(@color, try Calls.of(copy @calls))
+  plan
+}
