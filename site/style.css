@@ -39,6 +39,6 @@ h1, h2, p, dl, dd { margin: 0; }
 select { width: auto; background-color: var(--raised); }
 
 @media (max-width: 860px) {
-  main { grid-template: "map" min(84vw, 62dvh) "board" auto "side" auto / minmax(0, 1fr); height: auto; }
+  main { display: block; height: auto; }
   aside { border: 0; }
 }

@@ -67,10 +67,9 @@ fn Building.surroundings(self, at: Vec2, light: Light) -> Rgba {
   cast = light.shadow * @height
   swept = cast * strokes.share_along(at, @at, @at + cast)
   shade = light.coverage(min(@outside(at - swept), @outside(at - cast))) * (1 - light.night)
-  spill = smoothstep(0.75, -0.3, @outside(at)).powi(2) * @lamp(light)
-  light.on(rgb(0.06, 0.07, 0.16))
-    .mix(lamplight, @lamp(light))
-    .with_alpha(max(shade * 0.42, spill * 0.07))
+  spill = smoothstep(0.75, -0.3, @outside(at)).powi(2) * @lamp(light) * 0.07
+  cover = shade * 0.42 + spill
+  light.on(rgb(0.06, 0.07, 0.16)).mix(lamplight, spill / max(cover, 0.001)).with_alpha(cover)
 }
 
 fn Building.color_at(self, at: Vec2, light: Light) -> Rgba {

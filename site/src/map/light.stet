@@ -21,7 +21,7 @@ pub fn Light.new(hour: F32, veil: F32, pixel: F32, time: F32) -> Light {
   night = smoothstep(6.3, 7.8, from_noon)
   ambient = rgb(1, 1, 1)
     .mix(rgb(1.06, 0.88, 0.68), smoothstep(4.2, 6.1, from_noon))
-    .mix(rgb(0.36, 0.24, 0.42), smoothstep(5.9, 7, from_noon))
+    .mix(rgb(0.27, 0.24, 0.46), smoothstep(5.9, 7, from_noon))
     .mix(rgb(0.016, 0.03, 0.095), smoothstep(6.7, 7.8, from_noon))
   awake = 1 - smoothstep(8.5, 11.5, from_noon) * 0.8
   shadow = direction((hour - 13) * 0.26 - 1.1) * (0.45 + smoothstep(2, 7, from_noon) * 0.75)

@@ -24,7 +24,8 @@ import ./vehicles
 
 // What the page wants of one frame. `now` is the town's time, with the fraction of a step that has
 // passed, and `seconds` is the real time since the last frame. `haste` is how much people hurry
-// when the clock is fast. `plan` has the lines to draw, which may be only a proposal. The `featured` line, the `lit` neighborhoods and the `pinned` stops stand out.
+// when the clock is fast. `plan` has the lines to draw, which may be only a proposal. The
+// `featured` line, the `lit` neighborhoods and the `pinned` stops stand out.
 pub data Shot {
   camera: Camera,
   now: F64,
@@ -83,7 +84,9 @@ pub fn Scene.draw(edit self, canvas: HTMLCanvasElement, town: Town, shot: Shot) 
     + @crowd.dots(mix(1, 0.15, @veil))
   pins = network.pins(shot.pinned, shot.featured)
   var river: delta.Picture? = none
-  if @veil > 0.002 { river = delta.render(edit frame, view, @strands, @flooded, light) }
+  if @veil > 0.002 {
+    river = delta.render(edit frame, view, @strands, @flooded, light)
+  }
 
   frame.render_to_screen(black, (edit pass) => {
     pass.camera = view

@@ -23,7 +23,8 @@ pub live period = day.period_at(world.latest?.now else world.opening_time)
 // The narrower the question, the fewer threads it takes, since more of them share each street.
 pub live revealed: List<Journey> = match @current {
   :neighborhood(from, none) => journeys.sample(planner.guide, @period, from.stops(), Stop.all, 360)
-  :neighborhood(from, some(to)) => journeys.sample(planner.guide, @period, from.stops(), to.stops(), 200)
+  :neighborhood(from, some(to)) =>
+    journeys.sample(planner.guide, @period, from.stops(), to.stops(), 200)
   :stop(at, to) => journeys.sample(planner.guide, @period, [at], [to], 120)
   :line(_) | :nothing => []
 }
@@ -43,7 +44,11 @@ pub live stops: List<Stop> = match @current {
 pub live drawing: Color? = if @current is :line(draft) { draft.color } else { none }
 
 // The plan as it would be with the line that's being drawn.
-pub live proposal: Plan? = if @current is :line(draft) { draft.applied_to(planner.plan) } else { none }
+pub live proposal: Plan? = if @current is :line(draft) {
+  draft.applied_to(planner.plan)
+} else {
+  none
+}
 
 pub fn select(chosen: Focus) { @current = chosen }
 

@@ -8,7 +8,7 @@ import ./map_view
 fn label_place(neighborhood: Neighborhood) -> Vec2 {
   match neighborhood {
     :highfield => vec2(17, 4)
-    :old_town => vec2(71, 60)
+    :old_town => vec2(50, 73.5)
     :exchange => vec2(89, 59.5)
     :eel_island => vec2(87, 88.5)
     :docks => vec2(133, 69)

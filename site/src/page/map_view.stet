@@ -14,7 +14,8 @@ pub var camera = Camera {}
 pub var hovered: Stop? = none
 var pointers = gestures.Pointers.new()
 
-// A drag that begins on a stop while a line is being drawn traces the line. This is its latest stop.
+// A drag that begins on a stop while a line is being drawn traces the line. This is its latest
+// stop.
 var traced: Stop? = none
 
 // Keeps the camera the size of the canvas.
@@ -38,7 +39,11 @@ fn stop_under(event: PointerEvent) -> Stop? {
 fn press(event: PointerEvent) {
   if event.button != 0 { return }
   @pointers.press(event)
-  @traced = if focus.drawing is not none and @pointers.count() == 1 { stop_under(event) } else { none }
+  @traced = if focus.drawing is not none and @pointers.count() == 1 {
+    stop_under(event)
+  } else {
+    none
+  }
 }
 
 fn move(event: PointerEvent) {
@@ -53,7 +58,11 @@ fn move(event: PointerEvent) {
 
 fn lift(event: PointerEvent) {
   if not @pointers.lift(event) { return }
-  if stop_under(event) is some(stop) { focus.tap_stop(stop) } else { focus.tap_ground(@camera.to_map(event.x, event.y)) }
+  if stop_under(event) is some(stop) {
+    focus.tap_stop(stop)
+  } else {
+    focus.tap_ground(@camera.to_map(event.x, event.y))
+  }
 }
 
 fn zoom_by(scale: F64) {

@@ -7,5 +7,5 @@
 .destinations button[aria-pressed="true"] { border-color: var(--cream); color: var(--cream); }
 
 @media (max-width: 860px) {
-  .destinations { grid-template-columns: repeat(3, minmax(0, 1fr)); }
+  .destinations { grid-template-columns: repeat(3, minmax(0, 1fr)); font-size: 13px; }
 }
