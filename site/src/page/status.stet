@@ -4,6 +4,7 @@ import ../rules/day
 import ../rules/report { Report }
 import ./figures { minutes }
 import ./planner
+import ./queue_chart { QueueChart }
 import ./world { Speed }
 
 pub view Status(report: Report) {
@@ -28,6 +29,10 @@ pub view Status(report: Report) {
         <dt>"Left behind"</dt><dd>{report.left_behind().with_commas()}</dd>
       </div>
     </dl>
+    <QueueChart
+      today={report.today.readings}
+      yesterday={report.yesterday.map(tally => tally.readings) else []}
+    />
     <dl class="scores">
       <div data-tip="The average of the journeys that have ended since 07:00">
         <dt>"Journeys today"</dt>
@@ -38,7 +43,7 @@ pub view Status(report: Report) {
           <b>{report.today.average_seconds().map(seconds => minutes(seconds)) else "–"}</b>
         </dd>
       </div>
-      <div data-tip="The average that riders expect over a whole day, if no bus is ever full">
+      <div data-tip="The average journey that riders expect over a whole day. They assume that buses come at random, and always have room.">
         <dt>"Forecast for this plan"</dt>
         <dd>
           if planner.earlier_forecast is some(earlier) {

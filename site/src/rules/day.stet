@@ -28,9 +28,8 @@ pub table Outing | title: Str         | venue: Neighborhood {
 pub data Period { tide: Tide, outing: Outing }
 
 pub fn period_at(now: Int) -> Period {
-  since_morning = now - morning_begins
-  outing = Outing.all[since_morning.floor_div(day).floor_mod(Outing.all.size)]
-  var into_tide = since_morning.floor_mod(day)
+  outing = Outing.all[(now - morning_begins).floor_div(day).floor_mod(Outing.all.size)]
+  var into_tide = since_daybreak(now)
   for tide in Tide.all {
     if into_tide < tide.hours * hour { return Period { tide, outing } }
     into_tide -= tide.hours * hour
@@ -39,7 +38,8 @@ pub fn period_at(now: Int) -> Period {
   panic("the tides fill the day")
 }
 
-pub fn is_daybreak(now: Int) -> Bool { now % day == morning_begins }
+// The town's days run from one morning rush to the next.
+pub fn since_daybreak(now: Int) -> Int { (now - morning_begins).floor_mod(day) }
 
 pub fn Period.headline(self) -> Text {
   match @tide {

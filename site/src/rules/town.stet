@@ -11,8 +11,13 @@ import ./streets
 
 pub const step_seconds = 3
 
-// The journeys that have ended since the morning.
-pub data Tally { arrivals: Int = 0, journey_seconds: Int = 0 }
+// How many were waiting at one time, and how many of those a full bus had left.
+pub data Reading { time: Int, waiting: Int, left_behind: Int }
+
+const seconds_between_readings = 300
+
+// The journeys that have ended since the morning, and the readings that have been taken.
+pub data Tally { arrivals: Int = 0, journey_seconds: Int = 0, readings: List<Reading> = [] }
 
 pub fn Tally.average_seconds(self) -> F64? {
   if @arrivals == 0 { none } else { F64(@journey_seconds) / F64(@arrivals) }
@@ -48,13 +53,23 @@ pub fn Town.run_until(edit self, time: Int) {
 
 fn Town.step(edit self) {
   @now += step_seconds
-  if day.is_daybreak(@now) { @yesterday = replace(edit @today, Tally {}) }
+  if day.since_daybreak(@now) == 0 { @yesterday = replace(edit @today, Tally {}) }
   @start_trips()
   @end_walks()
   for id in 0..fleet_size {
     if @now < @buses[id].until { continue }
     if @buses[id].is_standing { @pull_out(id) } else { @reach_stop(id) }
   }
+
+  if @now % seconds_between_readings == 0 { @take_reading() }
+}
+
+fn Town.take_reading(edit self) {
+  @today.readings.push(Reading {
+    time: @now,
+    waiting: @crowd.queues.sum(queue => queue.size),
+    left_behind: @crowd.queues.sum(queue => queue.count(rider => rider.was_left_behind)),
+  })
 }
 
 // ## People
