@@ -2,12 +2,13 @@
 import widgets/tooltips
 import ./page/board { Board }
 import ./page/fleet { Fleet }
+import ./page/keys
 import ./page/map_view
 import ./page/status { Status }
 import ./page/world
 
 view Page() {
-  <main class="dark">
+  <main class="dark" on.keydown={keys.press(event)}>
     <map_view.Map/>
     <Board/>
     <aside>

@@ -1,4 +1,5 @@
 // The plan that's in force, and the changes that the planner makes to it.
+import storage
 import extra/undo
 import ../rules/draft { Draft }
 import ../rules/forecast { Forecast }
@@ -6,7 +7,9 @@ import ../rules/guide { Guide }
 import ../rules/inherited
 import ../rules/plan { Color, Plan }
 
-pub var plan = inherited.plan()
+// Undo would erase another tab's work, so it starts afresh when one changes the plan.
+live saved = storage.slot("plan", inherited.plan(), on.outside_change: forget_changes())
+pub live plan = @saved.value
 pub live guide = Guide(@plan)
 pub live forecast = Forecast(@guide)
 
@@ -58,6 +61,10 @@ pub fn close_line(color: Color) {
   change("Closed the {color.title()} line.", (edit plan) => plan.close(color))
 }
 
+pub fn start_over() {
+  change("Went back to the first plan.", (edit plan) => { plan = inherited.plan() })
+}
+
 fn change(description: Str, make_change: fn(edit Plan)) {
   var changed = @plan
   make_change(edit changed)
@@ -78,5 +85,10 @@ pub fn redo_change() {
 
 fn put_in_force(take changed: Plan, description: Str) {
   (@earlier_forecast, @last_change) = (@forecast, description)
-  @plan = changed
+  @saved.set(changed)
+}
+
+fn forget_changes() {
+  @history.clear()
+  (@earlier_forecast, @last_change) = (none, "")
 }

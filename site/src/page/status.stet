@@ -3,6 +3,7 @@ import icons { Icon }
 import ../rules/day
 import ../rules/report { Report }
 import ./figures { minutes }
+import ./keys
 import ./planner
 import ./queue_chart { QueueChart }
 import ./world { Speed }
@@ -63,6 +64,7 @@ view SpeedButton(speed: Speed) {
   <button
     aria-label={speed.label}
     data-tip={speed.label}
+    data-tip-keys={keys.for_speed(speed)}
     aria-pressed={world.speed == speed}
     on.click={world.set_speed(speed)}
   >

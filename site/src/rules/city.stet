@@ -1,4 +1,5 @@
 // The city's neighborhoods and stops. Places are in map units, with y running south.
+import json { Json }
 import shading { Vec2, vec2 }
 
 pub const meters_per_unit: F32 = 55
@@ -70,6 +71,8 @@ pub table Stop  | title: Str        | neighborhood: Neighborhood | x: F32 | y: F
   saltings      | "Saltings"        | :eel_island                | 78     | 95
   stadium       | "Stadium"         | :eel_island                | 97     | 93
 }
+
+pub Stop is Json
 
 pub const stop_count = 39
 

@@ -1,5 +1,6 @@
 // The planner's lines, and how the fleet is divided among them. Other modules can only change a
 // Plan through these methods, so its rules hold whatever they do.
+import json { Json }
 import ./city { Stop }
 
 pub const fleet_size = 60
@@ -21,6 +22,10 @@ pub data Line { calls: Calls, buses: BusCount }
 // The buses on all lines add up to the fleet.
 pub type Plan { pub readonly lines: Map<Color, Line> }
   claim @lines.values().sum(line => line.buses) == fleet_size
+
+Color is Json
+Line is Json
+pub Plan is Json
 
 // It's none unless these lines use the whole fleet.
 pub fn Plan.of(take lines: Map<Color, Line>) -> Plan? {

@@ -1,0 +1,50 @@
+import test_tabs { BrowserTab, css, open_tab }
+
+with test_tabs
+
+fn shares(tab: BrowserTab) -> Text { tab.texts(css(".stepper b")).join(" ") }
+
+test "the plan outlasts a reload, until the planner starts over" {
+  tab = open_tab("/")
+  tab.click("Add a bus to Red")
+  tab.reload()
+  expect shares(tab) == "10 7 9 10 8 8 8"
+  tab.click("Start over")
+  expect shares(tab) == "9 7 9 10 9 8 8"
+  tab.click("Undo")
+  expect shares(tab) == "10 7 9 10 8 8 8"
+}
+
+test "a saved plan that has gained a bus is refused" {
+  tab = open_tab("/")
+  tab.click("Add a bus to Red")
+  text = tab.stored(:local, "plan") else panic("it was saved")
+  expect text.contains(`"buses":7`)
+  tab.store(:local, "plan", text.replace(`"buses":7`, `"buses":8`))
+  tab.reload()
+  expect shares(tab) == "9 7 9 10 9 8 8"
+}
+
+test "two tabs share one plan, and neither can undo the other's change" {
+  (first, second) = (open_tab("/"), open_tab("/"))
+  first.click("Add a bus to Red")
+  second.click("Take a bus from Yellow")
+  expect shares(first) == "10 7 8 10 8 9 8" and shares(second) == shares(first)
+  expect first.is_disabled("Undo")
+}
+
+test "the plan can still be changed when it can't be saved" {
+  tab = open_tab("/")
+  tab.set_storage_full(true)
+  tab.click("Add a bus to Red")
+  expect shares(tab) == "10 7 9 10 8 8 8"
+}
+
+test "keys undo, pause and put the selection away" {
+  tab = open_tab("/")
+  tab.click("Add a bus to Red")
+  tab.click("Old Town")
+  for key in ["ctrl+z", "p", "escape"] { tab.press(key) }
+  expect shares(tab) == "9 7 9 10 9 8 8" and tab.is_visible("You plan the buses")
+  expect tab.attribute("Pause", "aria-pressed") == "true"
+}
