@@ -6,6 +6,7 @@ import ./map/camera { Camera }
 import ./map/forecourts
 import ./map/landmarks
 import ./map/lanes { Lanes }
+import ./map/people { People }
 import ./map/vehicles
 import ./page/world
 import ./rules/city { Stop }
@@ -83,6 +84,25 @@ test "riders queue beside their stop, and those whom a full bus has left are red
 }
 
 fn brightness(seen: TestColor) -> Int { seen.r + seen.g + seen.b }
+
+test "people walk beside the streets that have no bus for them" {
+  set_time_limit(10m)
+  viewer = Viewer()
+  viewer.look_after(1s)
+  town = twin_after(58)
+  var figures = People()
+  figures.follow(town.crowd, List.filled(60, Vec2.zero()), F64(town.now), seconds: 9)
+  figures.follow(town.crowd, List.filled(60, Vec2.zero()), F64(town.now), seconds: 9)
+
+  // No line runs from Quarry down to Beehives, so anyone along that road is on foot.
+  walkers = figures.dots(1)
+    .map(dot => dot.from)
+    .filter(at => 7 < at.x < 13 and (38 < at.y < 46 or 56 < at.y < 65))
+  expect walkers.size >= 2
+  expect walkers.all(at => any k in 0..9 {
+    viewer.color_at(at + vec2(0, F32(k - 4) * 0.12)).b > 215
+  })
+}
 
 test "roofs and trees fill the blocks, and night darkens them but not the lines or the stadium" {
   set_time_limit(10m)
@@ -203,6 +223,22 @@ test "the map zooms about its middle, and follows a drag" {
   moved = Viewer { ..viewer, camera: Camera { ..viewer.camera, zoom: 2, center: vec2(75, 85) } }
   pitch = moved.color_at(landmarks.stadium + vec2(1.5, 0.5))
   expect pitch.g > pitch.r + 50
+}
+
+test "no sequence of clicks makes the page panic" {
+  set_time_limit(10m)
+  tab = open_tab("/")
+  tab.set_frame_rate(2)
+  tab.run_random_steps(120)
+}
+
+test "the page fits a phone" {
+  tab = open_tab("/")
+  tab.resize(390, 800)
+  for label in ["Old Town", "Market", "Draw a new line"] {
+    tab.click(label)
+    expect not tab.overflows_horizontally(css("html"))
+  }
 }
 
 test "a browser with no GPU is told so" {

@@ -1,6 +1,6 @@
 .fleet { display: flex; flex: 1; flex-direction: column; gap: 8px; padding-top: 12px; border-top: 1px solid var(--rule); }
 header, footer { display: flex; align-items: center; justify-content: space-between; gap: 6px; }
-footer { margin-top: auto; }
+footer { position: sticky; bottom: -16px; margin: auto 0 -16px; padding: 6px 0 12px; background: var(--panel); }
 .draw { flex: 1; }
 h2 { font: 600 16px var(--font-sans); }
 label { display: flex; align-items: center; gap: 6px; font-size: 12px; color: var(--faint); white-space: nowrap; }

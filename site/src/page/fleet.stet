@@ -36,7 +36,8 @@ pub view Fleet(report: Report) {
       <button
         class="icon"
         aria-label="Undo"
-        data-tip="Undo" data-tip-keys="Ctrl+Z"
+        data-tip="Undo"
+        data-tip-keys="Ctrl+Z"
         disabled={not planner.history.can_undo()}
         on.click={planner.undo_change()}
       >
@@ -45,13 +46,19 @@ pub view Fleet(report: Report) {
       <button
         class="icon"
         aria-label="Redo"
-        data-tip="Redo" data-tip-keys="Ctrl+Shift+Z"
+        data-tip="Redo"
+        data-tip-keys="Ctrl+Shift+Z"
         disabled={not planner.history.can_redo()}
         on.click={planner.redo_change()}
       >
         <Icon name={icons.redo_2}/>
       </button>
-      <button class="icon" aria-label="Start over" data-tip="Go back to the first plan" on.click={planner.start_over()}>
+      <button
+        class="icon"
+        aria-label="Start over"
+        data-tip="Go back to the first plan"
+        on.click={planner.start_over()}
+      >
         <Icon name={icons.rotate_ccw}/>
       </button>
     </footer>

@@ -17,7 +17,12 @@ live commands: List<Command<Action>> = [
   Command { id: Action.put_away, label: "Put away", keys: "escape" },
   Command { id: Action.undo, label: "Undo", keys: "mod+z" },
   Command { id: Action.redo, label: "Redo", keys: "mod+shift+z" },
-] + Speed.all.map(speed => Command { id: Action.set_speed(speed), label: speed.label, keys: for_speed(speed) })
+]
+  + Speed.all.map(speed => Command {
+    id: Action.set_speed(speed),
+    label: speed.label,
+    keys: for_speed(speed),
+  })
 
 var listener = shortcuts.Listener()
 

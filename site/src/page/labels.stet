@@ -4,13 +4,14 @@ import ../rules/city { Neighborhood, Stop }
 import ./focus
 import ./map_view
 
-// Most names sit in the middle of their neighborhoods. These would hide a busy street there.
+// Most names sit in the middle of their neighborhoods. These would hide a street or a queue there.
 fn label_place(neighborhood: Neighborhood) -> Vec2 {
   match neighborhood {
     :highfield => vec2(17, 4)
+    :orchards => vec2(17.5, 54)
     :old_town => vec2(50, 73.5)
     :exchange => vec2(89, 59.5)
-    :eel_island => vec2(87, 88.5)
+    :eel_island => vec2(104, 102)
     :docks => vec2(133, 69)
     else => neighborhood.center()
   }

@@ -2,21 +2,21 @@ label { display: flex; align-items: center; gap: 8px; font-size: 12.5px; color: 
 .lead .verdict { color: var(--cream); }
 
 .offers { overflow-y: auto; }
-ul { display: grid; gap: 4px; margin: 6px 0 0; padding: 0; list-style: none; }
-li { display: grid; grid-template-columns: 160px 86px minmax(0, 1fr) 72px; align-items: center; gap: 8px; margin: 0; white-space: nowrap; }
+ul { display: grid; gap: 0; margin: 4px 0 0; padding: 0; list-style: none; }
+li { display: grid; grid-template-columns: 160px 86px 56px minmax(0, 1fr) 72px; align-items: center; gap: 8px; margin: 0; white-space: nowrap; }
 
 .service { overflow: hidden; text-overflow: ellipsis; }
 .service b { color: var(--line); }
-.share { font-size: 12.5px; font-weight: 600; text-align: right; }
+.share, .onward { font-size: 12.5px; font-weight: 600; text-align: right; }
 
 .bar { position: relative; }
-.bar span { display: block; min-width: fit-content; padding: 0 6px; border: 1px solid var(--line); border-radius: 4px; font-size: 12px; font-weight: 600; line-height: 16px; color: var(--panel); background: var(--line); }
+.bar span { display: block; height: 14px; border: 1px solid var(--line); border-radius: 4px; background: var(--line); }
 .bar i { position: absolute; top: -2px; bottom: -2px; width: 3px; border-radius: 2px; background: var(--cream); }
 
-.passed .bar span { border-style: dashed; color: var(--faint); background: none; }
-.passed .share { font-weight: 400; color: var(--faint); }
+.passed .bar span { border-style: dashed; background: none; }
+.passed .share, .passed .onward { font-weight: 400; color: var(--faint); }
 
 @media (max-width: 1100px) {
-  li { grid-template-columns: 110px minmax(0, 1fr) 72px; }
+  li { grid-template-columns: 110px 56px minmax(0, 1fr) 72px; }
   .headway { display: none; }
 }

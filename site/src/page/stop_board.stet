@@ -37,9 +37,7 @@ pub view StopBoard(at: Stop, to: Stop) {
     if ranks.is_empty() {
       <p>"No line calls here."</p>
     } else {
-      <small class="key">
-        "Time from boarding. The tick is what you'd expect by waiting for the better lines."
-      </small>
+      <small class="key">"Bar: time from boarding. Tick: by waiting for the better lines."</small>
     }
     <ul>
       for rank in ranks {
@@ -99,8 +97,9 @@ view OfferRow(advice: Advice, rank: Int, scale: F64) {
       <small>" to {offer.service.calls(planner.plan).last()?.title else ""}"</small>
     </span>
     <small class="headway">"every {minutes(F64(services.headway_seconds(line)))}"</small>
+    <span class="onward">{minutes(F64(offer.onward))}</span>
     <span class="bar">
-      <span style.width="{F64(offer.onward) * scale}%">{minutes(F64(offer.onward))}</span>
+      <span style.width="{F64(offer.onward) * scale}%"></span>
       if by_waiting is some(seconds) {
         <i
           style.left="{min(F64(seconds) * scale, 100.0)}%"

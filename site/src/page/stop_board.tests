@@ -15,7 +15,7 @@ test "the local is worth boarding until the express comes often enough" {
 
   // The drive takes 11 minutes, and each call on the way adds one.
   expect tab.texts(css(".offers .service")) == ["Orange to Heath", "Red to Gasworks"]
-  expect tab.texts(css(".offers .bar")) == ["13.0 min", "15.0 min"]
+  expect tab.texts(css(".offers .onward")) == ["13.0 min", "15.0 min"]
   expect tab.texts(css(".offers .share")) == ["46% board", "54% board"]
   expect tab.attribute(css(".bar i"), "data-tip") == "Waiting for the better lines: 21.0 min"
   expect tab.texts(css(".verdict"))
