@@ -181,6 +181,10 @@ pub fn Town.adopt(edit self, take guide: Guide) {
     if before.plan.lines.get(color)?.calls != @guide.plan.lines[color].calls { @reroute(color) }
   }
 
+  // A line that has changed is spaced out afresh, since buses that have left it may have had turns.
+  @last_departures.retain(
+    (service, _) => @guide.plan.lines.get(service.color) == before.plan.lines.get(service.color)
+  )
   for stop in Stop.all { @sort_out(stop) }
 }
 
@@ -194,7 +198,6 @@ fn Town.emptiest_spare_bus(self) -> BusId {
 }
 
 fn Town.reroute(edit self, color: Color) {
-  @last_departures.retain((service, _) => service.color != color)
   for edit moved in @buses {
     if moved.service.color != color { continue }
     if @guide.plan.lines[color].calls.has(moved.target) {

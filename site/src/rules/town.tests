@@ -103,3 +103,11 @@ test "the tally starts afresh each morning" {
   town = town_at(inherited.plan(), 24 + 7)
   expect town.today.arrivals < 30 and (town.yesterday?.arrivals else 0) > 15_000
 }
+
+test "buses that leave a line don't keep their turns at its ends" {
+  var town = Town(Guide(samples.corridor(56, 2)), 1)
+  town.run_until(town.now + 60)
+  town.adopt(Guide(samples.corridor(2, 2)))
+  start = Service { color: :red, is_outbound: true }
+  expect town.book_departure(start, earliest: town.now) == town.now
+}
