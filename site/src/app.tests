@@ -149,6 +149,12 @@ test "a neighborhood's delta runs along the lines that its people take, until it
   expect strongest(viewer, :orchard_green, :cider_press, redness) > 100
   expect strongest(viewer, :fish_stairs, :eel_point, greenness) > 50
 
+  // Those who are going to Larkrise all cross by the central bridge.
+  viewer.tab.click(css(".destinations button", showing: "Larkrise"))
+  viewer.look_after(3s)
+  expect strongest(viewer, :orchard_green, :cider_press, redness) > 100
+  expect strongest(viewer, :fish_stairs, :eel_point, greenness) < 25
+
   // A tap on Larkrise's roofs moves the source there, and the water takes time to cross the city.
   viewer.tap(vec2(132, 20))
   viewer.look_after(300ms)
