@@ -13,29 +13,43 @@ fn ids(riders: [Rider]) -> List<Int> { riders.map(rider => rider.id) }
 
 // Takes one step, and checks it against the rules from the riders' side.
 fn step_and_check(edit town: Town) {
-  (queues, buses) = (copy town.crowd.queues, copy town.buses)
-  seated = town.crowd.aboard.map(riders => ids(riders))
+  before = copy town
   town.step()
   for stop in Stop.all {
     waiting = ids(town.crowd.queue(stop))
-    expect waiting.starts_with(ids(queues[Int(stop)]).filter(id => waiting.has(id)))
+    expect waiting.starts_with(ids(before.crowd.queue(stop)).filter(id => waiting.has(id)))
   }
 
-  for id, before in buses {
-    after = town.buses[id]
-    for rider in town.crowd.aboard[id] {
-      if seated[id].has(rider.id) { continue }
-      expect after.service.calls(town.guide.plan).has(before.to)
-      expect town.guide.advice(before.to, rider.destination).boards(after.service)
+  for id in 0..fleet_size {
+    check_who_boarded(before, town, id)
+    if town.buses[id].is_standing and not before.buses[id].is_standing {
+      check_call(before, town, id)
     }
+  }
+}
 
-    if after.is_standing and not before.is_standing and town.crowd.aboard[id].size < crowd.seats {
-      for rider in town.crowd.queue(after.to) {
-        had_been_waiting = ids(queues[Int(after.to)]).has(rider.id)
-        expect not (had_been_waiting
-          and town.guide.advice(after.to, rider.destination).boards(after.service))
-      }
-    }
+// Nobody boards a line that isn't in their set.
+fn check_who_boarded(before: Town, after: Town, id: BusId) {
+  (seated, stop) = (ids(before.crowd.aboard[id]), before.buses[id].to)
+  for rider in after.crowd.aboard[id].filter(it => not seated.has(it.id)) {
+    expect after.guide.advice(stop, rider.destination).boards(after.buses[id].service)
+  }
+}
+
+// A bus that has just pulled in keeps those who do best to stay, and takes everyone that it can.
+fn check_call(before: Town, after: Town, id: BusId) {
+  (service, stop) = (after.buses[id].service, after.buses[id].to)
+  if before.buses[id].is_in_service and before.buses[id].service == service {
+    staying = before.crowd.aboard[id].filter(
+      rider => after.guide.advice(stop, rider.destination).stays_on(service)
+    )
+    expect ids(after.crowd.aboard[id]).starts_with(ids(staying))
+  }
+
+  if after.crowd.aboard[id].size == crowd.seats { return }
+  had_been_waiting = ids(before.crowd.queue(stop))
+  for rider in after.crowd.queue(stop).filter(it => had_been_waiting.has(it.id)) {
+    expect not after.guide.advice(stop, rider.destination).boards(service)
   }
 }
 
