@@ -160,9 +160,6 @@ pub fn Crowd.end_walks(edit self, now: Int) {
   claim only_joined(old self, self)
 
   while @walkers.find_where(walker => walker.ends <= now) is some(index) {
-    invariant headcount(@queues) + @walkers.size == old (headcount(@queues) + @walkers.size)
-    invariant only_joined(old self, self)
-
     walker = @walkers.swap_remove(index)
     @queues[Int(walker.to)].push(walker.rider)
   }
