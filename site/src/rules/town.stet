@@ -11,6 +11,8 @@ import ./streets
 
 pub const step_seconds = 3
 
+const bus_ids: List<BusId> = List.filled_by(fleet_size, id => id)
+
 // How many were waiting at one time, and how many of those a full bus had left.
 pub data Reading { time: Int, waiting: Int, left_behind: Int }
 
@@ -91,8 +93,8 @@ fn Town.end_walks(edit self) {
   for stop in reached { @sort_out(stop) }
 }
 
-// Sends on whoever in this queue has no reason to wait, because they've arrived or would rather
-// walk.
+// Sends on whoever in this queue has no reason to wait. They may have arrived, or would rather
+// walk, or a bus of theirs may be standing here, in which case they take the one that came first.
 fn Town.sort_out(edit self, stop: Stop) {
   for rider in @crowd.go_indoors(stop) {
     @today.arrivals += 1
@@ -103,6 +105,9 @@ fn Town.sort_out(edit self, stop: Stop) {
     walking = @destinations(stop, advice => advice.walk_to == next)
     @crowd.walk(stop, next, walking, @now, streets.walking_seconds(stop, next))
   }
+
+  standing = bus_ids.filter(id => @buses[id].is_standing and @buses[id].to == stop)
+  for id in standing.sorted_by(id => @buses[id].started) { @crowd.board(stop, id, @served_by(id)) }
 }
 
 // The destinations for which the advice at this stop passes a test.
@@ -146,9 +151,7 @@ fn Town.book_departure(edit self, service: Service, earliest: Int) -> Int {
 }
 
 fn Town.pull_out(edit self, id: BusId) {
-  (stop, served) = (@buses[id].to, @served_by(id))
-  @crowd.board(stop, id, served)
-  @crowd.mark_left_behind(stop, served)
+  @crowd.mark_left_behind(@buses[id].to, @served_by(id))
   @buses[id].target =
     @buses[id].call_after(@guide.plan) else panic("it turned round as it pulled in")
   @drive_on(id)

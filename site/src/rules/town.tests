@@ -22,6 +22,7 @@ fn step_and_check(edit town: Town) {
 
   for id in 0..fleet_size {
     check_who_boarded(before, town, id)
+    check_nobody_lets_it_wait(town, id)
     if town.buses[id].is_standing and not before.buses[id].is_standing {
       check_call(before, town, id)
     }
@@ -36,7 +37,7 @@ fn check_who_boarded(before: Town, after: Town, id: BusId) {
   }
 }
 
-// A bus that has just pulled in keeps those who do best to stay, and takes everyone that it can.
+// A bus that has just pulled in keeps those who do best to stay.
 fn check_call(before: Town, after: Town, id: BusId) {
   (service, stop) = (after.buses[id].service, after.buses[id].to)
   if before.buses[id].is_in_service and before.buses[id].service == service {
@@ -45,11 +46,14 @@ fn check_call(before: Town, after: Town, id: BusId) {
     )
     expect ids(after.crowd.aboard[id]).starts_with(ids(staying))
   }
+}
 
-  if after.crowd.aboard[id].size == crowd.seats { return }
-  had_been_waiting = ids(before.crowd.queue(stop))
-  for rider in after.crowd.queue(stop).filter(it => had_been_waiting.has(it.id)) {
-    expect not after.guide.advice(stop, rider.destination).boards(service)
+// Nobody is still waiting beside a bus of their set that has room.
+fn check_nobody_lets_it_wait(town: Town, id: BusId) {
+  standing = town.buses[id]
+  if not standing.is_standing or town.crowd.aboard[id].size == crowd.seats { return }
+  for rider in town.crowd.queue(standing.to) {
+    expect not town.guide.advice(standing.to, rider.destination).boards(standing.service)
   }
 }
 
