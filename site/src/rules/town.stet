@@ -193,10 +193,8 @@ pub fn Town.adopt(edit self, take guide: Guide) {
 
 fn Town.emptiest_spare_bus(self) -> BusId {
   overstaffed = Color.all.filter(color => bus.count_on(@buses, color) > @guide.plan.buses(color))
-  List
-      .filled_by(fleet_size, id => id)
-      .filter(id => overstaffed.has(@buses[id].service.color))
-      .min_by(id => @crowd.aboard[id].size)
+  spare = bus_ids.filter(id => overstaffed.has(@buses[id].service.color))
+  spare.min_by(id => @crowd.aboard[id].size)
     else panic("if one line is short, another has too many")
 }
 
