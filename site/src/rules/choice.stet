@@ -28,6 +28,11 @@ spec fn beats_waiting(offer: Offer, set: [Offer]) -> Bool {
   offer.onward * total_frequency(set) < total_time(set)
 }
 
+// The brief's first rule. It says nothing of ranks, so it doesn't depend on how ties are sorted.
+pub spec fn is_worth_boarding(offer: Offer, offers: [Offer]) -> Bool {
+  beats_waiting(offer, offers.filter(other => other.onward < offer.onward))
+}
+
 // The offers are ranked from the best, and the rider's set is the first `taken` of them.
 pub type Choice { pub readonly offers: List<Offer>, pub readonly taken: Size }
   where taken <= offers.size
@@ -53,19 +58,49 @@ pub fn Choice.among(offers: [Offer]) -> Choice {
   Choice { offers: ranked, taken }
 }
 
-pub fn Choice.set(self) -> [Offer] { @offers[..@taken] }
+pub fn Choice.set(self) -> [Offer] {
+  claim result == @offers.filter(offer => is_worth_boarding(offer, @offers))
+
+  // It's never a mistake to take the first of them that comes.
+  claim every offer in result { @takes_longer_than(offer.onward) }
+
+  prove if @taken > 0 { @takes_longer_than(@offers[@taken - 1].onward) } by {
+    prove beats_waiting(@offers[@taken - 1], @offers[..@taken - 1])
+  }
+
+  proof the_set_is_what_is_worth_boarding(self)
+  proof filter_all(@offers[..@taken], offer => is_worth_boarding(offer, @offers))
+  proof filter_none(@offers[@taken..], offer => is_worth_boarding(offer, @offers))
+  proof filter_join(
+    @offers[..@taken],
+    @offers[@taken..],
+    offer => is_worth_boarding(offer, @offers),
+  )
+  @offers[..@taken]
+}
 
 // How often some bus of the set comes.
-pub fn Choice.frequency(self) -> Int { @set().sum(offer => offer.frequency) }
+pub fn Choice.frequency(self) -> Int {
+  claim result == total_frequency(@set())
+
+  @set().sum(offer => offer.frequency)
+}
+
+// Whether the expected result of waiting for the set is more than this.
+pub spec fn Choice.takes_longer_than(self, seconds: Int) -> Bool {
+  seconds * total_frequency(@offers[..@taken]) < total_time(@offers[..@taken])
+}
+
+// Whether that result, rounded up, is this. With no line on offer there's nothing to compare.
+pub spec fn Choice.takes(self, seconds: Int) -> Bool {
+  @offers.is_empty() or (@takes_longer_than(seconds - 1) and not @takes_longer_than(seconds))
+}
 
 // The expected time to the destination, with the wait, rounded up. It's none if no line is on
 // offer.
 pub fn Choice.expected(self) -> Seconds? {
-  spec set = @offers[..@taken]
   claim (result is none) == @offers.is_empty()
-  claim if result is some(seconds) {
-    (seconds - 1) * total_frequency(set) < total_time(set) <= seconds * total_frequency(set)
-  }
+  claim if result is some(seconds) { @takes(seconds) }
 
   if @taken == 0 { return none }
   (period + @set().sum(offer => offer.frequency * offer.onward)).ceil_div(@frequency())
@@ -87,6 +122,36 @@ pub proof fn no_other_set_is_quicker(choice: Choice, services: [Service]) {
     set_saves_most(choice.offers, choice.taken, services, time, frequency)
     savings_add_up(set, time, frequency)
     savings_add_up(other, time, frequency)
+  }
+}
+
+proof fn the_set_is_what_is_worth_boarding(choice: Choice) {
+  claim every rank, offer in choice.offers {
+    is_worth_boarding(offer, choice.offers) == (rank < choice.taken)
+  } by {
+    spec ahead = min(rank, choice.taken)
+    better_ones_save_most(choice.offers, ahead, offer.onward)
+    savings_add_up(choice.offers[..ahead], offer.onward, 1)
+    savings_add_up(choice.offers.filter(other => other.onward < offer.onward), offer.onward, 1)
+  }
+}
+
+// Lines that tie with a time save nothing on it, and slower ones lose.
+proof fn better_ones_save_most(offers: [Offer], ahead: Int, time: Int) {
+  require 0 <= ahead <= offers.size
+
+  spec by_better = offers.filter(offer => offer.onward < time).sum(offer => saving(offer, time, 1))
+  spec by_ahead = offers[..ahead].sum(offer => saving(offer, time, 1))
+  claim by_ahead <= by_better
+  claim if every rank, offer in offers {
+    if rank < ahead { offer.onward <= time } else { offer.onward >= time }
+  } {
+    by_ahead == by_better
+  }
+
+  if offers.size > 0 {
+    spec last = offers.size - 1
+    better_ones_save_most(offers[..last], min(ahead, last), time)
   }
 }
 

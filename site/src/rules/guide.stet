@@ -3,7 +3,7 @@
 // A line's onward time depends on the choices at the stops further along, so each destination's
 // advice is worked out again and again, until no stop's time improves. The result is Spiess and
 // Florian's optimal strategy.
-import ./choice { Choice, Offer }
+import ./choice { Choice, Offer, is_worth_boarding }
 import ./city { Stop, stop_count }
 import ./plan { Plan }
 import ./services { Service }
@@ -11,14 +11,40 @@ import ./streets
 
 // `seconds` is the expected time to the destination. `walk_to` is set if walking to a neighboring
 // stop is quicker than waiting here.
-pub data Advice { choice: Choice, walk_to: Stop?, seconds: Int }
+pub type Advice {
+  pub readonly choice: Choice,
+  pub readonly walk_to: Stop?,
+  pub readonly seconds: Int,
+}
+  claim if @walk_to is none { @choice.takes(@seconds) } else { @choice.takes_longer_than(@seconds) }
 
 pub fn Advice.boards(self, service: Service) -> Bool {
+  spec is_in_the_set = any offer in @choice.offers {
+    offer.service == service and is_worth_boarding(offer, @choice.offers)
+  }
+
+  claim result == (is_in_the_set and @walk_to is none)
+
+  // Nobody boards a bus that they'd get off if they were already on it.
+  claim if result { @stays_on(service) }
+
+  prove if @walk_to is none {
+    every offer in @choice.set() { offer.onward <= @seconds }
+  }
+
   @walk_to is none and @choice.set().any(offer => offer.service == service)
 }
 
 // Someone who's already aboard has no wait, so they stay unless getting off is quicker.
 pub fn Advice.stays_on(self, service: Service) -> Bool {
+  spec rides = @choice.offers.filter(offer => offer.service == service)
+  claim result == any ride in rides { ride.onward <= @seconds }
+
+  // Nobody is carried on who would save as much as a second by getting off to wait here.
+  claim if result {
+    any ride in rides { @choice.takes_longer_than(ride.onward - 1) }
+  }
+
   @choice.offers.any(offer => offer.service == service and offer.onward <= @seconds)
 }
 
@@ -77,6 +103,12 @@ fn offers_at_each_stop(runs: [Run], remaining: [Int]) -> List<List<Offer>> {
 }
 
 fn advise(stop: Stop, destination: Stop, offers: [Offer], remaining: [Int]) -> Advice {
+  claim if stop == destination {
+    result.seconds == 0 and result.walk_to is none and result.choice.offers.is_empty()
+  } else {
+    is_permutation(result.choice.offers, offers)
+  }
+
   if stop == destination {
     return Advice { choice: Choice.among([]), walk_to: none, seconds: 0 }
   }

@@ -73,3 +73,62 @@ test "each stop's time is the best of all sets of lines and all walks" (
     expect guide.advice(at, destination).seconds == plain_seconds(guide, at, destination)
   }
 }
+
+// Whether an onward time beats waiting for the services that are quicker.
+fn plain_is_worth_boarding(guide: Guide, onward: Int, at: Stop, destination: Stop) -> Bool {
+  var often = 0, time = 3_600_000
+  for service in services.all(guide.plan) {
+    other = plain_onward(guide, service, at, destination) else continue
+    if other >= onward { continue }
+    frequency = services.frequency(guide.plan.lines[service.color])
+    (often, time) = (often + frequency, time + frequency * other)
+  }
+
+  onward * often < time
+}
+
+fn check_advice(guide: Guide, at: Stop, destination: Stop) {
+  advice = guide.advice(at, destination)
+  if advice.walk_to is some(next) {
+    expect streets.neighbors(at).has(next)
+    expect advice.seconds
+      == streets.walking_seconds(at, next) + guide.advice(next, destination).seconds
+  }
+
+  for service in services.all(guide.plan) {
+    offers = advice.choice.offers.filter(offer => offer.service == service)
+    if at != destination and plain_onward(guide, service, at, destination) is some(onward) {
+      frequency = services.frequency(guide.plan.lines[service.color])
+      expect offers == [Offer { service, frequency, onward }]
+      expect advice.boards(service)
+        == (advice.walk_to is none and plain_is_worth_boarding(guide, onward, at, destination))
+      expect advice.stays_on(service) == (onward <= advice.seconds)
+    } else {
+      expect offers.is_empty() and not advice.boards(service) and not advice.stays_on(service)
+    }
+  }
+}
+
+test "each offer, and who takes it, agrees with trying every stop where one could get off" (
+  changes: List<Edit>,
+) {
+  guide = Guide(samples.edited(changes))
+  for destination in Stop.all {
+    for at in Stop.all { check_advice(guide, at, destination) }
+  }
+}
+
+test "a ride ends at a stop from which the rest takes just the time that was offered" (
+  changes: List<Edit>,
+  destination: Stop,
+) {
+  guide = Guide(samples.edited(changes))
+  for at in Stop.all {
+    for offer in guide.advice(at, destination).choice.set() {
+      calls = guide.ride(offer.service, at, destination)
+      riding = streets.along(calls).sum(hop => 60 + streets.driving_seconds(hop.from, hop.to))
+      expect calls[0] == at
+      expect riding + guide.advice(calls[calls.size - 1], destination).seconds == offer.onward
+    }
+  }
+}
