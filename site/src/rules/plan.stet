@@ -29,16 +29,36 @@ pub Plan is Json
 
 // It's none unless these lines use the whole fleet.
 pub fn Plan.of(take lines: Map<Color, Line>) -> Plan? {
+  claim (result is none) == ((old lines).values().sum(line => line.buses) != fleet_size)
+  claim if result is some(plan) { plan.lines == old lines }
+
   if lines.values().sum(line => line.buses) != fleet_size { return none }
   Plan { lines }
 }
 
 // The lines' colors, always in the order of the rainbow.
-pub fn Plan.colors(self) -> List<Color> { Color.all.filter(color => @lines.has(color)) }
+pub fn Plan.colors(self) -> List<Color> {
+  claim every color: Color { result.has(color) == @lines.has(color) }
+
+  Color.all.filter(color => @lines.has(color))
+}
 
 pub fn Plan.spare_color(self) -> Color? { Color.all.first_where(color => not @lines.has(color)) }
 
-pub fn Plan.buses(self, color: Color) -> Int { @lines.get(color)?.buses else 0 }
+pub fn Plan.buses(self, color: Color) -> Int {
+  claim if @lines.get(color) is some(line) { result == line.buses } else { result == 0 }
+
+  @lines.get(color)?.buses else 0
+}
+
+// It's none if there's no such line, so a line that keeps its calls is neither opened nor closed.
+spec fn calls_of(plan: Plan, color: Color) -> Calls? { plan.lines.get(color)?.calls }
+
+spec fn others_keep_their_calls(before: Plan, after: Plan, changed: Color) -> Bool {
+  every color: Color {
+    color == changed or calls_of(after, color) == calls_of(before, color)
+  }
+}
 
 // A line never gives up its last bus.
 pub fn Plan.move_bus(edit self, from: Color, to: Color) -> ignorable Bool {
@@ -52,6 +72,8 @@ pub fn Plan.move_bus(edit self, from: Color, to: Color) -> ignorable Bool {
     color == from or color == to or @buses(color) == old @buses(color)
   }
 
+  claim every color: Color { calls_of(self, color) == calls_of(old self, color) }
+
   if from == to or @buses(from) <= 1 or not @lines.has(to) { return false }
   @lines[from].buses -= 1
   @lines[to].buses += 1
@@ -61,6 +83,18 @@ pub fn Plan.move_bus(edit self, from: Color, to: Color) -> ignorable Bool {
 // Changes where a line calls. If there's no line of that color, it opens one with a share of the
 // fleet, taken a bus at a time from whichever line has most.
 pub fn Plan.draw(edit self, color: Color, calls: Calls) {
+  claim calls_of(self, color) == calls
+  claim others_keep_their_calls(old self, self, color)
+
+  // Redrawing a line moves no bus, and opening one only moves buses to it.
+  claim every other: Color {
+    if (old @lines).has(color) {
+      @buses(other) == old @buses(other)
+    } else {
+      other == color or @buses(other) <= old @buses(other)
+    }
+  }
+
   if @lines.has(color) {
     @lines[color].calls = calls
     return
@@ -74,6 +108,12 @@ pub fn Plan.draw(edit self, color: Color, calls: Calls) {
 
 // Deals a line's buses out to the others. The last line can't be closed.
 pub fn Plan.close(edit self, color: Color) {
+  spec has_others = any other: Color { other != color and (old @lines).has(other) }
+  claim if has_others { not @lines.has(color) }
+  claim if not has_others or not (old @lines).has(color) { identical(self, old self) }
+  claim others_keep_their_calls(old self, self, color)
+  claim every other: Color { other == color or @buses(other) >= old @buses(other) }
+
   others = @colors().filter(other => other != color)
   if others.is_empty() or not @lines.has(color) { return }
 

@@ -1,4 +1,5 @@
 import ./inherited
+import ./samples { Edit }
 
 fn shares(plan: Plan) -> List<Int> { plan.colors().map(color => plan.buses(color)) }
 
@@ -41,4 +42,16 @@ test "every color can be drawn, however the fleet is divided" (moves: List<(Colo
 
   while plan.spare_color() is some(color) { plan.draw(color, [:pier, :heath]) }
   expect shares(plan).size == 9 and shares(plan).sum() == 60
+}
+
+test "a change to the plan leaves the other lines' calls as they were" (
+  earlier: List<Edit>,
+  change: Edit,
+) {
+  before = samples.edited(earlier)
+  after = samples.edited(earlier + [change])
+  for color in Color.all {
+    if change is :draw(changed, _) | :close(changed) and changed == color { continue }
+    expect after.lines.get(color)?.calls == before.lines.get(color)?.calls
+  }
 }
