@@ -11,6 +11,9 @@ pub type BusId = Int where 0 <= it < fleet_size
 // Each journey has an `id` of its own. Times are in seconds, on the town's clock.
 pub data Rider { id: Int, destination: Stop, set_out: Int, was_left_behind: Bool = false }
 
+// Being left behind counts only at the stop where it happened.
+fn Rider.moved_on(self) -> Rider { Rider { ..self, was_left_behind: false } }
+
 pub data Walker { rider: Rider, from: Stop, to: Stop, started: Int, ends: Int }
 
 // `indoors` counts the people near each stop who aren't traveling. A queue's head comes first.
@@ -24,6 +27,7 @@ pub type Crowd {
   // Nobody appears or vanishes.
   claim @indoors.sum() + headcount(@queues) + headcount(@aboard) + @walkers.size == population
   claim every riders in @aboard { riders.size <= seats }
+  claim every walker in @walkers { not walker.rider.was_left_behind }
 
 spec fn headcount(groups: [List<Rider>]) -> Int { groups.sum(riders => riders.size) }
 
@@ -110,11 +114,7 @@ pub fn Crowd.alight(edit self, stop: Stop, bus: BusId, staying: Set<Stop>) {
   for seat, rider in @aboard[bus] {
     invariant kept.size + leaving.size == seat
 
-    if staying.has(rider.destination) {
-      kept.push(rider)
-    } else {
-      leaving.push(Rider { ..rider, was_left_behind: false })
-    }
+    if staying.has(rider.destination) { kept.push(rider) } else { leaving.push(rider.moved_on()) }
   }
 
   @aboard[bus] = kept
@@ -147,7 +147,7 @@ pub fn Crowd.walk(
   leaving = @queue(from).filter(rider => destinations.has(rider.destination))
   @queues[Int(from)].retain(rider => not destinations.has(rider.destination))
   @walkers.append(leaving.map(rider => Walker {
-    rider,
+    rider: rider.moved_on(),
     from,
     to,
     started: now,

@@ -45,3 +45,15 @@ test "a rider gets off, walks the rest of the way and goes indoors" {
 test "nobody sets out from a stop where nobody is left" {
   expect queue_at_market(510).queue(:market).size == 500
 }
+
+test "the mark of being left behind stays at the stop where it was earned" {
+  var crowd = queue_at_market(2)
+  crowd.mark_left_behind(:market, Set.of([Stop.pier, Stop.heath]))
+  crowd.board(:market, 0, Set.of([Stop.pier]))
+  crowd.alight(:cathedral, 0, staying: Set())
+  crowd.walk(:market, :cathedral, Set.of([Stop.heath]), now: 0, seconds: 50)
+  expect crowd.walkers.map(walker => walker.rider.was_left_behind) == [false]
+
+  crowd.end_walks(50)
+  expect crowd.queue(:cathedral).map(rider => rider.was_left_behind) == [false, false]
+}
