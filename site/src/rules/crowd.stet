@@ -8,8 +8,15 @@ pub const seats = 30
 
 pub type BusId = Int where 0 <= it < fleet_size
 
-// Each journey has an `id` of its own. Times are in seconds, on the town's clock.
-pub data Rider { id: Int, destination: Stop, set_out: Int, was_left_behind: Bool = false }
+// Each journey has an `id` of its own. Times are in seconds, on the town's clock. `turn` is like a
+// numbered ticket, which a rider takes each time they join a queue.
+pub data Rider {
+  id: Int,
+  destination: Stop,
+  set_out: Int,
+  turn: Int = 0,
+  was_left_behind: Bool = false,
+}
 
 // Being left behind counts only at the stop where it happened.
 fn Rider.moved_on(self) -> Rider { Rider { ..self, was_left_behind: false } }
@@ -17,17 +24,39 @@ fn Rider.moved_on(self) -> Rider { Rider { ..self, was_left_behind: false } }
 pub data Walker { rider: Rider, from: Stop, to: Stop, started: Int, ends: Int }
 
 // `indoors` counts the people near each stop who aren't traveling. A queue's head comes first.
+// `carried_in` counts the riders whom each bus brought to its latest stop, and who stayed on.
 pub type Crowd {
   pub readonly indoors: List<Size>,
   pub readonly queues: List<List<Rider>> = List.filled(stop_count, []),
   pub readonly aboard: List<List<Rider>> = List.filled(fleet_size, []),
   pub readonly walkers: List<Walker> = [],
+  carried_in: List<Size> = List.filled(fleet_size, 0),
   journeys: Int = 0,
-} where indoors.size == stop_count and queues.size == stop_count and aboard.size == fleet_size
+  next_turn: Int = 0,
+}
+  where indoors.size == stop_count
+    and queues.size == stop_count
+    and aboard.size == fleet_size
+    and carried_in.size == fleet_size
   // Nobody appears or vanishes.
   claim @indoors.sum() + headcount(@queues) + headcount(@aboard) + @walkers.size == population
   claim every riders in @aboard { riders.size <= seats }
   claim every walker in @walkers { not walker.rider.was_left_behind }
+  claim every bus: BusId { @carried_in[bus] <= @aboard[bus].size }
+  // Every queue is in the order in which its riders joined it, and the next turn is after them all.
+  claim every queue in @queues { is_in_turn(queue) }
+  claim every queue in @queues { are_ahead_of(queue, @next_turn) }
+  claim every riders in @aboard { are_ahead_of(riders, @next_turn) }
+
+spec fn is_in_turn(queue: [Rider]) -> Bool {
+  every later in 0..queue.size {
+    every earlier in 0..later { queue[earlier].turn <= queue[later].turn }
+  }
+}
+
+spec fn are_ahead_of(riders: [Rider], turn: Int) -> Bool {
+  every rider in riders { rider.turn < turn }
+}
 
 spec fn headcount(groups: [List<Rider>]) -> Int { groups.sum(riders => riders.size) }
 
@@ -50,12 +79,19 @@ spec fn others_unchanged(before: Crowd, after: Crowd, changed: Stop) -> Bool {
   every stop: Stop { stop == changed or after.queue(stop) == before.queue(stop) }
 }
 
+fn join(edit queue: List<Rider>, edit next_turn: Int, riders: [Rider]) {
+  queue.append(List.filled_by(riders.size, k => Rider { ..riders[k], turn: next_turn + k }))
+  next_turn += riders.size
+}
+
 pub fn Crowd.set_out(edit self, from: Stop, destination: Stop, now: Int) {
   claim only_joined(old self, self)
 
   if @indoors[Int(from)] == 0 { return }
   @indoors[Int(from)] -= 1
-  @queues[Int(from)].push(Rider { id: @journeys, destination, set_out: now })
+  join(edit @queues[Int(from)], edit @next_turn, [
+    Rider { id: @journeys, destination, set_out: now },
+  ])
   @journeys += 1
 }
 
@@ -95,6 +131,18 @@ pub fn Crowd.board(edit self, stop: Stop, bus: BusId, destinations: Set<Stop>) -
   reached
 }
 
+// Those who have boarded a bus at this stop get off again, and go back to the places that they had.
+pub fn Crowd.step_back(edit self, stop: Stop, bus: BusId) {
+  spec boarded = (old @aboard)[bus][(old @carried_in)[bus]..]
+  claim @aboard[bus] + boarded == (old @aboard)[bus]
+  claim is_permutation(@queue(stop), old @queue(stop) + boarded)
+  claim others_unchanged(old self, self, stop)
+
+  @queues[Int(stop)].extend(@aboard[bus][@carried_in[bus]..])
+  @queues[Int(stop)].sort_by(rider => rider.turn)
+  @aboard[bus].truncate(@carried_in[bus])
+}
+
 // Marks whoever is still waiting for any of these destinations.
 pub fn Crowd.mark_left_behind(edit self, stop: Stop, destinations: Set<Stop>) {
   claim @queue(stop).map(rider => rider.id) == (old @queue(stop)).map(rider => rider.id)
@@ -114,11 +162,16 @@ pub fn Crowd.alight(edit self, stop: Stop, bus: BusId, staying: Set<Stop>) {
   for seat, rider in @aboard[bus] {
     invariant kept.size + leaving.size == seat
 
-    if staying.has(rider.destination) { kept.push(rider) } else { leaving.push(rider.moved_on()) }
+    if staying.has(rider.destination) {
+      kept.push(rider.moved_on())
+    } else {
+      leaving.push(rider.moved_on())
+    }
   }
 
+  @carried_in[bus] = kept.size
   @aboard[bus] = kept
-  @queues[Int(stop)].append(leaving)
+  join(edit @queues[Int(stop)], edit @next_turn, leaving)
 }
 
 // Those who have reached their destination go indoors, and are returned.
@@ -161,6 +214,6 @@ pub fn Crowd.end_walks(edit self, now: Int) {
 
   while @walkers.find_where(walker => walker.ends <= now) is some(index) {
     walker = @walkers.swap_remove(index)
-    @queues[Int(walker.to)].push(walker.rider)
+    join(edit @queues[Int(walker.to)], edit @next_turn, [walker.rider])
   }
 }

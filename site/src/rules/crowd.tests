@@ -57,3 +57,21 @@ test "the mark of being left behind stays at the stop where it was earned" {
   crowd.end_walks(50)
   expect crowd.queue(:cathedral).map(rider => rider.was_left_behind) == [false, false]
 }
+
+test "riders who step back from two buses are each where they were, and those carried in stay on" {
+  var crowd = Crowd()
+  crowd.set_out(:cathedral, :pier, 0)
+  crowd.board(:cathedral, 0, Set.of([Stop.pier]))
+  crowd.alight(:market, 0, staying: Set.of([Stop.pier]))
+  for destination in [Stop.mint, :pier, :heath, :mint, :heath, :pier] {
+    crowd.set_out(:market, destination, 0)
+  }
+
+  crowd.board(:market, 0, Set.of([Stop.pier]))
+  crowd.board(:market, 1, Set.of([Stop.heath]))
+  crowd.set_out(:market, :mint, 1)
+  crowd.step_back(:market, 0)
+  expect ids(crowd.queue(:market)) == [1, 2, 4, 6, 7] and ids(crowd.aboard[0]) == [0]
+  crowd.step_back(:market, 1)
+  expect ids(crowd.queue(:market)) == [1, 2, 3, 4, 5, 6, 7] and crowd.aboard[1].is_empty()
+}

@@ -175,6 +175,7 @@ fn Town.served_by(self, id: BusId) -> Set<Stop> {
 // have to drive there.
 pub fn Town.adopt(edit self, take guide: Guide) {
   before = replace(edit @guide, guide)
+  were_standing = bus_ids.filter(id => @buses[id].is_standing)
   for color in @guide.plan.colors() {
     while bus.count_on(@buses, color) < @guide.plan.buses(color) {
       id = @emptiest_spare_bus()
@@ -188,6 +189,13 @@ pub fn Town.adopt(edit self, take guide: Guide) {
   @last_departures.retain(
     (service, _) => @guide.plan.lines.get(service.color) == before.plan.lines.get(service.color)
   )
+
+  // If a bus isn't leaving as it was going to, those who've just boarded it get their places back,
+  // before any other bus takes riders from behind them.
+  for id in were_standing {
+    if not @buses[id].is_standing { @crowd.step_back(@buses[id].to, id) }
+  }
+
   for stop in Stop.all { @sort_out(stop) }
 }
 

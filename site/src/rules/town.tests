@@ -129,3 +129,50 @@ test "buses that leave a line don't keep their turns at its ends" {
   start = Service { color: :red, is_outbound: true }
   expect town.book_departure(start, earliest: town.now) == town.now
 }
+
+// Runs the first plan until a Red has just pulled in at a stop. Returns the town, the queue that
+// the bus found there, and those of them whom it took.
+fn after_red_pulls_in(stop: Stop, time: Int) -> (Town, List<Rider>, List<Rider>) {
+  var town = Town(Guide(inherited.plan()), 1)
+  town.run_until(time - step_seconds)
+  queue = copy town.crowd.queue(stop)
+  town.step()
+  id = town.buses.find_where(
+    it => it.to == stop and it.started == time and it.service.color == :red
+  ) else panic("a Red pulls in then")
+  taken = town.crowd.aboard[id].filter(rider => ids(queue).has(rider.id))
+  (town, queue, taken)
+}
+
+const half_past_five = 17 * day.hour + 1800
+
+test "riders left by a full bus get their places back if the next is withdrawn or redrawn" {
+  (before, queue, taken) = after_red_pulls_in(:market, half_past_five + 249)
+  expect taken.count(rider => rider.was_left_behind) == 15
+
+  // The redrawn line still calls here, but turns back, which is no use to them.
+  for change in [Edit.close(:red), :draw(:red, [:market, :bridgefoot, :exchange, :mint])] {
+    var town = copy before
+    town.adopt(Guide(samples.edited([change])))
+    town.step()
+    waiting = town.crowd.queue(:market)
+    expect waiting.starts_with(queue.filter(rider => ids(waiting).has(rider.id)))
+    expect taken.any(rider => rider.was_left_behind and waiting.has(rider))
+  }
+}
+
+test "when Red is closed, its newest riders go back to their places and the rest join behind" {
+  (before, queue, taken) = after_red_pulls_in(:bridgefoot, half_past_five - 9)
+  expect ids(taken) == [3829, 3847]
+
+  var town = copy before
+  town.run_until(half_past_five)
+  town.adopt(Guide(samples.edited([:close(:red)])))
+  town.step()
+  waiting = ids(town.crowd.queue(:bridgefoot))
+  still_here = ids(queue).filter(id => waiting.has(id))
+  expect waiting.starts_with(still_here) and ids(taken).all(id => still_here.has(id))
+
+  // A full bus had left these four at Mint, which gives them no place in this queue.
+  expect [3274, 3286, 3322, 3328].all(id => waiting[still_here.size..].has(id))
+}
