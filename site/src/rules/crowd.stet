@@ -47,6 +47,32 @@ pub type Crowd {
   claim every queue in @queues { is_in_turn(queue) }
   claim every queue in @queues { are_ahead_of(queue, @next_turn) }
   claim every riders in @aboard { are_ahead_of(riders, @next_turn) }
+  // Between setting out and going indoors, nobody is lost, copied or sent somewhere else.
+  claim every method except [set_out, go_indoors] {
+    @indoors == old @indoors
+      and every trip: Trip { travelers_on(self, trip) == travelers_on(old self, trip) }
+  }
+  claim every method except [board, step_back, alight] { @aboard == old @aboard }
+  claim every method except [set_out] { @journeys == old @journeys }
+  claim every method except [alight] { @carried_in == old @carried_in }
+  claim every method except [walk, end_walks] { @walkers == old @walkers }
+
+// What stays the same about a rider, from door to door.
+data Trip { id: Int, destination: Stop, set_out: Int }
+
+spec fn Rider.trip(self) -> Trip {
+  Trip { id: @id, destination: @destination, set_out: @set_out }
+}
+
+spec fn riders_on(riders: [Rider], trip: Trip) -> Int {
+  riders.count(rider => rider.trip() == trip)
+}
+
+spec fn travelers_on(crowd: Crowd, trip: Trip) -> Int {
+  crowd.queues.sum(riders => riders_on(riders, trip))
+    + crowd.aboard.sum(riders => riders_on(riders, trip))
+    + crowd.walkers.count(walker => walker.rider.trip() == trip)
+}
 
 spec fn is_in_turn(queue: [Rider]) -> Bool {
   every later in 0..queue.size {
@@ -79,13 +105,57 @@ spec fn others_unchanged(before: Crowd, after: Crowd, changed: Stop) -> Bool {
   every stop: Stop { stop == changed or after.queue(stop) == before.queue(stop) }
 }
 
+spec fn other_buses_unchanged(before: Crowd, after: Crowd, changed: BusId) -> Bool {
+  every bus: BusId { bus == changed or after.aboard[bus] == before.aboard[bus] }
+}
+
+spec fn others_stay_indoors(before: Crowd, after: Crowd, changed: Stop) -> Bool {
+  every stop: Stop {
+    stop == changed or after.indoors[Int(stop)] == before.indoors[Int(stop)]
+  }
+}
+
+// These riders are now at the back of the queue, in this order, and no bus there has left them yet.
+spec fn have_joined(before: [Rider], after: [Rider], riders: [Rider]) -> Bool {
+  after.starts_with(before)
+    and after.size == before.size + riders.size
+    and every k, rider in riders {
+      after[before.size + k].trip() == rider.trip() and not after[before.size + k].was_left_behind
+    }
+}
+
 fn join(edit queue: List<Rider>, edit next_turn: Int, riders: [Rider]) {
-  queue.append(List.filled_by(riders.size, k => Rider { ..riders[k], turn: next_turn + k }))
+  claim have_joined(old queue, queue, riders)
+  claim every trip: Trip {
+    riders_on(queue, trip) == riders_on(old queue, trip) + riders_on(riders, trip)
+  }
+
+  newcomers =
+    List.filled_by(riders.size, k => Rider { ..riders[k].moved_on(), turn: next_turn + k })
+  proof same_trips(newcomers, riders)
+  queue.extend(newcomers)
   next_turn += riders.size
 }
 
+proof fn same_trips(these: [Rider], those: [Rider]) {
+  require these.size == those.size
+    and every k in 0..these.size { these[k].trip() == those[k].trip() }
+  claim every trip: Trip { riders_on(these, trip) == riders_on(those, trip) }
+
+  if these.size > 0 { same_trips(these[..these.size - 1], those[..these.size - 1]) }
+}
+
 pub fn Crowd.set_out(edit self, from: Stop, destination: Stop, now: Int) {
+  spec newcomer = Rider { id: old @journeys, destination, set_out: now }
+  claim if (old @indoors)[Int(from)] == 0 {
+    identical(self, old self)
+  } else {
+    have_joined(old @queue(from), @queue(from), [newcomer]) and @journeys == old @journeys + 1
+  }
+
   claim only_joined(old self, self)
+  claim others_unchanged(old self, self, from)
+  claim others_stay_indoors(old self, self, from)
 
   if @indoors[Int(from)] == 0 { return }
   @indoors[Int(from)] -= 1
@@ -103,6 +173,7 @@ pub fn Crowd.board(edit self, stop: Stop, bus: BusId, destinations: Set<Stop>) -
   spec declining = before[..result].filter(rider => not destinations.has(rider.destination))
   claim result <= before.size
   claim @aboard[bus] == (old @aboard)[bus] + boarding
+  claim other_buses_unchanged(old self, self, bus)
 
   // Riders left by a full bus keep their place.
   claim @queue(stop) == declining + before[result..]
@@ -135,6 +206,7 @@ pub fn Crowd.board(edit self, stop: Stop, bus: BusId, destinations: Set<Stop>) -
 pub fn Crowd.step_back(edit self, stop: Stop, bus: BusId) {
   spec boarded = (old @aboard)[bus][(old @carried_in)[bus]..]
   claim @aboard[bus] + boarded == (old @aboard)[bus]
+  claim other_buses_unchanged(old self, self, bus)
   claim is_permutation(@queue(stop), old @queue(stop) + boarded)
   claim others_unchanged(old self, self, stop)
 
@@ -146,6 +218,15 @@ pub fn Crowd.step_back(edit self, stop: Stop, bus: BusId) {
 // Marks whoever is still waiting for any of these destinations.
 pub fn Crowd.mark_left_behind(edit self, stop: Stop, destinations: Set<Stop>) {
   claim @queue(stop).map(rider => rider.id) == (old @queue(stop)).map(rider => rider.id)
+  claim every place, rider in old @queue(stop) {
+    @queue(stop)[place]
+      == if destinations.has(rider.destination) {
+        Rider { ..rider, was_left_behind: true }
+      } else {
+        rider
+      }
+  }
+
   claim others_unchanged(old self, self, stop)
 
   @queues[Int(stop)] = @queue(stop).map(rider => Rider {
@@ -156,26 +237,33 @@ pub fn Crowd.mark_left_behind(edit self, stop: Stop, destinations: Set<Stop>) {
 
 // Everyone gets off, except those who are going to one of the destinations in `staying`.
 pub fn Crowd.alight(edit self, stop: Stop, bus: BusId, staying: Set<Stop>) {
-  claim only_joined(old self, self)
-
-  var kept = List<Rider>(), leaving = List<Rider>()
-  for seat, rider in @aboard[bus] {
-    invariant kept.size + leaving.size == seat
-
-    if staying.has(rider.destination) {
-      kept.push(rider.moved_on())
-    } else {
-      leaving.push(rider.moved_on())
-    }
+  spec before = (old @aboard)[bus]
+  spec getting_off = before.filter(rider => not staying.has(rider.destination))
+  claim @aboard[bus] == before
+    .filter(rider => staying.has(rider.destination))
+    .map(rider => Rider { ..rider, was_left_behind: false })
+  claim @carried_in[bus] == @aboard[bus].size
+  claim every other: BusId {
+    other == bus or @carried_in[other] == (old @carried_in)[other]
   }
 
+  claim other_buses_unchanged(old self, self, bus)
+  claim have_joined(old @queue(stop), @queue(stop), getting_off)
+  claim only_joined(old self, self)
+  claim others_unchanged(old self, self, stop)
+
+  kept = @aboard[bus].filter(rider => staying.has(rider.destination))
+  leaving = @aboard[bus].filter(rider => not staying.has(rider.destination))
   @carried_in[bus] = kept.size
-  @aboard[bus] = kept
+  @aboard[bus] = kept.map(rider => rider.moved_on())
   join(edit @queues[Int(stop)], edit @next_turn, leaving)
+  proof same_trips(@aboard[bus], kept)
 }
 
 // Those who have reached their destination go indoors, and are returned.
 pub fn Crowd.go_indoors(edit self, stop: Stop) -> List<Rider> {
+  claim result == (old @queue(stop)).filter(rider => rider.destination == stop)
+  claim others_stay_indoors(old self, self, stop)
   claim @queue(stop) == (old @queue(stop)).filter(rider => rider.destination != stop)
   claim others_unchanged(old self, self, stop)
 
@@ -196,6 +284,17 @@ pub fn Crowd.walk(
 ) {
   claim @queue(from) == (old @queue(from)).filter(rider => not destinations.has(rider.destination))
   claim others_unchanged(old self, self, from)
+  claim @walkers
+    == old @walkers
+      + (old @queue(from))
+        .filter(rider => destinations.has(rider.destination))
+        .map(rider => Walker {
+          rider: Rider { ..rider, was_left_behind: false },
+          from,
+          to,
+          started: now,
+          ends: now + seconds,
+        })
 
   leaving = @queue(from).filter(rider => destinations.has(rider.destination))
   @queues[Int(from)].retain(rider => not destinations.has(rider.destination))
@@ -206,14 +305,49 @@ pub fn Crowd.walk(
     started: now,
     ends: now + seconds,
   }))
+
+  prove every trip: Trip {
+    @walkers.count(walker => walker.rider.trip() == trip)
+      == (old @walkers).count(walker => walker.rider.trip() == trip) + riders_on(leaving, trip)
+  }
+
+  prove every trip: Trip {
+    riders_on(@queue(from), trip) + riders_on(leaving, trip) == riders_on(old @queue(from), trip)
+  }
 }
 
 // Walkers who have reached their next stop join its queue.
 pub fn Crowd.end_walks(edit self, now: Int) {
   claim only_joined(old self, self)
+  claim every it: Walker {
+    @walkers.count_of(it) == if it.ends <= now { 0 } else { (old @walkers).count_of(it) }
+  }
+
+  claim every stop: Stop {
+    every trip: Trip {
+      riders_on(@queue(stop), trip) == expected_at(old self, stop, trip, now)
+    }
+  }
 
   while @walkers.find_where(walker => walker.ends <= now) is some(index) {
+    invariant every trip: Trip { travelers_on(self, trip) == travelers_on(old self, trip) }
+    invariant every it: Walker {
+      it.ends <= now or @walkers.count_of(it) == (old @walkers).count_of(it)
+    }
+
+    invariant every stop: Stop {
+      every trip: Trip {
+        expected_at(self, stop, trip, now) == expected_at(old self, stop, trip, now)
+      }
+    }
+
     walker = @walkers.swap_remove(index)
     join(edit @queues[Int(walker.to)], edit @next_turn, [walker.rider])
   }
+}
+
+// How many on this trip are in a stop's queue, or have walked there by now.
+spec fn expected_at(crowd: Crowd, stop: Stop, trip: Trip, now: Int) -> Int {
+  riders_on(crowd.queue(stop), trip)
+    + crowd.walkers.count(it => it.ends <= now and it.to == stop and it.rider.trip() == trip)
 }

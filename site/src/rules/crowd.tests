@@ -75,3 +75,14 @@ test "riders who step back from two buses are each where they were, and those ca
   crowd.step_back(:market, 1)
   expect ids(crowd.queue(:market)) == [1, 2, 3, 4, 5, 6, 7] and crowd.aboard[1].is_empty()
 }
+
+test "those who get off join the back in their seats' order, and other buses are left alone" {
+  var crowd = queue_at_market(36)
+  for bus in [3, 4] { crowd.board(:market, bus, Set.of([Stop.pier, Stop.heath])) }
+  crowd.set_out(:lido, :mint, 5)
+  crowd.alight(:lido, 4, staying: Set.of([Stop.heath]))
+  expect crowd.queue(:lido).map(rider => (rider.id, rider.destination, rider.set_out))
+    == [(36, :mint, 5), (30, :pier, 0), (32, :pier, 0), (34, :pier, 0)]
+  expect ids(crowd.aboard[4]) == [31, 33, 35]
+    and ids(crowd.aboard[3]) == List.filled_by(30, id => id)
+}
