@@ -3,6 +3,8 @@
 import ./city { Stop, stop_count }
 import ./plan { fleet_size }
 
+part proofs/crowd
+
 pub const population = 17_200
 pub const seats = 30
 
@@ -47,6 +49,10 @@ pub type Crowd {
   claim every queue in @queues { is_in_turn(queue) }
   claim every queue in @queues { are_ahead_of(queue, @next_turn) }
   claim every riders in @aboard { are_ahead_of(riders, @next_turn) }
+  // No two people who could be in a queue have the same turn, so it settles their order.
+  claim every turn: Int {
+    holders(@queues, turn) + holders(@aboard, turn) <= if turn < @next_turn { 1 } else { 0 }
+  }
   // Between setting out and going indoors, nobody is lost, copied or sent somewhere else.
   claim every method except [set_out, go_indoors] {
     @indoors == old @indoors
@@ -82,6 +88,12 @@ spec fn is_in_turn(queue: [Rider]) -> Bool {
 
 spec fn are_ahead_of(riders: [Rider], turn: Int) -> Bool {
   every rider in riders { rider.turn < turn }
+}
+
+spec fn holding(riders: [Rider], turn: Int) -> Int { riders.count(rider => rider.turn == turn) }
+
+spec fn holders(groups: [List<Rider>], turn: Int) -> Int {
+  groups.sum(riders => holding(riders, turn))
 }
 
 spec fn headcount(groups: [List<Rider>]) -> Int { groups.sum(riders => riders.size) }
@@ -126,23 +138,25 @@ spec fn have_joined(before: [Rider], after: [Rider], riders: [Rider]) -> Bool {
 
 fn join(edit queue: List<Rider>, edit next_turn: Int, riders: [Rider]) {
   claim have_joined(old queue, queue, riders)
+  claim if is_in_turn(old queue) and are_ahead_of(old queue, old next_turn) {
+    is_in_turn(queue) and are_ahead_of(queue, next_turn)
+  }
+
   claim every trip: Trip {
     riders_on(queue, trip) == riders_on(old queue, trip) + riders_on(riders, trip)
+  }
+
+  claim every turn: Int {
+    holding(queue, turn)
+      == holding(old queue, turn) + if old next_turn <= turn < next_turn { 1 } else { 0 }
   }
 
   newcomers =
     List.filled_by(riders.size, k => Rider { ..riders[k].moved_on(), turn: next_turn + k })
   proof same_trips(newcomers, riders)
+  proof numbered_from(newcomers, next_turn)
   queue.extend(newcomers)
   next_turn += riders.size
-}
-
-proof fn same_trips(these: [Rider], those: [Rider]) {
-  require these.size == those.size
-    and every k in 0..these.size { these[k].trip() == those[k].trip() }
-  claim every trip: Trip { riders_on(these, trip) == riders_on(those, trip) }
-
-  if these.size > 0 { same_trips(these[..these.size - 1], those[..these.size - 1]) }
 }
 
 pub fn Crowd.set_out(edit self, from: Stop, destination: Stop, now: Int) {
