@@ -2,6 +2,7 @@ import ./crowd { Rider }
 import ./inherited
 import ./plan { Plan }
 import ./samples { Edit }
+import ./watching { Watch, ids }
 
 fn town_at(plan: Plan, hour: Int) -> Town {
   var town = Town(Guide(plan), 1)
@@ -9,72 +10,47 @@ fn town_at(plan: Plan, hour: Int) -> Town {
   town
 }
 
-fn ids(riders: [Rider]) -> List<Int> { riders.map(rider => rider.id) }
-
-// Takes one step, and checks it against the rules from the riders' side.
-fn step_and_check(edit town: Town) {
-  before = copy town
-  town.step()
-  for stop in Stop.all {
-    waiting = ids(town.crowd.queue(stop))
-    expect waiting.starts_with(ids(before.crowd.queue(stop)).filter(id => waiting.has(id)))
-  }
-
-  for id in 0..fleet_size {
-    check_who_boarded(before, town, id)
-    check_nobody_lets_it_wait(town, id)
-    if town.buses[id].is_standing and not before.buses[id].is_standing {
-      check_call(before, town, id)
-    }
-  }
-}
-
-// Nobody boards a line that isn't in their set.
-fn check_who_boarded(before: Town, after: Town, id: BusId) {
-  (seated, stop) = (ids(before.crowd.aboard[id]), before.buses[id].to)
-  for rider in after.crowd.aboard[id].filter(it => not seated.has(it.id)) {
-    expect after.guide.advice(stop, rider.destination).boards(after.buses[id].service)
-  }
-}
-
-// A bus that has just pulled in keeps those who do best to stay.
-fn check_call(before: Town, after: Town, id: BusId) {
-  (service, stop) = (after.buses[id].service, after.buses[id].to)
-  if before.buses[id].is_in_service and before.buses[id].service == service {
-    staying = before.crowd.aboard[id].filter(
-      rider => after.guide.advice(stop, rider.destination).stays_on(service)
-    )
-    expect ids(after.crowd.aboard[id]).starts_with(ids(staying))
-  }
-}
-
-// Nobody is still waiting beside a bus of their set that has room.
-fn check_nobody_lets_it_wait(town: Town, id: BusId) {
-  standing = town.buses[id]
-  if not standing.is_standing or town.crowd.aboard[id].size == crowd.seats { return }
-  for rider in town.crowd.queue(standing.to) {
-    expect not town.guide.advice(standing.to, rider.destination).boards(standing.service)
-  }
-}
-
 test "riders keep their order, board only their own lines, and take the first with room" {
-  var town = town_at(inherited.plan(), 17)
-  for _ in 0..600 { step_and_check(edit town) }
-  expect town.crowd.queues.any(queue => queue.any(rider => rider.was_left_behind))
+  var watch = Watch(town_at(inherited.plan(), 17))
+  watch.run(600)
+  expect watch.town.crowd.queues.any(queue => queue.any(rider => rider.was_left_behind))
 }
 
-test "the buses follow the plan, whatever the planner does meanwhile" (changes: List<Edit>) {
+// After each change, a few steps go by, or none, as when the clock is paused.
+test "the buses follow the plan, whatever the planner does meanwhile" (changes: List<(Edit, u8)>) {
   var plan = inherited.plan(), town = Town(Guide(plan), 2)
   town.run_until(town.now + 600)
-  for change in changes[..min(changes.size, 6)] {
+  var watch = Watch(town)
+  for (change, steps) in changes[..min(changes.size, 6)] {
     samples.apply(edit plan, change)
-    town.adopt(Guide(plan))
-    expect Color.all.all(color => bus.count_on(town.buses, color) == plan.buses(color))
-    for _ in 0..20 { step_and_check(edit town) }
+    watch.adopt(plan)
+    watch.run(Int(steps) % 41)
   }
 
+  watch.run(20)
+  town = watch.town
   town.run_until(town.now + day.hour)
   expect town.buses.all(it => it.is_in_service)
+}
+
+// Any line is closed, turned round, cut short or run down, while the queues are at their longest.
+test "riders keep their places through changes of plan in the rush hour" {
+  var plan = inherited.plan(), watch = Watch(town_at(plan, 18))
+  for color in plan.colors() {
+    calls = copy plan.lines[color].calls
+    other = plan.colors().first_where(it => it != color) else panic("there are seven lines")
+    for change in [
+      Edit.move(color, other, 4),
+      :draw(color, calls.reversed()),
+      :draw(color, calls[2..]),
+      :close(color),
+    ] {
+      watch.adopt(samples.edited([change]))
+      watch.run(4)
+      watch.adopt(plan)
+      watch.run(40)
+    }
+  }
 }
 
 test "two lines with the same calls share riders by their buses" {

@@ -1,0 +1,247 @@
+// Watches a town from the pavement, and checks each step and each change of plan against the rules.
+// It keeps its own record of when each rider joined a queue, and never reads their turns.
+import ./bus { Bus }
+import ./city { Stop }
+import ./crowd { Crowd, Rider }
+import ./guide { Advice, Guide }
+import ./plan { Color, Plan }
+import ./services { Service }
+import ./streets
+import ./town { Town, step_seconds }
+
+// A rider's stay at a stop, which lasts until they walk off or their bus leaves. `since` is none if
+// it began before the watch did.
+data Visit { stop: Stop, since: Int?, was_left_behind: Bool }
+
+// `crowd` and `buses` are as they were at the last look. `departures` has the last time that each
+// service set out from its first call, since its line was last changed.
+pub type Watch {
+  pub readonly town: Town,
+  crowd: Crowd,
+  buses: List<Bus>,
+  visits: Map<Int, Visit>,
+  departures: Map<Service, Int> = Map(),
+  changed_at: Map<Color, Int> = Map(),
+}
+
+pub fn ids(riders: [Rider]) -> List<Int> { riders.map(rider => rider.id) }
+
+pub fn Watch.new(take town: Town) -> Watch {
+  var visits = Map<Int, Visit>()
+  for stop in Stop.all {
+    for rider in riders_at(town, stop) {
+      visits[rider.id] = Visit { stop, since: none, was_left_behind: rider.was_left_behind }
+    }
+  }
+
+  Watch { crowd: town.crowd, buses: town.buses, visits, town }
+}
+
+fn riders_at(town: Town, stop: Stop) -> List<Rider> {
+  var riders: List<Rider> = town.crowd.queue(stop)
+  for id, it in town.buses {
+    if it.is_standing and it.to == stop { riders.extend(town.crowd.aboard[id]) }
+  }
+
+  riders
+}
+
+pub fn Watch.run(edit self, steps: Int) {
+  for _ in 0..steps {
+    @town.run_until(@town.now + step_seconds)
+    for stop in Stop.all {
+      waiting = ids(@town.crowd.queue(stop))
+      expect waiting.starts_with(ids(@crowd.queue(stop)).filter(id => waiting.has(id)))
+    }
+
+    var gone = List<Int>()
+    for id, before in @buses {
+      after = @town.buses[id]
+      if after.is_standing and not before.is_standing { @check_call(id) }
+      if before.is_standing and not after.is_standing { gone.push(id) }
+      if not before.is_in_service { @check_empty_run(id) }
+      expect streets.neighbors(after.from).has(after.to)
+      expect after.to == before.to or after.from == before.to
+    }
+
+    for id in gone { @check_departure(id) }
+    @look(gone)
+  }
+}
+
+// ## Buses
+
+// A bus pulls in at the call that it was making for, and keeps those who do best to stay.
+fn Watch.check_call(self, id: Int) {
+  (before, after) = (@buses[id], @town.buses[id])
+  calls = after.service.calls(@town.guide.plan)
+  has_turned = before.service != after.service
+  expect after.is_in_service and after.to == before.target and calls.has(after.to)
+  expect after.service.color == before.service.color
+  expect has_turned == (before.service.calls(@town.guide.plan).last() == after.to)
+
+  rest = if has_turned { 60 + 90 } else { 60 }
+  expect if after.to == calls[0] {
+    after.until >= @town.now + rest
+  } else {
+    after.until == @town.now + rest
+  }
+
+  expect ids(@town.crowd.aboard[id]).starts_with(ids(@seated(id)))
+}
+
+// Those who should have stayed aboard since the last look. Anyone else on the bus has boarded it,
+// even if they got off it a moment before.
+fn Watch.seated(self, id: Int) -> List<Rider> {
+  before = @buses[id]
+  if before.is_standing or not @town.buses[id].is_standing { return @crowd.aboard[id] }
+  @crowd.aboard[id].filter(
+    rider => before.is_in_service and @advice(id, rider).stays_on(before.service)
+  )
+}
+
+// A bus leaves for its next call, and at the start of a run leaves a gap behind the one before.
+fn Watch.check_departure(edit self, id: Int) {
+  (stop, service) = (@buses[id].to, @buses[id].service)
+  calls = service.calls(@town.guide.plan)
+  expect streets.along(calls).has(streets.Street { from: stop, to: @town.buses[id].target })
+  if stop != calls[0] or @buses[id].started <= (@changed_at.get(service.color) else 0) { return }
+
+  gap = services.headway_seconds(@town.guide.plan.lines[service.color]) * 4 / 5
+  if @departures.get(service) is some(last) { expect @town.now - last > gap - step_seconds }
+  @departures[service] = @town.now
+}
+
+// A bus that's been moved picks nobody up, and is empty from the first stop that it passes.
+fn Watch.check_empty_run(self, id: Int) {
+  if @town.buses[id].is_in_service { return }
+  has_passed_a_stop = @town.buses[id].from == @buses[id].to
+  expect @town.crowd.aboard[id] == if has_passed_a_stop { [] } else { @crowd.aboard[id] }
+}
+
+// ## A new plan
+
+pub fn Watch.adopt(edit self, plan: Plan) {
+  earlier = copy @town.guide.plan
+  @town.adopt(Guide(plan))
+  for color in Color.all {
+    expect bus.count_on(@town.buses, color) == plan.buses(color)
+    @check_who_left(color, count: max(earlier.buses(color) - plan.buses(color), 0))
+    if earlier.lines.get(color) != plan.lines.get(color) {
+      @departures.retain((service, _) => service.color != color)
+      @changed_at[color] = @town.now
+    }
+  }
+
+  for id, before in @buses {
+    (after, color) = (@town.buses[id], before.service.color)
+    if after.service.color != color {
+      expect not after.is_in_service and not after.is_standing
+    } else if earlier.lines[color].calls == plan.lines[color].calls {
+      expect after == before and @town.crowd.aboard[id].starts_with(@crowd.aboard[id])
+    }
+  }
+
+  @look(gone: [])
+}
+
+// No more buses leave a line than have to, and none has more riders than one that stays.
+fn Watch.check_who_left(self, color: Color, count: Int) {
+  var left = List<Int>(), stayed = List<Int>()
+  for id, before in @buses {
+    if before.service.color != color { continue }
+    edit loads = if @town.buses[id].service.color == color { stayed } else { left }
+    loads.push(@crowd.aboard[id].size)
+  }
+
+  expect left.size == count and left.all(load => stayed.all(other => load <= other))
+}
+
+// ## Riders
+
+// The advice for a rider at the stop that this bus was at, or was coming to.
+fn Watch.advice(self, id: Int, rider: Rider) -> read Advice {
+  @town.guide.advice(@buses[id].to, rider.destination)
+}
+
+fn Watch.wants(self, id: Int, rider: Rider) -> Bool {
+  @advice(id, rider).boards(@town.buses[id].service)
+}
+
+// `gone` are the buses that have pulled out since the last look.
+fn Watch.look(edit self, gone: [Int]) {
+  var visits = Map<Int, Visit>()
+  for stop in Stop.all {
+    for rider in @town.crowd.queue(stop) { visits[rider.id] = @visit(stop, rider, gone) }
+    times = @town.crowd.queue(stop).filter_map(rider => visits[rider.id].since)
+    expect times == times.sorted()
+    @check_queue(stop, gone)
+  }
+
+  for id, riders in @town.crowd.aboard {
+    (stop, seated) = (@town.buses[id].to, ids(@seated(id)))
+    for rider in riders {
+      is_new = not seated.has(rider.id)
+      if is_new { @check_boarding(id, rider) }
+      if stop == @buses[id].to and (is_new or @visits.get(rider.id)?.stop == stop) {
+        visits[rider.id] = @visit(stop, rider, gone)
+      }
+    }
+  }
+
+  (@crowd, @buses, @visits) = (@town.crowd, @town.buses, visits)
+}
+
+// A rider gains the mark only as a full bus of theirs leaves, and keeps it while they're at the
+// stop.
+fn Watch.visit(self, stop: Stop, rider: Rider, gone: [Int]) -> Visit {
+  var visit = Visit { stop, since: @town.now, was_left_behind: false }
+  if @visits.get(rider.id) is some(known) and known.stop == stop { visit = known }
+  if rider.was_left_behind != visit.was_left_behind {
+    expect rider.was_left_behind
+      and gone.any(
+        id => @buses[id].to == stop and @wants(id, rider) and @town.crowd.aboard[id].size == 30
+      )
+  }
+
+  Visit { ..visit, was_left_behind: rider.was_left_behind }
+}
+
+// Nobody waits who has arrived, would rather walk, or has a bus of their set beside them with room.
+fn Watch.check_queue(self, stop: Stop, gone: [Int]) {
+  queue = @town.crowd.queue(stop)
+  expect queue.all(
+    rider => rider.destination != stop
+      and @town.guide.advice(stop, rider.destination).walk_to is none
+  )
+  for id, it in @town.buses {
+    if it.is_standing and it.to == stop and @town.crowd.aboard[id].size < 30 {
+      expect not queue.any(rider => @wants(id, rider))
+    }
+  }
+
+  for id in gone.filter(id => @buses[id].to == stop) {
+    passed = queue.filter(rider => @wants(id, rider) and @visits.get(rider.id)?.stop == stop)
+    expect passed.all(rider => rider.was_left_behind)
+  }
+}
+
+// A rider boards only a line in their set, after everyone ahead of them who wants it, and only if
+// every bus of their set that came earlier is full.
+fn Watch.check_boarding(self, id: Int, rider: Rider) {
+  stop = @buses[id].to
+  expect @wants(id, rider)
+
+  (queue, still_waiting) = (@crowd.queue(stop), ids(@town.crowd.queue(stop)))
+  if @visits.get(rider.id)?.stop != stop or ids(queue).has(rider.id) {
+    ahead = queue[..ids(queue).find(rider.id) else queue.size]
+    expect not ahead.any(other => still_waiting.has(other.id) and @wants(id, other))
+  }
+
+  came = if @buses[id].is_standing { @buses[id].started } else { @town.now }
+  for other, it in @town.buses {
+    if it.is_standing and it.to == stop and it.started < came and @wants(other, rider) {
+      expect @town.crowd.aboard[other].size == 30
+    }
+  }
+}
