@@ -49,6 +49,8 @@ pub fn Advice.stays_on(self, service: Service) -> Bool {
 }
 
 pub type Guide { pub readonly plan: Plan, by_destination: List<List<Advice>> }
+  claim @by_destination.size == stop_count
+  claim every advice in @by_destination { advice.size == stop_count }
 
 pub fn Guide.new(plan: Plan) -> Guide {
   runs = services.all(plan).map(service => Run {
@@ -61,6 +63,8 @@ pub fn Guide.new(plan: Plan) -> Guide {
 }
 
 pub fn Guide.advice(self, at: Stop, destination: Stop) -> read Advice {
+  claim never panics
+
   @by_destination[Int(destination)][Int(at)]
 }
 
@@ -77,6 +81,8 @@ data Run { service: Service, calls: List<Stop>, frequency: choice.Frequency }
 
 // It starts from the times on foot, which a bus can only improve, so the loop ends.
 fn advice_toward(destination: Stop, runs: [Run]) -> List<Advice> {
+  claim result.size == stop_count
+
   var remaining = Stop.all.map(stop => streets.walking_seconds(stop, destination))
   loop {
     offers = offers_at_each_stop(runs, remaining)

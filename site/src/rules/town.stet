@@ -2,7 +2,7 @@
 import random { Rng }
 import ./bus { Bus }
 import ./city { Stop }
-import ./crowd { BusId, Crowd }
+import ./crowd { BusId, Crowd, Rider, seats }
 import ./day
 import ./guide { Advice, Guide }
 import ./plan { Color, fleet_size }
@@ -50,6 +50,8 @@ pub fn Town.new(take guide: Guide, seed: Int) -> Town {
 }
 
 pub fn Town.run_until(edit self, time: Int) {
+  claim never uses Crowd.board except [Town.take_on]
+
   while @now + step_seconds <= time { @step() }
 }
 
@@ -106,8 +108,97 @@ fn Town.sort_out(edit self, stop: Stop) {
     @crowd.walk(stop, next, walking, @now, streets.walking_seconds(stop, next))
   }
 
-  standing = bus_ids.filter(id => @buses[id].is_standing and @buses[id].to == stop)
-  for id in standing.sorted_by(id => @buses[id].started) { @crowd.board(stop, id, @served_by(id)) }
+  @fill_standing_buses(stop)
+}
+
+fn Town.fill_standing_buses(edit self, stop: Stop) {
+  claim identical(self, Town { ..old self, crowd: @crowd })
+  claim every id: BusId {
+    if @stands_at(id, stop) {
+      @leaves_nobody(id)
+    } else {
+      @crowd.aboard[id] == (old @crowd).aboard[id]
+    }
+  }
+
+  // Whichever comes first: a rider passes over an earlier bus of their set only if it's full.
+  claim every id: BusId { @took_its_share(id, old @crowd, stop) }
+
+  standing = bus_ids
+    .filter(id => @buses[id].is_standing and @buses[id].to == stop)
+    .sorted_by(id => @buses[id].started)
+  for done, id in standing {
+    invariant identical(self, Town { ..old self, crowd: @crowd })
+    invariant every other in standing[..done] { @leaves_nobody(other) }
+    invariant every other: BusId {
+      standing[..done].has(other) or @crowd.aboard[other] == (old @crowd).aboard[other]
+    }
+
+    invariant every other: BusId { @took_its_share(other, old @crowd, stop) }
+
+    prove every other: BusId {
+      if @stands_at(other, stop) and @buses[other].started < @buses[id].started {
+        standing[..done].has(other) and @leaves_nobody(other)
+      }
+    }
+
+    spec before = self
+    @take_on(id)
+    prove every other: BusId {
+      if before.is_full(other) { @is_full(other) }
+    }
+
+    prove @took_its_share(id, old @crowd, stop)
+  }
+
+  prove every id: BusId { @stands_at(id, stop) == standing.has(id) }
+}
+
+spec fn Town.stands_at(self, id: BusId, stop: Stop) -> Bool {
+  @buses[id].is_standing and @buses[id].to == stop
+}
+
+// Whether this bus is in a rider's set, at the stop where it is.
+spec fn Town.suits(self, id: BusId, rider: Rider) -> Bool {
+  @guide.advice(@buses[id].to, rider.destination).boards(@buses[id].service)
+}
+
+spec fn Town.is_full(self, id: BusId) -> Bool { @crowd.aboard[id].size == seats }
+
+spec fn Town.leaves_nobody(self, id: BusId) -> Bool {
+  @is_full(id) or every rider in @crowd.queue(@buses[id].to) { not @suits(id, rider) }
+}
+
+spec fn Town.took_its_share(self, id: BusId, before: Crowd, stop: Stop) -> Bool {
+  every rider in @crowd.aboard[id] {
+    before.aboard[id].has(rider)
+      or (@suits(id, rider) and every other: BusId {
+        if @stands_at(other, stop)
+            and @buses[other].started < @buses[id].started
+            and @suits(other, rider) {
+          @is_full(other)
+        }
+      })
+  }
+}
+
+// This is the only way onto a bus.
+fn Town.take_on(edit self, id: BusId) {
+  spec stop = (old @buses)[id].to
+  claim identical(self, Town { ..old self, crowd: @crowd })
+  claim @crowd.aboard[id].starts_with((old @crowd).aboard[id])
+  claim every rider in @crowd.aboard[id] {
+    (old @crowd).aboard[id].has(rider)
+      or (@suits(id, rider) and (old @crowd).queue(stop).has(rider))
+  }
+
+  claim @leaves_nobody(id)
+  claim every rider in @crowd.queue(stop) { (old @crowd).queue(stop).has(rider) }
+  claim every other: BusId {
+    other == id or @crowd.aboard[other] == (old @crowd).aboard[other]
+  }
+
+  @crowd.board(@buses[id].to, id, @served_by(id))
 }
 
 // The destinations for which the advice at this stop passes a test.
@@ -139,7 +230,7 @@ fn Town.pull_in(edit self, id: BusId) {
   }
 
   @buses[id].stand(@now, departure)
-  @crowd.board(stop, id, @served_by(id))
+  @take_on(id)
 }
 
 // Buses that have caught each other up are spread out again at the start of a run.
@@ -166,6 +257,10 @@ fn Town.let_off(edit self, id: BusId, staying: Set<Stop>) {
 
 // The destinations whose set of lines, at the stop where this bus stands, has its service.
 fn Town.served_by(self, id: BusId) -> Set<Stop> {
+  claim every destination: Stop {
+    result.has(destination) == @guide.advice(@buses[id].to, destination).boards(@buses[id].service)
+  }
+
   @destinations(@buses[id].to, advice => advice.boards(@buses[id].service))
 }
 
@@ -174,6 +269,8 @@ fn Town.served_by(self, id: BusId) -> Set<Stop> {
 // Riders learn of a new plan at once. The buses that change lines are the emptiest ones, and they
 // have to drive there.
 pub fn Town.adopt(edit self, take guide: Guide) {
+  claim never uses Crowd.board except [Town.take_on]
+
   before = replace(edit @guide, guide)
   were_standing = bus_ids.filter(id => @buses[id].is_standing)
   for color in @guide.plan.colors() {
