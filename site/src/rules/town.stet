@@ -98,6 +98,15 @@ fn Town.end_walks(edit self) {
 // Sends on whoever in this queue has no reason to wait. They may have arrived, or would rather
 // walk, or a bus of theirs may be standing here, in which case they take the one that came first.
 fn Town.sort_out(edit self, stop: Stop) {
+  claim identical(self, Town { ..old self, crowd: @crowd, today: @today })
+  claim every id: BusId {
+    if @stands_at(id, stop) {
+      @leaves_nobody(id)
+    } else {
+      @crowd.aboard[id] == (old @crowd).aboard[id]
+    }
+  }
+
   for rider in @crowd.go_indoors(stop) {
     @today.arrivals += 1
     @today.journey_seconds += @now - rider.set_out
@@ -163,6 +172,11 @@ spec fn Town.suits(self, id: BusId, rider: Rider) -> Bool {
   @guide.advice(@buses[id].to, rider.destination).boards(@buses[id].service)
 }
 
+// Whether a rider who's on this bus does best to stay on it, at the stop where it is.
+spec fn Town.keeps(self, id: BusId, rider: Rider) -> Bool {
+  @guide.advice(@buses[id].to, rider.destination).stays_on(@buses[id].service)
+}
+
 spec fn Town.is_full(self, id: BusId) -> Bool { @crowd.aboard[id].size == seats }
 
 spec fn Town.leaves_nobody(self, id: BusId) -> Bool {
@@ -209,11 +223,32 @@ fn Town.destinations(self, stop: Stop, passes: fn(Advice) -> Bool) -> Set<Stop> 
 // ## Buses
 
 fn Town.reach_stop(edit self, id: BusId) {
+  proved require not @buses[id].is_standing
+
+  // A bus that's been moved lets everyone off at the next stop, and drives on empty.
+  claim @buses[id].is_in_service or @crowd.aboard[id].is_empty()
+
   if not @buses[id].is_in_service { @let_off(id, staying: Set()) }
   if @buses[id].to == @buses[id].target { @pull_in(id) } else { @drive_on(id) }
 }
 
 fn Town.pull_in(edit self, id: BusId) {
+  proved require not @buses[id].is_standing
+
+  spec before = old self
+  claim @buses[id].is_in_service and @stands_at(id, before.buses[id].to) and @leaves_nobody(id)
+
+  // Those who do best to stay aboard do, unless the line ends here, and nobody else is carried on.
+  claim if before.buses[id].call_after(@guide.plan) is not none {
+    every rider in before.crowd.aboard[id] {
+      if before.keeps(id, rider) {
+        @crowd.aboard[id].has(Rider { ..rider, was_left_behind: false })
+      }
+    }
+  }
+
+  claim every rider in @crowd.aboard[id] { @keeps(id, rider) }
+
   @buses[id].is_in_service = true
   var departure = @now + services.dwell_seconds
   (service, stop) = (@buses[id].service, @buses[id].to)
@@ -222,8 +257,15 @@ fn Town.pull_in(edit self, id: BusId) {
     @buses[id].service = service.reversed()
     departure += services.layover_seconds
   } else {
-    @let_off(id, staying: @destinations(stop, advice => advice.stays_on(service)))
+    @let_off(id, staying: @kept_by(id))
+    prove every rider in before.crowd.aboard[id] {
+      if before.keeps(id, rider) {
+        @crowd.aboard[id].has(Rider { ..rider, was_left_behind: false })
+      }
+    }
   }
+
+  prove every rider in @crowd.aboard[id] { @keeps(id, rider) }
 
   if @buses[id].service.calls(@guide.plan)[0] == stop {
     departure = @book_departure(@buses[id].service, departure)
@@ -235,6 +277,14 @@ fn Town.pull_in(edit self, id: BusId) {
 
 // Buses that have caught each other up are spread out again at the start of a run.
 fn Town.book_departure(edit self, service: Service, earliest: Int) -> Int {
+  claim result >= earliest and @last_departures.get(service) == result
+
+  // A bus leaves most of a headway behind the one before, and is held no longer than that takes.
+  claim if (old @last_departures).get(service) is some(last) {
+    least = services.headway_seconds(@guide.plan.lines[service.color]) * 4 / 5
+    result - last >= least and (result == earliest or result - last == least)
+  }
+
   gap = services.headway_seconds(@guide.plan.lines[service.color]) * 4 / 5
   departure = max(earliest, (@last_departures.get(service) else 0) + gap)
   @last_departures[service] = departure
@@ -251,6 +301,14 @@ fn Town.pull_out(edit self, id: BusId) {
 fn Town.drive_on(edit self, id: BusId) { @buses[id].drive_on(@now, traffic: @rng.between(85, 115)) }
 
 fn Town.let_off(edit self, id: BusId, staying: Set<Stop>) {
+  claim identical(self, Town { ..old self, crowd: @crowd, today: @today })
+  claim if not @buses[id].is_standing {
+    @crowd.aboard[id]
+      == (old @crowd).aboard[id]
+        .filter(rider => staying.has(rider.destination))
+        .map(rider => Rider { ..rider, was_left_behind: false })
+  }
+
   @crowd.alight(@buses[id].to, id, staying)
   @sort_out(@buses[id].to)
 }
@@ -262,6 +320,16 @@ fn Town.served_by(self, id: BusId) -> Set<Stop> {
   }
 
   @destinations(@buses[id].to, advice => advice.boards(@buses[id].service))
+}
+
+// The destinations for which it's best to stay on this bus, at the stop that it has reached.
+fn Town.kept_by(self, id: BusId) -> Set<Stop> {
+  claim every destination: Stop {
+    result.has(destination)
+      == @guide.advice(@buses[id].to, destination).stays_on(@buses[id].service)
+  }
+
+  @destinations(@buses[id].to, advice => advice.stays_on(@buses[id].service))
 }
 
 // ## A new plan
