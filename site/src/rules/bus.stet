@@ -22,6 +22,8 @@ pub data Bus {
 
 // A bus that's about to pull in at the start of its service.
 pub fn Bus.new(service: Service, plan: Plan, now: Int) -> Bus {
+  claim result.service == service
+
   calls = service.calls(plan)
   from = streets.next_stop(calls[0], calls[1])
   Bus {
@@ -76,5 +78,7 @@ pub fn Bus.look_again(edit self, now: Int) {
 }
 
 pub fn count_on(buses: [Bus], color: Color) -> Int {
+  claim result == buses.filter(bus => bus.service.color == color).size
+
   buses.count(bus => bus.service.color == color)
 }

@@ -39,6 +39,9 @@ pub fn Plan.of(take lines: Map<Color, Line>) -> Plan? {
 // The lines' colors, always in the order of the rainbow.
 pub fn Plan.colors(self) -> List<Color> {
   claim every color: Color { result.has(color) == @lines.has(color) }
+  claim every later in 0..result.size {
+    every earlier in 0..later { Int(result[earlier]) < Int(result[later]) }
+  }
 
   Color.all.filter(color => @lines.has(color))
 }

@@ -5,9 +5,11 @@ import ./city { Stop }
 import ./crowd { BusId, Crowd, Rider, seats }
 import ./day
 import ./guide { Advice, Guide }
-import ./plan { Color, fleet_size }
+import ./plan { Color, Line, Plan, fleet_size }
 import ./services { Service }
 import ./streets
+
+part proofs/town
 
 pub const step_seconds = 3
 
@@ -36,17 +38,32 @@ pub type Town {
   trips_due: Int = 0,
   rng: Rng,
 } where buses.size == fleet_size
+  // The buses on the map are divided among the lines just as the plan says.
+  claim every color: Color { bus.count_on(@buses, color) == @guide.plan.buses(color) }
 
 // It begins at four in the afternoon, with every bus at one end of its line or the other.
 pub fn Town.new(take guide: Guide, seed: Int) -> Town {
   now = 16 * day.hour
-  buses = guide.plan.colors().flat_map(
-    color => List.filled_by(
-      guide.plan.buses(color),
-      k => Bus(Service { color, is_outbound: k % 2 == 0 }, guide.plan, now),
-    )
-  )
+  var buses = List<Bus>()
+  colors = guide.plan.colors()
+  for done, color in colors {
+    invariant every it: Color {
+      bus.count_on(buses, it) == if colors[..done].has(it) { guide.plan.buses(it) } else { 0 }
+    }
+
+    prove not colors[..done].has(color)
+    buses.append(buses_for(color, guide.plan, now))
+  }
+
   Town { now, guide, buses, rng: random.new(seed) }
+}
+
+fn buses_for(color: Color, plan: Plan, now: Int) -> List<Bus> {
+  claim every it: Color {
+    bus.count_on(result, it) == if it == color { plan.buses(color) } else { 0 }
+  }
+
+  List.filled_by(plan.buses(color), k => Bus(Service { color, is_outbound: k % 2 == 0 }, plan, now))
 }
 
 pub fn Town.run_until(edit self, time: Int) {
@@ -341,14 +358,20 @@ pub fn Town.adopt(edit self, take guide: Guide) {
 
   before = replace(edit @guide, guide)
   were_standing = bus_ids.filter(id => @buses[id].is_standing)
-  for color in @guide.plan.colors() {
-    while bus.count_on(@buses, color) < @guide.plan.buses(color) {
-      id = @emptiest_spare_bus()
-      @buses[id].join(Service { color, is_outbound: id % 2 == 0 }, @guide.plan, @now)
+  colors = @guide.plan.colors()
+  for done, color in colors {
+    invariant @buses.size == fleet_size
+    invariant every staffed in colors[..done] {
+      bus.count_on(@buses, staffed) >= @guide.plan.buses(staffed)
     }
 
-    if before.plan.lines.get(color)?.calls != @guide.plan.lines[color].calls { @reroute(color) }
+    staff(edit @buses, color, @guide.plan, @crowd, @now)
+    if before.plan.lines.get(color)?.calls != @guide.plan.lines[color].calls {
+      reroute(edit @buses, color, @guide.plan, @now)
+    }
   }
+
+  proof none_is_spare(@buses, @guide.plan)
 
   // A line that has changed is spaced out afresh, since buses that have left it may have had turns.
   @last_departures.retain(
@@ -364,20 +387,52 @@ pub fn Town.adopt(edit self, take guide: Guide) {
   for stop in Stop.all { @sort_out(stop) }
 }
 
-fn Town.emptiest_spare_bus(self) -> BusId {
-  overstaffed = Color.all.filter(color => bus.count_on(@buses, color) > @guide.plan.buses(color))
-  spare = bus_ids.filter(id => overstaffed.has(@buses[id].service.color))
-  spare.min_by(id => @crowd.aboard[id].size)
-    else panic("if one line is short, another has too many")
+// Brings a line up to its share, from the lines that have more than theirs.
+fn staff(edit buses: List<Bus>, color: Color, plan: Plan, crowd: Crowd, now: Int) {
+  require buses.size == fleet_size
+  claim buses.size == fleet_size
+  claim bus.count_on(buses, color) >= plan.buses(color)
+  claim every other: Color {
+    bus.count_on(buses, other) >= min(bus.count_on(old buses, other), plan.buses(other))
+  }
+
+  while bus.count_on(buses, color) < plan.buses(color) {
+    invariant buses.size == fleet_size
+    invariant every other: Color {
+      bus.count_on(buses, other) >= min(bus.count_on(old buses, other), plan.buses(other))
+    }
+
+    id = emptiest_spare_bus(buses, plan, crowd)
+    buses[id].join(Service { color, is_outbound: id % 2 == 0 }, plan, now)
+  }
 }
 
-fn Town.reroute(edit self, color: Color) {
-  for edit moved in @buses {
+spec fn is_spare(it: Bus, buses: [Bus], plan: Plan) -> Bool {
+  bus.count_on(buses, it.service.color) > plan.buses(it.service.color)
+}
+
+fn emptiest_spare_bus(buses: [Bus], plan: Plan, crowd: Crowd) -> BusId {
+  require buses.size == fleet_size
+  claim is_spare(buses[result], buses, plan)
+  claim every id: BusId {
+    if is_spare(buses[id], buses, plan) { crowd.aboard[result].size <= crowd.aboard[id].size }
+  }
+
+  overstaffed = Color.all.filter(color => bus.count_on(buses, color) > plan.buses(color))
+  spare = bus_ids.filter(id => overstaffed.has(buses[id].service.color))
+  spare.min_by(id => crowd.aboard[id].size) else panic("if one line is short, another has too many")
+}
+
+fn reroute(edit buses: List<Bus>, color: Color, plan: Plan, now: Int) {
+  claim buses.size == (old buses).size
+  claim every other: Color { bus.count_on(buses, other) == bus.count_on(old buses, other) }
+
+  for edit moved in buses {
     if moved.service.color != color { continue }
-    if @guide.plan.lines[color].calls.has(moved.target) {
-      moved.look_again(@now)
+    if plan.lines[color].calls.has(moved.target) {
+      moved.look_again(now)
     } else {
-      moved.join(moved.service, @guide.plan, @now)
+      moved.join(moved.service, plan, now)
     }
   }
 }
