@@ -93,6 +93,15 @@ test "by dawn, everyone who set out in the evening has got there" {
   expect town.today.arrivals + travelers.size == 3 * 2600 + 4 * 1500 + 7 * 250
 }
 
+test "a reading counts the queues as they are at its time" {
+  town = town_at(inherited.plan(), 18)
+  waiting = town.crowd.queues.flat_map(it => it)
+  left_behind = waiting.count(rider => rider.was_left_behind)
+  expect town.today.readings.size == 24
+  expect town.today.readings.last()
+    == Reading { time: 18 * day.hour, waiting: waiting.size, left_behind }
+}
+
 test "the tally starts afresh each morning" {
   town = town_at(inherited.plan(), 24 + 7)
   expect town.today.arrivals < 30 and (town.yesterday?.arrivals else 0) > 15_000

@@ -1,5 +1,6 @@
 // Watches a town from the pavement, and checks each step and each change of plan against the rules.
-// It keeps its own record of when each rider joined a queue, and never reads their turns.
+// It keeps its own record of when each rider joined a queue, and never reads their turns. It
+// can't watch through daybreak, when the tally starts afresh.
 import ./bus { Bus }
 import ./city { Stop }
 import ./crowd { Crowd, Rider }
@@ -7,18 +8,19 @@ import ./guide { Advice, Guide }
 import ./plan { Color, Plan }
 import ./services { Service }
 import ./streets
-import ./town { Town, step_seconds }
+import ./town { Tally, Town, step_seconds }
 
 // A rider's stay at a stop, which lasts until they walk off or their bus leaves. `since` is none if
 // it began before the watch did.
 data Visit { stop: Stop, since: Int?, was_left_behind: Bool }
 
-// `crowd` and `buses` are as they were at the last look. `departures` has the last time that each
-// service set out from its first call, since its line was last changed.
+// `crowd`, `buses` and `tally` are as they were at the last look. `departures` has the last time
+// that each service set out from its first call, since its line was last changed.
 pub type Watch {
   pub readonly town: Town,
   crowd: Crowd,
   buses: List<Bus>,
+  tally: Tally,
   visits: Map<Int, Visit>,
   departures: Map<Service, Int> = Map(),
   changed_at: Map<Color, Int> = Map(),
@@ -34,7 +36,7 @@ pub fn Watch.new(take town: Town) -> Watch {
     }
   }
 
-  Watch { crowd: town.crowd, buses: town.buses, visits, town }
+  Watch { crowd: town.crowd, buses: town.buses, tally: town.today, visits, town }
 }
 
 fn riders_at(town: Town, stop: Stop) -> List<Rider> {
@@ -60,8 +62,7 @@ pub fn Watch.run(edit self, steps: Int) {
       if after.is_standing and not before.is_standing { @check_call(id) }
       if before.is_standing and not after.is_standing { gone.push(id) }
       if not before.is_in_service { @check_empty_run(id) }
-      expect streets.neighbors(after.from).has(after.to)
-      expect after.to == before.to or after.from == before.to
+      if after.to != before.to { check_street(before, after) }
     }
 
     for id in gone { @check_departure(id) }
@@ -70,6 +71,14 @@ pub fn Watch.run(edit self, steps: Int) {
 }
 
 // ## Buses
+
+// A bus drives from one street into the next, at about the speed that riders expect.
+fn check_street(before: Bus, after: Bus) {
+  expect after.from == before.to and streets.neighbors(after.from).has(after.to)
+  expect before.until <= after.started <= before.until + step_seconds
+  usual = streets.driving_seconds(after.from, after.to)
+  expect usual * 85 / 100 <= after.until - after.started <= usual * 115 / 100
+}
 
 // A bus pulls in at the call that it was making for, and keeps those who do best to stay.
 fn Watch.check_call(self, id: Int) {
@@ -137,6 +146,8 @@ pub fn Watch.adopt(edit self, plan: Plan) {
     (after, color) = (@town.buses[id], before.service.color)
     if after.service.color != color {
       expect not after.is_in_service and not after.is_standing
+      distances = plan.lines[after.service.color].calls.map(stop => streets.meters(after.to, stop))
+      expect streets.meters(after.to, after.target) == distances.min()
     } else if earlier.lines[color].calls == plan.lines[color].calls {
       expect after == before and @town.crowd.aboard[id].starts_with(@crowd.aboard[id])
     }
@@ -189,7 +200,41 @@ fn Watch.look(edit self, gone: [Int]) {
     }
   }
 
-  (@crowd, @buses, @visits) = (@town.crowd, @town.buses, visits)
+  @check_walkers()
+  @check_tally()
+  (@crowd, @buses, @tally, @visits) = (@town.crowd, @town.buses, @town.today, visits)
+}
+
+// A walk goes where the advice says, and takes as long as the advice allowed for it.
+fn Watch.check_walkers(self) {
+  for walker in @town.crowd.walkers {
+    expect walker.ends == walker.started + streets.walking_seconds(walker.from, walker.to)
+    expect walker.ends > @town.now
+    if not @crowd.walkers.has(walker) {
+      expect walker.started == @town.now
+      expect @town.guide.advice(walker.from, walker.rider.destination).walk_to == walker.to
+    }
+  }
+
+  expect @crowd.walkers.all(walker => walker.ends <= @town.now or @town.crowd.walkers.has(walker))
+}
+
+fn travelers(crowd: Crowd) -> Map<Int, Rider> {
+  all = crowd.queues.flat_map(it => it)
+    + crowd.aboard.flat_map(it => it)
+    + crowd.walkers.map(it => it.rider)
+  Map.of(all, rider => (rider.id, rider))
+}
+
+// The tally has each journey that ends, timed from the step in which its rider appeared.
+fn Watch.check_tally(self) {
+  (before, after) = (travelers(@crowd), travelers(@town.crowd))
+  expect after.all((id, rider) => before.has(id) or rider.set_out == @town.now)
+
+  arrived = before.values().filter(rider => not after.has(rider.id))
+  expect @town.today.arrivals == @tally.arrivals + arrived.size
+  expect @town.today.journey_seconds
+    == @tally.journey_seconds + arrived.sum(rider => @town.now - rider.set_out)
 }
 
 // A rider gains the mark only as a full bus of theirs leaves, and keeps it while they're at the
