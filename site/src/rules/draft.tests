@@ -28,4 +28,7 @@ test "any draft of two calls or more can run" (strokes: List<(Stop, Stop?)>) {
 
   expect draft.applied_to(inherited.plan())?.lines.has(:pink)
     == (if draft.calls.size >= 2 { some(true) } else { none })
+  if draft.applied_to(inherited.plan()) is some(plan) {
+    expect plan.lines[:pink].calls == draft.calls
+  }
 }

@@ -1,4 +1,6 @@
+import ./inherited
 import ./samples { Edit }
+import ./services
 
 const evening = Period { tide: :evening, outing: :football }
 
@@ -30,4 +32,32 @@ test "there are no journeys from a place to itself" {
   expect sample(guide, evening, [:pier], [:pier], 10).is_empty()
   expect sample(guide, evening, Neighborhood.strand.stops(), Neighborhood.strand.stops(), 10)
     .is_empty()
+}
+
+test "a journey begins with the walk that's advised, or with a line in the set" (
+  changes: List<Edit>,
+  to: Stop,
+) {
+  guide = Guide(samples.edited(changes))
+  for from in Stop.all.filter(it => it != to) {
+    advice = guide.advice(from, to)
+    set = services.all(guide.plan).filter(it => advice.boards(it)).map(it => it.color)
+    for journey in sample(guide, evening, [from], [to], 20) {
+      first = journey.steps[0]
+      expect if first.line is some(color) {
+        set.has(color)
+      } else {
+        advice.walk_to == first.street.to
+      }
+    }
+  }
+}
+
+test "a neighborhood's journeys go where its people do" {
+  morning = Period { tide: :morning, outing: :fair }
+  journeys =
+    sample(Guide(inherited.plan()), morning, Neighborhood.orchards.stops(), Stop.all, 4 * 214)
+
+  // The Exchange's 4 stops count 20 each, and all the stops outside The Orchards count 214.
+  expect journeys.count(journey => journey.to.neighborhood == :exchange) == 4 * 80
 }
