@@ -94,12 +94,16 @@ test "by dawn, everyone who set out in the evening has got there" {
 }
 
 test "a reading counts the queues as they are at its time" {
-  town = town_at(inherited.plan(), 18)
-  waiting = town.crowd.queues.flat_map(it => it)
-  left_behind = waiting.count(rider => rider.was_left_behind)
+  var town = town_at(inherited.plan(), 17)
+  for _ in 0..12 {
+    town.run_until(town.now + 300)
+    waiting = town.crowd.queues.flat_map(it => it)
+    left_behind = waiting.count(rider => rider.was_left_behind)
+    expect town.today.readings.last()
+      == Reading { time: town.now, waiting: waiting.size, left_behind }
+  }
+
   expect town.today.readings.size == 24
-  expect town.today.readings.last()
-    == Reading { time: 18 * day.hour, waiting: waiting.size, left_behind }
 }
 
 test "the tally starts afresh each morning" {
