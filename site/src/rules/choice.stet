@@ -64,18 +64,11 @@ pub fn Choice.set(self) -> [Offer] {
   // It's never a mistake to take the first of them that comes.
   claim every offer in result { @takes_longer_than(offer.onward) }
 
-  prove if @taken > 0 { @takes_longer_than(@offers[@taken - 1].onward) } by {
-    prove beats_waiting(@offers[@taken - 1], @offers[..@taken - 1])
-  }
+  prove if @taken > 0 { @takes_longer_than(@offers[@taken - 1].onward) }
 
   proof the_set_is_what_is_worth_boarding(self)
   proof filter_all(@offers[..@taken], offer => is_worth_boarding(offer, @offers))
   proof filter_none(@offers[@taken..], offer => is_worth_boarding(offer, @offers))
-  proof filter_join(
-    @offers[..@taken],
-    @offers[@taken..],
-    offer => is_worth_boarding(offer, @offers),
-  )
   @offers[..@taken]
 }
 

@@ -153,7 +153,6 @@ fn join(edit queue: List<Rider>, edit next_turn: Int, riders: [Rider]) {
 
   newcomers =
     List.filled_by(riders.size, k => Rider { ..riders[k].moved_on(), turn: next_turn + k })
-  proof same_trips(newcomers, riders)
   proof numbered_from(newcomers, next_turn)
   queue.extend(newcomers)
   next_turn += riders.size

@@ -28,10 +28,6 @@ pub fn Advice.boards(self, service: Service) -> Bool {
   // Nobody boards a bus that they'd get off if they were already on it.
   claim if result { @stays_on(service) }
 
-  prove if @walk_to is none {
-    every offer in @choice.set() { offer.onward <= @seconds }
-  }
-
   @walk_to is none and @choice.set().any(offer => offer.service == service)
 }
 

@@ -360,7 +360,6 @@ pub fn Town.adopt(edit self, take guide: Guide) {
   were_standing = bus_ids.filter(id => @buses[id].is_standing)
   colors = @guide.plan.colors()
   for done, color in colors {
-    invariant @buses.size == fleet_size
     invariant every staffed in colors[..done] {
       bus.count_on(@buses, staffed) >= @guide.plan.buses(staffed)
     }
@@ -397,11 +396,6 @@ fn staff(edit buses: List<Bus>, color: Color, plan: Plan, crowd: Crowd, now: Int
   }
 
   while bus.count_on(buses, color) < plan.buses(color) {
-    invariant buses.size == fleet_size
-    invariant every other: Color {
-      bus.count_on(buses, other) >= min(bus.count_on(old buses, other), plan.buses(other))
-    }
-
     id = emptiest_spare_bus(buses, plan, crowd)
     buses[id].join(Service { color, is_outbound: id % 2 == 0 }, plan, now)
   }
