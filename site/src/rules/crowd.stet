@@ -211,6 +211,12 @@ pub fn Crowd.board(edit self, stop: Stop, bus: BusId, destinations: Set<Stop>) -
     reached += 1
   }
 
+  // Everyone who was in the queue is now in just one of the two places.
+  prove every trip: Trip {
+    riders_on(riders, trip) + riders_on(staying + queue[reached..], trip)
+      == riders_on(seated, trip) + riders_on(queue, trip)
+  }
+
   @queues[Int(stop)] = staying + queue[reached..]
   reached
 }

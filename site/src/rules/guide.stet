@@ -49,6 +49,8 @@ pub type Guide { pub readonly plan: Plan, by_destination: List<List<Advice>> }
   claim every advice in @by_destination { advice.size == stop_count }
 
 pub fn Guide.new(plan: Plan) -> Guide {
+  claim identical(result.plan, plan)
+
   runs = services.all(plan).map(service => Run {
     service,
     calls: service.calls(plan),

@@ -148,11 +148,14 @@ fn Town.fill_standing_buses(edit self, stop: Stop) {
   }
 
   // Whichever comes first: a rider passes over an earlier bus of their set only if it's full.
-  claim every id: BusId { @took_its_share(id, old @crowd, stop) }
+  claim every id: BusId { @was_first_with_room(id, old @crowd, stop) }
 
   standing = bus_ids
     .filter(id => @buses[id].is_standing and @buses[id].to == stop)
     .sorted_by(id => @buses[id].started)
+
+  // The list has every bus that's here, so any that came before one of them is earlier in it.
+  prove every id: BusId { @stands_at(id, stop) == standing.has(id) }
   for done, id in standing {
     invariant identical(self, Town { ..old self, crowd: @crowd })
     invariant every other in standing[..done] { @leaves_nobody(other) }
@@ -160,8 +163,10 @@ fn Town.fill_standing_buses(edit self, stop: Stop) {
       standing[..done].has(other) or @crowd.aboard[other] == (old @crowd).aboard[other]
     }
 
-    invariant every other: BusId { @took_its_share(other, old @crowd, stop) }
+    invariant every other: BusId { @was_first_with_room(other, old @crowd, stop) }
 
+    // The buses from here on came no earlier than this one.
+    prove every other in standing[done..] { @buses[other].started >= @buses[id].started }
     prove every other: BusId {
       if @stands_at(other, stop) and @buses[other].started < @buses[id].started {
         standing[..done].has(other) and @leaves_nobody(other)
@@ -174,42 +179,7 @@ fn Town.fill_standing_buses(edit self, stop: Stop) {
       if before.is_full(other) { @is_full(other) }
     }
 
-    prove @took_its_share(id, old @crowd, stop)
-  }
-
-  prove every id: BusId { @stands_at(id, stop) == standing.has(id) }
-}
-
-spec fn Town.stands_at(self, id: BusId, stop: Stop) -> Bool {
-  @buses[id].is_standing and @buses[id].to == stop
-}
-
-// Whether this bus is in a rider's set, at the stop where it is.
-spec fn Town.suits(self, id: BusId, rider: Rider) -> Bool {
-  @guide.advice(@buses[id].to, rider.destination).boards(@buses[id].service)
-}
-
-// Whether a rider who's on this bus does best to stay on it, at the stop where it is.
-spec fn Town.keeps(self, id: BusId, rider: Rider) -> Bool {
-  @guide.advice(@buses[id].to, rider.destination).stays_on(@buses[id].service)
-}
-
-spec fn Town.is_full(self, id: BusId) -> Bool { @crowd.aboard[id].size == seats }
-
-spec fn Town.leaves_nobody(self, id: BusId) -> Bool {
-  @is_full(id) or every rider in @crowd.queue(@buses[id].to) { not @suits(id, rider) }
-}
-
-spec fn Town.took_its_share(self, id: BusId, before: Crowd, stop: Stop) -> Bool {
-  every rider in @crowd.aboard[id] {
-    before.aboard[id].has(rider)
-      or (@suits(id, rider) and every other: BusId {
-        if @stands_at(other, stop)
-            and @buses[other].started < @buses[id].started
-            and @suits(other, rider) {
-          @is_full(other)
-        }
-      })
+    prove @was_first_with_room(id, old @crowd, stop)
   }
 }
 
@@ -355,6 +325,7 @@ fn Town.kept_by(self, id: BusId) -> Set<Stop> {
 // have to drive there.
 pub fn Town.adopt(edit self, take guide: Guide) {
   claim never uses Crowd.board except [Town.take_on]
+  claim identical(@guide, old guide)
 
   before = replace(edit @guide, guide)
   were_standing = bus_ids.filter(id => @buses[id].is_standing)
@@ -401,10 +372,6 @@ fn staff(edit buses: List<Bus>, color: Color, plan: Plan, crowd: Crowd, now: Int
   }
 }
 
-spec fn is_spare(it: Bus, buses: [Bus], plan: Plan) -> Bool {
-  bus.count_on(buses, it.service.color) > plan.buses(it.service.color)
-}
-
 fn emptiest_spare_bus(buses: [Bus], plan: Plan, crowd: Crowd) -> BusId {
   require buses.size == fleet_size
   claim is_spare(buses[result], buses, plan)
@@ -429,4 +396,44 @@ fn reroute(edit buses: List<Bus>, color: Color, plan: Plan, now: Int) {
       moved.join(moved.service, plan, now)
     }
   }
+}
+
+// ## The words that the claims use
+
+spec fn Town.stands_at(self, id: BusId, stop: Stop) -> Bool {
+  @buses[id].is_standing and @buses[id].to == stop
+}
+
+// Whether this bus is in a rider's set, at the stop where it is.
+spec fn Town.suits(self, id: BusId, rider: Rider) -> Bool {
+  @guide.advice(@buses[id].to, rider.destination).boards(@buses[id].service)
+}
+
+// Whether a rider who's on this bus does best to stay on it, at the stop where it is.
+spec fn Town.keeps(self, id: BusId, rider: Rider) -> Bool {
+  @guide.advice(@buses[id].to, rider.destination).stays_on(@buses[id].service)
+}
+
+spec fn Town.is_full(self, id: BusId) -> Bool { @crowd.aboard[id].size == seats }
+
+spec fn Town.leaves_nobody(self, id: BusId) -> Bool {
+  @is_full(id) or every rider in @crowd.queue(@buses[id].to) { not @suits(id, rider) }
+}
+
+// For everyone who has boarded this bus since `before`, it's the first of their set that had room.
+spec fn Town.was_first_with_room(self, id: BusId, before: Crowd, stop: Stop) -> Bool {
+  every rider in @crowd.aboard[id] {
+    before.aboard[id].has(rider)
+      or (@suits(id, rider) and every other: BusId {
+        if @stands_at(other, stop)
+            and @buses[other].started < @buses[id].started
+            and @suits(other, rider) {
+          @is_full(other)
+        }
+      })
+  }
+}
+
+spec fn is_spare(it: Bus, buses: [Bus], plan: Plan) -> Bool {
+  bus.count_on(buses, it.service.color) > plan.buses(it.service.color)
 }

@@ -9,8 +9,26 @@ proof fn none_is_spare(buses: [Bus], plan: Plan) {
 
   counts_add_up(buses)
   shares_add_up(plan.lines, plan.lines.size)
-  prove every color: Color {
-    share_among(plan.lines, plan.lines.size, color) == plan.buses(color)
+
+  // Both totals are the fleet, which leaves no surplus for any line.
+  sum_same(
+    Color.all,
+    color => share_among(plan.lines, plan.lines.size, color),
+    color => plan.buses(color),
+  )
+  surplus_shows_in_the_total(Color.all, buses, plan)
+}
+
+proof fn surplus_shows_in_the_total(colors: [Color], buses: [Bus], plan: Plan) {
+  require every color: Color { bus.count_on(buses, color) >= plan.buses(color) }
+
+  spec surplus =
+    colors.sum(color => bus.count_on(buses, color)) - colors.sum(color => plan.buses(color))
+  claim surplus >= 0
+  claim every color in colors { bus.count_on(buses, color) - plan.buses(color) <= surplus }
+
+  if colors.size > 0 {
+    surplus_shows_in_the_total(colors[..colors.size - 1], buses, plan)
   }
 }
 
