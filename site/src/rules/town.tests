@@ -17,20 +17,35 @@ test "riders keep their order, board only their own lines, and take the first wi
 }
 
 // After each change, a few steps go by, or none, as when the clock is paused.
-test "the buses follow the plan, whatever the planner does meanwhile" (changes: List<(Edit, u8)>) {
+fn watch_changes(changes: [(Edit, u8)], is_rush_hour: Bool) -> Town {
   var plan = inherited.plan(), town = Town(Guide(plan), 2)
-  town.run_until(town.now + 600)
+  town.run_until(town.now + (if is_rush_hour { 6600 } else { 600 }))
   var watch = Watch(town)
-  for (change, steps) in changes[..min(changes.size, 6)] {
+  for (change, steps) in changes {
     samples.apply(edit plan, change)
     watch.adopt(plan)
     watch.run(Int(steps) % 41)
   }
 
   watch.run(20)
-  town = watch.town
+  watch.town
+}
+
+test "the buses follow the plan, whatever the planner does meanwhile" (
+  changes: List<(Edit, u8)>,
+  is_rush_hour: Bool,
+) {
+  set_time_limit(2m)
+  var town = watch_changes(changes[..min(changes.size, 6)], is_rush_hour)
   town.run_until(town.now + day.hour)
   expect town.buses.all(it => it.is_in_service)
+}
+
+test "riders who are put off a bus just after their own has gone aren't left behind" {
+  _ = watch_changes(
+    [(:draw(:violet, []), 2), (:draw(:violet, [:northgate, :cider_press]), 0)],
+    true,
+  )
 }
 
 // Any line is closed, turned round, cut short or run down, while the queues are at their longest.

@@ -266,7 +266,8 @@ fn Watch.check_queue(self, stop: Stop, gone: [Int]) {
   }
 
   for id in gone.filter(id => @buses[id].to == stop) {
-    passed = queue.filter(rider => @wants(id, rider) and @visits.get(rider.id)?.stop == stop)
+    were_waiting = ids(@crowd.queue(stop))
+    passed = queue.filter(rider => @wants(id, rider) and were_waiting.has(rider.id))
     expect passed.all(rider => rider.was_left_behind)
   }
 }
