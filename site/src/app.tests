@@ -215,6 +215,20 @@ test "the map is drawn again after the GPU is lost, and the town has gone on mea
   expect viewer.tab.is_visible("Mon 17:21")
 }
 
+test "the map is drawn again if the GPU went and came back while the tab was hidden" {
+  set_time_limit(10m)
+  viewer = Viewer()
+  viewer.tab.set_gpu_drawing(true)
+  viewer.tab.set_frame_rate(4)
+  viewer.tab.hide()
+  viewer.tab.lose_gpu(missing_for: 1s)
+  wait(9s)
+  viewer.tab.show()
+  wait(1s)
+  river = viewer.color_at(vec2(107, 82))
+  expect river.b > river.r + 40
+}
+
 test "the map zooms about its middle, and follows a drag" {
   set_time_limit(10m)
   viewer = Viewer()
