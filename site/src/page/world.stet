@@ -26,6 +26,9 @@ pub var speed = Speed.normal
 pub var has_gpu: Bool? = none
 pub var latest: Report? = none
 
+// A hidden tab gets no frames, so a GPU can go and another come between one frame and the next.
+var gpus_lost = 0
+
 pub fn set_speed(chosen: Speed) { @speed = chosen }
 
 // A browser may take its GPU away, as after a long sleep, and then have none for a while.
@@ -35,6 +38,7 @@ task find_gpu {
     if @has_gpu == true {
       await gpu.lost()
       @has_gpu = none
+      @gpus_lost += 1
     }
 
     await sleep(2s)
@@ -43,7 +47,7 @@ task find_gpu {
 
 task play {
   var town = Town(planner.guide, 1), now = F64(opening_time)
-  var painter: Painter? = none
+  var painter: Painter? = none, losses_seen = 0
   town.run_until(opening_time)
   @latest = Report(town)
   var last_frame = await Window.next_frame()
@@ -60,7 +64,8 @@ task play {
     if (frame / 250.0).floor() != (last_frame / 250.0).floor() { @latest = Report(town) }
     last_frame = frame
     map_view.measure()
-    if @has_gpu != true { painter = none } else if painter is none { painter = Painter() }
+    if losses_seen != @gpus_lost { (painter, losses_seen) = (none, @gpus_lost) }
+    if painter is none and @has_gpu == true { painter = Painter() }
     if edit painter is some(ready) { ready.paint(town, now, seconds) }
   }
 }
