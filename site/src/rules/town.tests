@@ -180,3 +180,57 @@ test "when Red is closed, its newest riders go back to their places and the rest
   // A full bus had left these four at Mint, which gives them no place in this queue.
   expect [3274, 3286, 3322, 3328].all(id => waiting[still_here.size..].has(id))
 }
+
+// Redraws a line at half past five, and runs on until the bus of that line that was then driving
+// down this street has pulled in somewhere. Returns the town and the bus, and its riders before.
+fn after_redrawing(color: Color, calls: [Stop], from: Stop, to: Stop) -> (Town, Int, List<Rider>) {
+  var town = Town(Guide(inherited.plan()), 1)
+  town.run_until(half_past_five)
+  id = town.buses.find_where(
+    it => it.service.color == color and it.from == from and it.to == to and not it.is_standing
+  ) else panic("a bus is on that street then")
+  riders = copy town.crowd.aboard[id]
+  town.adopt(Guide(samples.edited([:draw(color, copy calls)])))
+  while not town.buses[id].is_standing { town.step() }
+  (town, id, riders)
+}
+
+fn first_calls(color: Color) -> List<Stop> { inherited.plan().lines[color].calls }
+
+fn going_to(riders: [Rider], stop: Stop) -> List<Int> {
+  ids(riders.filter(rider => rider.destination == stop))
+}
+
+fn have_arrived(town: Town, riders: [Int]) -> Bool {
+  on_the_way = watching.travelers(town.crowd)
+  not riders.any(id => on_the_way.has(id))
+}
+
+test "a bus whose next call is dropped carries its riders on to the one after" {
+  calls = first_calls(:orange).filter(stop => stop != :cider_press)
+  (town, id, riders) = after_redrawing(:orange, calls, from: :market, to: :cathedral)
+  expect riders.size == 30 and not going_to(riders, :pear_lane).is_empty()
+  expect town.buses[id].to == :pear_lane and have_arrived(town, going_to(riders, :pear_lane))
+}
+
+test "a bus that's driving into a stop as it's dropped still sets down those who are going there" {
+  calls = first_calls(:teal).filter(stop => stop != :larkrise)
+  (town, id, riders) = after_redrawing(:teal, calls, from: :exchange, to: :larkrise)
+  expect town.buses[id].to == :skylark and going_to(riders, :larkrise).size == 5
+  expect have_arrived(town, going_to(riders, :larkrise))
+}
+
+test "a bus stops at a call that's been added just ahead of it" {
+  var calls = first_calls(:orange)
+  calls.insert(2, :cathedral)
+  (town, id, _) = after_redrawing(:orange, calls, from: :market, to: :cathedral)
+  expect town.buses[id].to == :cathedral
+}
+
+test "a line that's drawn again from its other end carries its riders on as before" {
+  (town, id, riders) =
+    after_redrawing(:red, first_calls(:red).reversed(), from: :market, to: :cathedral)
+  homeward = going_to(riders, :beehives)
+  expect not homeward.is_empty()
+  expect homeward.all(rider => ids(town.crowd.aboard[id]).has(rider))
+}

@@ -219,7 +219,7 @@ fn Watch.check_walkers(self) {
   expect @crowd.walkers.all(walker => walker.ends <= @town.now or @town.crowd.walkers.has(walker))
 }
 
-fn travelers(crowd: Crowd) -> Map<Int, Rider> {
+pub fn travelers(crowd: Crowd) -> Map<Int, Rider> {
   all = crowd.queues.flat_map(it => it)
     + crowd.aboard.flat_map(it => it)
     + crowd.walkers.map(it => it.rider)
