@@ -1,4 +1,5 @@
 import ./crowd { Rider }
+import ./draft { Draft }
 import ./inherited
 import ./plan { Plan }
 import ./samples { Edit }
@@ -66,6 +67,28 @@ test "riders keep their places through changes of plan in the rush hour" {
       watch.run(40)
     }
   }
+}
+
+// Lines of random stops have little in common with the first plan's, so these are tapped out from
+// them. Each change may also turn the line round.
+test "buses go on with their runs, whichever stops are added and dropped" (
+  line: u8,
+  changes: List<(List<u8>, Bool, u8)>,
+) {
+  set_time_limit(2m)
+  var plan = inherited.plan(), watch = Watch(town_at(plan, 17))
+  color = plan.colors()[Int(line) % plan.lines.size]
+  route = streets.path_through(plan.lines[color].calls)
+  for (taps, is_turned, steps) in changes[..min(changes.size, 6)] {
+    var draft = Draft(plan, color)
+    for tap in taps[..min(taps.size, 4)] { draft.toggle(route[Int(tap) % route.size]) }
+    if is_turned { draft.calls.reverse() }
+    plan = draft.applied_to(plan) else plan
+    watch.adopt(plan)
+    watch.run(Int(steps) % 41)
+  }
+
+  watch.run(80)
 }
 
 test "two lines with the same calls share riders by their buses" {

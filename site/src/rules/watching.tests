@@ -15,7 +15,8 @@ import ./town { Tally, Town, step_seconds }
 data Visit { stop: Stop, since: Int?, was_left_behind: Bool }
 
 // `crowd`, `buses` and `tally` are as they were at the last look. `departures` has the last time
-// that each service set out from its first call, since its line was last changed.
+// that each service set out from its first call, since its line was last changed. `diverted` are the
+// buses that have lost the call that they were making for, and haven't reached a stop since.
 pub type Watch {
   pub readonly town: Town,
   crowd: Crowd,
@@ -24,6 +25,7 @@ pub type Watch {
   visits: Map<Int, Visit>,
   departures: Map<Service, Int> = Map(),
   changed_at: Map<Color, Int> = Map(),
+  diverted: Set<Int> = Set(),
 }
 
 pub fn ids(riders: [Rider]) -> List<Int> { riders.map(rider => rider.id) }
@@ -63,6 +65,11 @@ pub fn Watch.run(edit self, steps: Int) {
       if before.is_standing and not after.is_standing { gone.push(id) }
       if not before.is_in_service { @check_empty_run(id) }
       if after.to != before.to { check_street(before, after) }
+      if after.to != before.to and before.is_in_service and not before.is_standing {
+        @check_passing(id)
+      }
+
+      if after.started != before.started { @diverted.swap_remove(id) }
     }
 
     for id in gone { @check_departure(id) }
@@ -121,6 +128,30 @@ fn Watch.check_departure(edit self, id: Int) {
   @departures[service] = @town.now
 }
 
+// Nobody gets off between calls, unless the bus has just lost its next one and that's quicker.
+fn Watch.check_passing(self, id: Int) {
+  (here, guide) = (@buses[id].to, @town.guide)
+  ahead = calls_ahead(@buses[id], guide.plan)
+  staying = @crowd.aboard[id].filter(rider => {
+    var seconds = streets.driving_seconds(here, ahead[0])
+    var best = seconds + guide.advice(ahead[0], rider.destination).seconds
+    for hop in streets.along(ahead) {
+      seconds += services.hop_seconds(hop.from, hop.to)
+      best = min(best, seconds + guide.advice(hop.to, rider.destination).seconds)
+    }
+
+    not @diverted.has(id) or best <= guide.advice(here, rider.destination).seconds
+  })
+
+  expect ids(@town.crowd.aboard[id]) == ids(staying)
+}
+
+// The calls that a bus has still to make on this run.
+fn calls_ahead(it: Bus, plan: Plan) -> List<Stop> {
+  calls = it.service.calls(plan)
+  calls[calls.find(it.target) else panic("a bus makes for a call of its line")..]
+}
+
 // A bus that's been moved picks nobody up, and is empty from the first stop that it passes.
 fn Watch.check_empty_run(self, id: Int) {
   if @town.buses[id].is_in_service { return }
@@ -150,10 +181,35 @@ pub fn Watch.adopt(edit self, plan: Plan) {
       expect streets.meters(after.to, after.target) == distances.min()
     } else if earlier.lines[color].calls == plan.lines[color].calls {
       expect after == before and @town.crowd.aboard[id].starts_with(@crowd.aboard[id])
+    } else if before.is_in_service {
+      @check_redrawn(id, earlier)
+      if not plan.lines[color].calls.has(before.target) { @diverted.add(id) }
     }
   }
 
   @look(gone: [])
+}
+
+// A bus on a redrawn line goes on with its run, so long as any of the run is left.
+fn Watch.check_redrawn(self, id: Int, earlier: Plan) {
+  (before, after, plan) = (@buses[id], @town.buses[id], @town.guide.plan)
+  (old_calls, calls) = (before.service.calls(earlier), after.service.calls(plan))
+  owed = calls_ahead(before, earlier).filter(stop => calls.has(stop))
+  expect after.is_in_service == not owed.is_empty()
+  if owed.is_empty() { return }
+
+  // It neither turns back nor leaves a call out, unless the calls have been shuffled.
+  ahead = calls_ahead(after, plan).filter(stop => old_calls.has(stop))
+  kept = old_calls.filter(stop => calls.has(stop))
+  expect ahead.first() == owed[0]
+  if [kept, kept.reversed()].has(calls.filter(stop => old_calls.has(stop))) { expect ahead == owed }
+
+  // It goes out of its way for no new call, and drives past none.
+  expect streets.path_through([after.to, owed[0]]).has(after.target)
+  behind = calls[..calls.size - calls_ahead(after, plan).size]
+  if behind.last() is some(passed) and not old_calls.has(passed) {
+    expect not streets.path_through([after.to, after.target]).has(passed)
+  }
 }
 
 // No more buses leave a line than have to, and none has more riders than one that stays.
