@@ -38,7 +38,7 @@ These are **checked as it runs**:
 These are **only tested**:
 
 - The frequencies and onward times that the choice is given. Each offer, and each stop's time, is compared with a search of every place to get off, every set of lines and every walk, on generated plans.
-- The town as a whole, by a watch that checks every step and change of plan (`rules/watching.tests`). It covers each queue's order across a change of plan, who's marked as left behind, where and how fast people walk and buses drive, that a moved bus goes out of service, and the tally of journeys. It also checks that buses start a run four fifths of a headway apart, of which only the booking is proved.
+- The town as a whole, by a watch that checks every step and change of plan (`rules/watching.tests`). It covers each queue's order across a change of plan, who's marked as left behind, where and how fast people walk and buses drive, that a moved bus goes out of service and a redrawn one goes on with its run, who gets off between calls, and the tally of journeys. It also checks that buses start a run four fifths of a headway apart, of which only the booking is proved.
 - The forecast, the delta, and the page's figures, and that the page gives the town each new plan. Tests with a GPU look in the picture for water, roofs, lines, buses and their loads, queues, walkers, deltas and nightfall. They don't look for the boats or the pier.
 
 ## Where the brief was silent
@@ -47,6 +47,7 @@ These are **only tested**:
 - A line that only ties with waiting stays out of the set.
 - Riders walk to a neighboring stop if that beats waiting, so every trip can be made under any plan. Nobody gives up on a queue, but everyone learns of a new plan at once, and may then walk off.
 - A bus that's moved lets its riders off at the next stop, and drives empty to its new line. If a bus is moved, or its line redrawn, while it stands at a stop, those who boarded there step back to their places, and may board it again if it still suits them.
+- When a line is redrawn, its buses go on with their runs, and stop at any new call on their way. One whose next call has been dropped lets off, at the next stop, those who do better to leave it there. One with no call of its run left rejoins the line as a moved bus would.
 - A rider counts as left behind only at the stop where a full bus of their set left them.
 - There's no depot. Every bus is on a line, and the last line can't be closed.
 - The delta shows where riders would go if every bus had room. A busier channel is wider, but less than in proportion.

@@ -7,7 +7,7 @@ import ./streets
 // A bus is on the street that leads `from` one stop `to` the next, and before that it `came_from`
 // another. It drives the street from `started` to `until`, or else stands at its end until then.
 // `target` is its next call, or the one that it's standing at. It's out of service on its way to
-// join a line.
+// join a line. It's diverted from when its next call is dropped until it reaches a stop.
 pub data Bus {
   service: Service,
   target: Stop,
@@ -18,6 +18,7 @@ pub data Bus {
   until: Int,
   is_standing: Bool = false,
   is_in_service: Bool = false,
+  is_diverted: Bool = false,
 }
 
 // A bus that's about to pull in at the start of its service.
@@ -53,14 +54,14 @@ pub fn Bus.call_after(self, plan: Plan) -> Stop? {
 }
 
 pub fn Bus.stand(edit self, now: Int, until: Int) {
-  (@is_standing, @started, @until) = (true, now, until)
+  (@is_standing, @is_diverted, @started, @until) = (true, false, now, until)
 }
 
 // Sets off along the next street toward its target. `traffic` is the time that it takes, as a
 // percentage of the usual.
 pub fn Bus.drive_on(edit self, now: Int, traffic: Int) {
   (@came_from, @from, @to) = (@from, @to, streets.next_stop(@to, @target))
-  (@is_standing, @started) = (false, now)
+  (@is_standing, @is_diverted, @started) = (false, false, now)
   @until = now + streets.driving_seconds(@from, @to) * traffic / 100
 }
 
@@ -70,6 +71,45 @@ pub fn Bus.join(edit self, service: Service, plan: Plan, now: Int) {
     else panic("the line is in the plan")
   (@service, @is_in_service) = (service, false)
   @look_again(now)
+}
+
+// Its line has been redrawn. It goes on with its run if any of that is left, and otherwise has to
+// join the line afresh.
+pub fn Bus.reroute(edit self, before: Plan, plan: Plan, now: Int) {
+  claim @service.color == (old @service).color
+
+  (old_calls, calls) = (@service.calls(before), @service.calls(plan))
+  if not @is_in_service {
+    if not calls.has(@target) { @join(@service, plan, now) }
+    return
+  }
+
+  rest_of_run = old_calls[place_of(@target, old_calls)..]
+  next = rest_of_run.first_where(stop => calls.has(stop)) else return @join(@service, plan, now)
+
+  // The same line may have been drawn from its other end.
+  places = old_calls.filter_map(stop => calls.find(stop))
+  if places[0] > places[places.size - 1] { @service = @service.reversed() }
+
+  if next != @target { @is_diverted = true }
+  @target = first_call_toward(next, from: @to, @service.calls(plan), old_calls)
+  @look_again(now)
+}
+
+// This is `next`, unless calls have been added just before it that lie on the way there.
+fn first_call_toward(next: Stop, from: Stop, calls: [Stop], old_calls: [Stop]) -> Stop {
+  way = streets.path_through([from, next])
+  var first = next
+  for stop in reverse calls[..place_of(next, calls)] {
+    if old_calls.has(stop) { break }
+    if way.has(stop) { first = stop }
+  }
+
+  first
+}
+
+fn place_of(call: Stop, calls: [Stop]) -> Size {
+  calls.find(call) else panic("a bus makes for a call of its line")
 }
 
 // If it's standing at a stop, it pulls in afresh, since what it does there may have changed.

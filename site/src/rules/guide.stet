@@ -44,6 +44,12 @@ pub fn Advice.stays_on(self, service: Service) -> Bool {
   @choice.offers.any(offer => offer.service == service and offer.onward <= @seconds)
 }
 
+// The expected time for someone who comes in on this service, and stays on if that's best.
+pub fn Advice.seconds_aboard(self, service: Service) -> Int {
+  ride = @choice.offers.first_where(offer => offer.service == service) else return @seconds
+  min(ride.onward, @seconds)
+}
+
 pub type Guide { pub readonly plan: Plan, by_destination: List<List<Advice>> }
   claim @by_destination.size == stop_count
   claim every advice in @by_destination { advice.size == stop_count }

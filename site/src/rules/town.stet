@@ -215,7 +215,12 @@ fn Town.reach_stop(edit self, id: BusId) {
   // A bus that's been moved lets everyone off at the next stop, and drives on empty.
   claim @buses[id].is_in_service or @crowd.aboard[id].is_empty()
 
-  if not @buses[id].is_in_service { @let_off(id, staying: Set()) }
+  if not @buses[id].is_in_service {
+    @let_off(id, staying: Set())
+  } else if @buses[id].is_diverted and @buses[id].to != @buses[id].target {
+    @let_off(id, staying: @carried_past(id))
+  }
+
   if @buses[id].to == @buses[id].target { @pull_in(id) } else { @drive_on(id) }
 }
 
@@ -319,6 +324,16 @@ fn Town.kept_by(self, id: BusId) -> Set<Stop> {
   @destinations(@buses[id].to, advice => advice.stays_on(@buses[id].service))
 }
 
+// The destinations for which it's best to stay on this bus, at a stop where it doesn't call.
+fn Town.carried_past(self, id: BusId) -> Set<Stop> {
+  it = @buses[id]
+  Set.of(Stop.all.filter(destination => {
+    staying = streets.driving_seconds(it.to, it.target)
+      + @guide.advice(it.target, destination).seconds_aboard(it.service)
+    staying <= @guide.advice(it.to, destination).seconds
+  }))
+}
+
 // ## A new plan
 
 // Riders learn of a new plan at once. The buses that change lines are the emptiest ones, and they
@@ -337,7 +352,7 @@ pub fn Town.adopt(edit self, take guide: Guide) {
 
     staff(edit @buses, color, @guide.plan, @crowd, @now)
     if before.plan.lines.get(color)?.calls != @guide.plan.lines[color].calls {
-      reroute(edit @buses, color, @guide.plan, @now)
+      reroute(edit @buses, color, before.plan, @guide.plan, @now)
     }
   }
 
@@ -384,17 +399,12 @@ fn emptiest_spare_bus(buses: [Bus], plan: Plan, crowd: Crowd) -> BusId {
   spare.min_by(id => crowd.aboard[id].size) else panic("if one line is short, another has too many")
 }
 
-fn reroute(edit buses: List<Bus>, color: Color, plan: Plan, now: Int) {
+fn reroute(edit buses: List<Bus>, color: Color, before: Plan, plan: Plan, now: Int) {
   claim buses.size == (old buses).size
   claim every other: Color { bus.count_on(buses, other) == bus.count_on(old buses, other) }
 
-  for edit moved in buses {
-    if moved.service.color != color { continue }
-    if plan.lines[color].calls.has(moved.target) {
-      moved.look_again(now)
-    } else {
-      moved.join(moved.service, plan, now)
-    }
+  for edit it in buses {
+    if it.service.color == color { it.reroute(before, plan, now) }
   }
 }
 
