@@ -39,3 +39,32 @@ test "every line but the last can be closed" {
   expect shares(tab) == "60" and tab.is_disabled("Close the line")
   expect tab.is_disabled("Add a bus to Violet") and tab.is_disabled("Take a bus from Violet")
 }
+
+fn start_a_line(tab: BrowserTab, stops: [Text]) {
+  tab.click("Draw a new line")
+  for stop in stops { tab.type("Add a stop", stop) }
+}
+
+fn calls_of(tab: BrowserTab, line: Str) -> List<Text> {
+  tab.click(css(".name", showing: line))
+  tab.texts(css(".chips button"))
+}
+
+test "two tabs that each draw a new line end up with both" {
+  (first, second) = (open_tab("/"), open_tab("/"))
+  start_a_line(first, ["dunes", "pier"])
+  start_a_line(second, ["heath", "mint"])
+  for tab in [first, second] { tab.click(css(".actions .primary")) }
+  expect calls_of(first, "Pink") == ["Dunes", "Pier"]
+  expect calls_of(first, "White") == ["Heath", "Mint"]
+}
+
+test "a new line doesn't replace one that Undo has brought back meanwhile" {
+  tab = open_tab("/")
+  red = calls_of(tab, "Red")
+  tab.click("Close the line")
+  start_a_line(tab, ["dunes", "pier"])
+  tab.press("ctrl+z")
+  tab.click(css(".actions .primary"))
+  expect calls_of(tab, "Red") == red and calls_of(tab, "Pink") == ["Dunes", "Pier"]
+}
