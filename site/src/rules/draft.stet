@@ -48,3 +48,11 @@ pub fn Draft.applied_to(self, take plan: Plan) -> Plan? {
   plan.draw(@color, try Calls.of(copy @calls))
   plan
 }
+
+// What was begun as a new line replaces no other, however the plan has changed since.
+pub proof fn a_new_line_replaces_none(at_first: Plan, color: Color, calls: List<Stop>, plan: Plan) {
+  spec draft = Draft { ..Draft(at_first, color), calls }
+  claim if not at_first.lines.has(color) and draft.applied_to(plan) is some(after) {
+    every other, line in plan.lines { after.lines.get(other)?.calls == line.calls }
+  }
+}

@@ -15,8 +15,8 @@ import ./town { Tally, Town, step_seconds }
 data Visit { stop: Stop, since: Int?, was_left_behind: Bool }
 
 // `crowd`, `buses` and `tally` are as they were at the last look. `departures` has the last time
-// that each service set out from its first call, since its line was last changed. `diverted` are the
-// buses that have lost the call that they were making for, and haven't reached a stop since.
+// that each service set out from its first call, since its line was last changed. `diverted` are
+// the buses that have lost the call that they were making for, and haven't reached a stop since.
 pub type Watch {
   pub readonly town: Town,
   crowd: Crowd,
