@@ -11,7 +11,11 @@ pub view Board() {
       :nothing => <Welcome/>
       :neighborhood(from, to) => <NeighborhoodBoard from={from} to={to}/>
       :stop(at, to) => <StopBoard at={at} to={to}/>
-      :line(draft) => <LineBoard draft={draft}/>
+      :line(draft) => if focus.drawing is some(color) {
+        <LineBoard draft={draft} color={color}/>
+      } else {
+        <p>"There are nine lines now, which leaves no room for the one that you're drawing."</p>
+      }
     }
     if focus.current != :nothing {
       <button class="ghost icon close" aria-label="Put away" on.click={focus.select(:nothing)}>

@@ -41,7 +41,8 @@ pub live stops: List<Stop> = match @current {
   else => []
 }
 
-pub live drawing: Color? = if @current is :line(draft) { draft.color } else { none }
+pub live is_drawing = @current is :line(_)
+pub live drawing: Color? = if @current is :line(draft) { draft.color(planner.plan) } else { none }
 
 // The plan as it would be with the line that's being drawn.
 pub live proposal: Plan? = if @current is :line(draft) {
@@ -90,7 +91,7 @@ fn hardest_choice(at: Stop) -> Stop {
 
 // A tap that misses the stops selects the neighborhood around it, unless it's out of town.
 pub fn tap_ground(at: Vec2) {
-  if @drawing is not none { return }
+  if @is_drawing { return }
   nearest = city.nearest_stop(at)
   if (nearest.at() - at).length() < 14 and land.from_shore(at) > 0 {
     toggle_neighborhood(nearest.neighborhood)

@@ -29,7 +29,7 @@ pub view Labels() {
     at = map_view.camera.to_screen(stop.at() - vec2(0, 2.6))
     <span class="stop" style.left="{at.x}px" style.top="{at.y}px">{stop.title}</span>
   }
-  if focus.drawing is not none { return }
+  if focus.is_drawing { return }
   for neighborhood in Neighborhood.all {
     at = map_view.camera.to_screen(label_place(neighborhood))
     <button

@@ -11,8 +11,8 @@ import ./focus
 import ./planner
 import ./stop_board { StopPicker }
 
-pub view LineBoard(draft: Draft) {
-  is_new = not planner.plan.lines.has(draft.color)
+pub view LineBoard(draft: Draft, color: Color) {
+  is_new = not planner.plan.lines.has(color)
 
   fn save() {
     planner.draw_line(draft)
@@ -20,15 +20,15 @@ pub view LineBoard(draft: Draft) {
   }
 
   fn close() {
-    planner.close_line(draft.color)
+    planner.close_line(color)
     focus.select(:nothing)
   }
 
   <div class="lead">
     <h2>
-      if is_new { "A new {draft.color.title()} line" } else { "The {draft.color.title()} line" }
+      if is_new { "A new {color.title()} line" } else { "The {color.title()} line" }
     </h2>
-    <p class="prospect">{prospect(focus.proposal, draft.color)}</p>
+    <p class="prospect">{prospect(focus.proposal, color)}</p>
     <div class="actions">
       <button
         class="primary"
@@ -42,7 +42,7 @@ pub view LineBoard(draft: Draft) {
       }
     </div>
   </div>
-  <div class="calls" style.--line={paints.css(draft.color)}>
+  <div class="calls" style.--line={paints.css(color)}>
     <p>
       "Click stops to add or drop them, or drag through them. A line that skips stops is an express."
     </p>

@@ -68,3 +68,17 @@ test "a new line doesn't replace one that Undo has brought back meanwhile" {
   tab.click(css(".actions .primary"))
   expect calls_of(tab, "Red") == red and calls_of(tab, "Pink") == ["Dunes", "Pier"]
 }
+
+test "a tenth line waits, with its calls, until there's room for it" {
+  (first, second) = (open_tab("/"), open_tab("/"))
+  start_a_line(first, ["heath", "mint"])
+  for _ in 0..2 {
+    start_a_line(second, ["dunes", "pier"])
+    second.click("Open the line")
+  }
+
+  expect first.has_text(css(".board"), "There are nine lines now")
+  second.click("Undo")
+  first.click("Open the line")
+  expect calls_of(second, "White") == ["Heath", "Mint"]
+}

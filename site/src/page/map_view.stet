@@ -39,11 +39,7 @@ fn stop_under(event: PointerEvent) -> Stop? {
 fn press(event: PointerEvent) {
   if event.button != 0 { return }
   @pointers.press(event)
-  @traced = if focus.drawing is not none and @pointers.count() == 1 {
-    stop_under(event)
-  } else {
-    none
-  }
+  @traced = if focus.is_drawing and @pointers.count() == 1 { stop_under(event) } else { none }
 }
 
 fn move(event: PointerEvent) {

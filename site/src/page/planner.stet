@@ -52,9 +52,9 @@ pub fn move_bus(from: Color?, to: Color?) {
 }
 
 pub fn draw_line(draft: Draft) {
-  drawn = draft.applied_to(@plan) else return
-  verb = if @plan.lines.has(draft.color) { "Redrew" } else { "Opened" }
-  change("{verb} the {draft.color.title()} line.", (edit plan) => { plan = drawn })
+  (some(color), some(drawn)) = (draft.color(@plan), draft.applied_to(@plan)) else return
+  verb = if @plan.lines.has(color) { "Redrew" } else { "Opened" }
+  change("{verb} the {color.title()} line.", (edit plan) => { plan = drawn })
 }
 
 pub fn close_line(color: Color) {

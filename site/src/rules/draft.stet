@@ -3,11 +3,18 @@ import ./city { Stop }
 import ./plan { Calls, Color, Plan }
 import ./streets
 
-pub data Draft { color: Color, calls: List<Stop> }
+// `redraws` is the line that it will replace, and is none for a new one.
+pub data Draft { redraws: Color?, calls: List<Stop> }
 
 // It starts from the line of that color, if there is one.
 pub fn Draft.new(plan: Plan, color: Color) -> Draft {
-  Draft { color, calls: if plan.lines.get(color) is some(line) { line.calls } else { [] } }
+  line = plan.lines.get(color) else return Draft { redraws: none, calls: [] }
+  Draft { redraws: color, calls: line.calls }
+}
+
+// The plan can change while a line is being drawn, so a new one takes whichever color is spare now.
+pub fn Draft.color(self, plan: Plan) -> Color? {
+  if @redraws is none { plan.spare_color() } else { @redraws }
 }
 
 pub fn Draft.toggle(edit self, stop: Stop) {
@@ -43,9 +50,9 @@ pub fn Draft.trace(edit self, from: Stop, to: Stop) {
   }
 }
 
-// The plan with this line in it, unless the line can't run yet.
+// The plan with this line in it, unless the line can't run yet or there's no color for it.
 pub fn Draft.applied_to(self, take plan: Plan) -> Plan? {
-  plan.draw(@color, try Calls.of(copy @calls))
+  plan.draw(try @color(plan), try Calls.of(copy @calls))
   plan
 }
 
