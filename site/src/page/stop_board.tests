@@ -32,3 +32,10 @@ test "riders walk where that's quicker than any bus" {
   expect tab.texts(css(".verdict")) == ["Walk to Beehives, and expect 13.9 min in all."]
   expect tab.texts(css(".offers .share")) == ["they walk"]
 }
+
+test "a line that's worth boarding in both directions is named once" {
+  tab = board_at("College Hill", "Library", :pier)
+  expect tab.texts(css(".offers .service")) == ["Yellow to Allotments", "Yellow to Quarry"]
+  expect tab.texts(css(".verdict"))
+    == ["Take Yellow (either way), whichever comes first. Expect 53.7 min in all."]
+}
