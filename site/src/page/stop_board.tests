@@ -1,4 +1,7 @@
 import test_tabs { BrowserTab, css, open_tab }
+import ../rules/guide { Guide }
+import ../rules/plan { Color }
+import ../rules/samples { Edit }
 
 with test_tabs
 
@@ -38,4 +41,20 @@ test "a line that's worth boarding in both directions is named once" {
   expect tab.texts(css(".offers .service")) == ["Yellow to Allotments", "Yellow to Quarry"]
   expect tab.texts(css(".verdict"))
     == ["Take Yellow (either way), whichever comes first. Expect 53.7 min in all."]
+}
+
+test "the verdict names each line of the set once, and says which go either way" (
+  changes: List<Edit>,
+  at: Stop,
+) {
+  guide = Guide(samples.edited(changes))
+  for to in Stop.all.filter(stop => stop != at) {
+    advice = guide.advice(at, to)
+    for color in Color.all {
+      ways =
+        [true, false].count(is_outbound => advice.boards(services.Service { color, is_outbound }))
+      expect verdict(advice).split_text(color.title()).list().size - 1 == min(ways, 1)
+      expect verdict(advice).contains("{color.title()} (either way)") == (ways == 2)
+    }
+  }
 }
