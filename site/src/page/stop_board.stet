@@ -4,6 +4,7 @@ import ../map/paints
 import ../rules/choice { Choice, Offer }
 import ../rules/city { Neighborhood, Stop }
 import ../rules/guide { Advice }
+import ../rules/plan { Color }
 import ../rules/services
 import ./figures { minutes }
 import ./focus
@@ -67,9 +68,24 @@ pub view StopPicker(label: Str, except: [Stop], chosen: Stop?, on.pick: Stop) {
 fn verdict(advice: Advice) -> Text {
   total = minutes(F64(advice.seconds))
   if advice.walk_to is some(next) { return "Walk to {next.title}, and expect {total} in all." }
-  names = advice.choice.set().map(offer => offer.service.color.title())
-  if names.size == 1 { return "Wait for {names[0]}, and expect {total} in all." }
-  "Take {names[..names.size - 1].join(", ")} or {names[names.size - 1]}, whichever comes first. Expect {total} in all."
+  colors = advice.choice.set().map(offer => offer.service.color)
+  if colors.size == 1 {
+    return "Wait for {colors[0].title()}, and expect {total} in all."
+  }
+
+  "Take {any_of(colors)}, whichever comes first. Expect {total} in all."
+}
+
+// A color is in a set twice if both directions of its line are worth boarding.
+fn any_of(colors: [Color]) -> Text {
+  var names = List<Text>()
+  for color in Set.of(colors) {
+    is_either_way = colors.count(other => other == color) == 2
+    names.push(color.title() + (if is_either_way { " (either way)" } else { "" }))
+  }
+
+  last = names.pop() else panic("a rider who doesn't walk has a line to take")
+  if names.is_empty() { last } else { "{names.join(", ")} or {last}" }
 }
 
 // A line's worse direction is only of interest if it's in the set.

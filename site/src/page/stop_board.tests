@@ -1,6 +1,5 @@
 import test_tabs { BrowserTab, css, open_tab }
 import ../rules/guide { Guide }
-import ../rules/plan { Color }
 import ../rules/samples { Edit }
 
 with test_tabs
@@ -50,6 +49,13 @@ test "the verdict names each line of the set once, and says which go either way"
   guide = Guide(samples.edited(changes))
   for to in Stop.all.filter(stop => stop != at) {
     advice = guide.advice(at, to)
+
+    // A walk names no line, though it may lead to Orchard Green.
+    if advice.walk_to is some(next) {
+      expect verdict(advice).starts_with("Walk to {next.title}, and expect")
+      continue
+    }
+
     for color in Color.all {
       ways =
         [true, false].count(is_outbound => advice.boards(services.Service { color, is_outbound }))
