@@ -64,3 +64,10 @@ test "the verdict names each line of the set once, and says which go either way"
     }
   }
 }
+
+test "lines that tie for best have no better ones to wait for" {
+  tab = board_at("Old Town", "Market", :bridgefoot)
+  expect tab.texts(css(".offers .onward")) == ["4.4 min", "4.4 min", "4.4 min", "17.3 min"]
+  expect tab.count(css(".bar i")) == 1
+  expect tab.attribute(css(".bar i"), "data-tip") == "Waiting for the better lines: 6.9 min"
+}
