@@ -105,7 +105,7 @@ view OfferRow(advice: Advice, rank: Int, scale: F64) {
   offer = advice.choice.offers.get(rank) else return
   line = planner.plan.lines.get(offer.service.color) else return
   is_taken = advice.boards(offer.service)
-  by_waiting = Choice.among(advice.choice.offers[..rank]).expected()
+  by_waiting = advice.choice.better_than(rank).expected()
 
   <li style.--line={paints.css(offer.service.color)} class.passed={not is_taken}>
     <span class="service">

@@ -99,6 +99,16 @@ pub fn Choice.expected(self) -> Seconds? {
   (period + @set().sum(offer => offer.frequency * offer.onward)).ceil_div(@frequency())
 }
 
+// The choice that's left to a rider who lets this offer pass, and waits for the better ones.
+pub fn Choice.better_than(self, rank: Size) -> Choice {
+  require rank < @offers.size
+  claim every offer: Offer {
+    result.offers.has(offer) == (@offers.has(offer) and offer.onward < @offers[rank].onward)
+  }
+
+  Choice.among(@offers[..rank])
+}
+
 // Following the rule never costs a rider time: no other set of the lines on offer does better.
 pub proof fn no_other_set_is_quicker(choice: Choice, services: [Service]) {
   spec set = choice.offers[..choice.taken]
