@@ -106,7 +106,7 @@ pub fn Choice.better_than(self, rank: Size) -> Choice {
     result.offers.has(offer) == (@offers.has(offer) and offer.onward < @offers[rank].onward)
   }
 
-  Choice.among(@offers[..rank])
+  Choice.among(@offers.filter(offer => offer.onward < @offers[rank].onward))
 }
 
 // Following the rule never costs a rider time: no other set of the lines on offer does better.
