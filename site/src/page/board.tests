@@ -16,3 +16,27 @@ test "destinations and bars can be read in a window that's half of a screen" {
   tab.click("Market")
   expect tab.bounding_box(css(".offers li:first-child .bar")).width >= 80
 }
+
+// Nothing spills out of its box, or hangs below the board where it can't be scrolled to.
+fn check_fit(tab: BrowserTab) {
+  expect not tab.overflows_horizontally(css("html, .board, .board div, .board li, .board button"))
+  (board, lead) = (tab.bounding_box(css(".board")), tab.bounding_box(css(".lead > :last-child")))
+  expect lead.y + lead.height <= board.y + board.height
+}
+
+test "every board fits, at any width from a phone's to a desktop's" {
+  set_time_limit(5m)
+  tab = window_of(360)
+  for width in 360..=1440 by 30 {
+    tab.resize(width, 700)
+    check_fit(tab)
+    tab.click("Old Town")
+    check_fit(tab)
+    tab.click("Market")
+    check_fit(tab)
+    expect tab.bounding_box(css(".offers li:first-child .bar")).width >= 60
+    tab.click(css(".name", showing: "Green"))
+    check_fit(tab)
+    tab.click("Put away")
+  }
+}
