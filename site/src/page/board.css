@@ -20,6 +20,13 @@
 .hints li { display: grid; align-content: center; margin: 0; padding: 8px 14px; border-radius: 8px; line-height: 1.35; color: var(--faint); background: var(--raised); }
 .hints b { color: var(--cream); }
 
+/* Beside the panels, there's no room here for two columns. */
+@media (min-width: 861px) and (max-width: 1240px) {
+  .board { grid-template: auto minmax(0, 1fr) / minmax(0, 1fr); gap: 10px; height: 240px; padding-right: 16px; }
+  .board :global(.lead) { flex-flow: row wrap; align-items: center; column-gap: 14px; padding-right: 28px; }
+  .hints { margin: 0; }
+}
+
 @media (max-width: 860px) {
   .board { grid-template: auto / minmax(0, 1fr); gap: 10px; height: auto; padding-right: 16px; }
   .hints { margin: 0; }

@@ -1,4 +1,8 @@
+import json
 import test_tabs { BrowserTab, css, open_tab }
+import ../rules/city { Stop }
+import ../rules/plan { Color }
+import ../rules/samples
 
 with test_tabs
 
@@ -32,6 +36,8 @@ test "every board fits, at any width from a phone's to a desktop's" {
     check_fit(tab)
     tab.click("Old Town")
     check_fit(tab)
+    longest = ".destinations button:nth-child(7)"
+    expect tab.bounding_box(css("{longest} b")).y >= tab.bounding_box(css(longest)).y
     tab.click("Market")
     check_fit(tab)
     expect tab.bounding_box(css(".offers li:first-child .bar")).width >= 60
@@ -39,4 +45,15 @@ test "every board fits, at any width from a phone's to a desktop's" {
     check_fit(tab)
     tab.click("Put away")
   }
+}
+
+test "a verdict that names nine lines stays on the board" {
+  calls: List<Stop> = [:cathedral, :market, :bridgefoot]
+  plan = samples.plan_of(Color.all.map(color => (color, if color == :red { 12 } else { 6 }, calls)))
+  tab = window_of(1280)
+  tab.store(:local, "plan", json.encode(plan))
+  tab.click("Old Town")
+  tab.click("Market")
+  expect tab.count(css(".offers li")) == 9
+  check_fit(tab)
 }

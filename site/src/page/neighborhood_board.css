@@ -6,6 +6,10 @@
 .destinations button:hover { border-color: var(--faint); }
 .destinations button[aria-pressed="true"] { border-color: var(--cream); color: var(--cream); }
 
+@media (max-width: 1000px) {
+  .destinations button { padding-inline: 5px; font-size: 13px; line-height: 1.15; }
+}
+
 @media (max-width: 860px) {
   .destinations { grid-template-columns: repeat(3, minmax(0, 1fr)); font-size: 13px; }
 }

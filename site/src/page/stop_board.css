@@ -1,5 +1,5 @@
 label { display: flex; align-items: center; gap: 8px; font-size: 12.5px; color: var(--faint); }
-.lead .verdict { color: var(--cream); }
+.lead .verdict { overflow-y: auto; color: var(--cream); }
 
 .offers { overflow-y: auto; }
 ul { display: grid; gap: 0; margin: 4px 0 0; padding: 0; list-style: none; }
