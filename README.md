@@ -6,9 +6,13 @@ A river city with 39 stops, 17,200 people and 60 buses, drawn in the browser by 
     stet prove   # proves the claims
     stet test    # runs the tests, some of which need Chromium
 
-## An open question
+## Open questions
 
-Should riders who are put off a withdrawn bus go ahead of those who are waiting? Today only those who boarded it at that stop get a place back. Anyone whom it brought from an earlier stop joins the back, even if a full bus had left them there, since otherwise riders left behind at this stop would lose their places. Closing Red at 17:30 shows both at Bridgefoot: two riders get their places back, and four who were left behind at Mint join the back.
+- **Should riders who are put off a withdrawn bus go ahead of those who are waiting?** Today only those who boarded it at that stop get a place back. Anyone whom it brought from an earlier stop joins the back, even if a full bus had left them there, since otherwise riders left behind at this stop would lose their places. Closing Red at 17:30 shows both at Bridgefoot: two riders get their places back, and four who were left behind at Mint join the back.
+- **Should riders ever give up on a queue?** Today they don't, and they don't allow for full buses. Under the first plan, a rider can still be queuing three hours after setting out. If the only line across the river has one bus, it's 22 hours, while the forecast says 56 minutes. They could walk, or choose afresh, once several full buses have passed.
+- **Should a bus that's held at the start of its run count as having come?** Today it does, so riders board it and stay, even if another of their set leaves first. Under the first plan that happens to about 50 riders a day, and the other bus leaves up to four minutes sooner. They could board only in its last minute.
+- **Should walkers keep their order?** Today those who reach a stop in the same three seconds join its queue in no particular order, even if they left another queue together.
+- **Should Undo reach further?** Today it restores the plan, but not the town: closing Red at 17:30 and undoing that at once still takes 16 buses out of service. It doesn't outlast a reload, so Start over and then a reload loses a plan for good. Nor does it cover a line that's still being drawn, which Escape or a click on another line discards.
 
 ## What you can do
 
@@ -23,11 +27,11 @@ Should riders who are put off a withdrawn bus go ahead of those who are waiting?
 These are **proved**, for every input. A proof says nothing about a call that panics or never ends.
 
 - **A line is in a rider's set only if boarding it beats the expected result of waiting for the better ones.** No line that would beat that is left out, and no other set of the same lines has a shorter expected time. The advice is to board just those lines, unless the rider walks, and to stay aboard unless getting off is quicker, to the second. This holds for any frequencies, onward times and walks. Working those out is only tested (`rules/choice.stet`, `rules/guide.stet`).
-- **Riders board only the lines in their set, and take the first with room.** A bus that pulls in leaves nobody who wants it unless it's full. When a queue is offered the buses that are standing at its stop, a rider passes over an earlier one of their set only if it's full. That each newcomer is offered them at once is only tested (`rules/town.stet`).
-- **A bus that pulls in keeps the riders who do best to stay,** unless its line ends there, and carries nobody else on. A bus that's out of service is empty whenever it drives on from a stop (`rules/town.stet`).
-- **The buses on all lines add up to the fleet,** and each line has just its share of the buses on the map, however the plan changes. Each bus that's picked to change lines is the emptiest that can be spared (`rules/plan.stet`, `rules/town.stet`).
-- **A change to the plan leaves the other lines' calls alone.** Moving a bus takes one from one line, gives it to another and changes no other share, and is refused if it would leave a line with none. Redrawing a line moves no bus, opening one gives no other line a bus, and closing one takes none from another (`rules/plan.stet`).
-- **Riders left by a full bus keep their place.** Whoever joins a queue goes to its back and takes a turn that nobody else holds, and every queue is always in order of turns. A bus takes its riders from the head of the queue, and the rest stay in order. Riders who step back off a bus return to their turns. That a new plan has the right riders step back is only tested (`rules/crowd.stet`).
+- **Riders board only the lines in their set, and take the first with room.** A bus that pulls in leaves nobody who wants it unless it's full. When a queue is offered the buses that are standing at its stop, a rider passes over an earlier one of their set only if it's full. That each newcomer is offered them at once, and that buses pull in at all of their calls, is only tested (`rules/town.stet`).
+- **A bus that pulls in keeps the riders who do best to stay,** unless its line ends there, and carries nobody else on. A bus that's out of service is empty whenever it drives on from a stop. Which buses go out of service, and who gets off between calls, is only tested (`rules/town.stet`).
+- **The buses on all lines add up to the fleet,** and each line has just its share of the buses on the map, however the plan changes. When a line is short, the bus that's picked for it is the emptiest that can be spared. That no other bus changes lines is only tested (`rules/plan.stet`, `rules/town.stet`).
+- **A change to the plan leaves the other lines' calls alone.** Moving a bus takes one from one line, gives it to another and changes no other share, and is refused if it would leave a line with none. Redrawing a line moves no bus, opening one gives no other line a bus, and closing one takes none from another. A new line replaces no other, even if the plan changes while it's being drawn (`rules/plan.stet`, `rules/draft.stet`).
+- **Riders left by a full bus keep their place.** Whoever joins a queue goes to its back and takes a turn that nobody else holds, and every queue is always in order of turns. A bus takes its riders from the head of the queue, and the rest stay in order. Riders who step back off a bus return to their turns. That a new plan has the right riders step back, and that only those who'd rather walk leave a queue on foot, is only tested (`rules/crowd.stet`).
 - **Nobody appears, vanishes or changes destination.** Those indoors, waiting, riding and walking always add up to 17,200, and people go indoors only at their destination. Boarding, getting off and walking move just the riders concerned, and leave other buses and queues alone. The mark of being left behind is dropped on walking off, or at the bus's next call. No bus holds more than 30 (`rules/crowd.stet`).
 
 These are **checked as it runs**:
@@ -38,17 +42,18 @@ These are **checked as it runs**:
 These are **only tested**:
 
 - The frequencies and onward times that the choice is given. Each offer, and each stop's time, is compared with a search of every place to get off, every set of lines and every walk, on generated plans.
-- The town as a whole, by a watch that checks every step and change of plan (`rules/watching.tests`). It covers each queue's order across a change of plan, who's marked as left behind, where and how fast people walk and buses drive, that a moved bus goes out of service and a redrawn one goes on with its run, who gets off between calls, and the tally of journeys. It also checks that buses start a run four fifths of a headway apart, of which only the booking is proved.
-- The forecast, the delta, and the page's figures, and that the page gives the town each new plan. Tests with a GPU look in the picture for water, roofs, lines, buses and their loads, queues, walkers, deltas and nightfall. They don't look for the boats or the pier.
+- The town as a whole, by a watch that checks every step and change of plan (`rules/watching.tests`). It covers each queue's order across a change of plan, who's marked as left behind, where and how fast people walk and buses drive, that a moved bus goes out of service and a redrawn one goes on with its run, who gets off between calls, and the tally of journeys. It also checks that buses start a run four fifths of a headway apart, of which only the booking is proved. A change to a line starts its spacing afresh.
+- The forecast, the delta, and the page's figures, and that the page gives the town each new plan. Tests with a GPU look in the picture for water, roofs, lines, buses and their loads, queues, walkers, deltas and nightfall. They don't look for the boats or the pier. Others check that the town goes on when the GPU is lost, and that the boards fit windows from 360 to 1,440 pixels wide.
 
 ## Where the brief was silent
 
 - Riders know how often a line runs but have no timetable, so they expect buses at random: a wait of one whole gap between buses. Real buses are more regular, so journeys can beat the forecast. Riders don't allow for full buses, so journeys can also be much worse.
-- A line that only ties with waiting stays out of the set.
+- A line that only ties with waiting stays out of the set. Each direction of a line is weighed by itself, so both can be in it.
 - Riders walk to a neighboring stop if that beats waiting, so every trip can be made under any plan. Nobody gives up on a queue, but everyone learns of a new plan at once, and may then walk off.
 - A bus that's moved lets its riders off at the next stop, and drives empty to its new line. If a bus is moved, or its line redrawn, while it stands at a stop, those who boarded there step back to their places, and may board it again if it still suits them.
 - When a line is redrawn, its buses go on with their runs, and stop at any new call on their way. One whose next call has been dropped lets off, at the next stop, those who do better to leave it there. One with no call of its run left rejoins the line as a moved bus would.
 - A rider counts as left behind only at the stop where a full bus of their set left them.
+- A trip is skipped if nobody is left indoors at its first stop, which can happen after many days, or sooner under a poor plan.
 - There's no depot. Every bus is on a line, and the last line can't be closed.
 - The delta shows where riders would go if every bus had room. A busier channel is wider, but less than in proportion.
 - From midnight to six, the clock runs faster.
