@@ -82,3 +82,15 @@ test "a tenth line waits, with its calls, until there's room for it" {
   first.click("Open the line")
   expect calls_of(second, "White") == ["Heath", "Mint"]
 }
+
+test "a new line moves to an earlier color that Undo has freed" {
+  tab = open_tab("/")
+  start_a_line(tab, ["dunes", "pier"])
+  tab.click("Open the line")
+  start_a_line(tab, ["heath", "mint"])
+  expect tab.is_visible("A new White line")
+  tab.click("Undo")
+  expect tab.is_visible("A new Pink line") and tab.has_text(css(".prospect"), "2 buses")
+  tab.click("Open the line")
+  expect calls_of(tab, "Pink") == ["Heath", "Mint"]
+}
