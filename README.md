@@ -9,7 +9,7 @@ A river city with 39 stops, 17,200 people and 60 buses, drawn in the browser by 
 ## Open questions
 
 - **Should riders who are put off a withdrawn bus go ahead of those who are waiting?** Today only those who boarded it at that stop get a place back. Anyone whom it brought from an earlier stop joins the back, even if a full bus had left them there, since otherwise riders left behind at this stop would lose their places. Closing Red at 17:30 shows both at Bridgefoot: two riders get their places back, and four who were left behind at Mint join the back.
-- **Should riders ever give up on a queue?** Today they don't, and they don't allow for full buses. Under the first plan, a rider can still be queuing three hours after setting out. If the only line across the river has one bus, it's 22 hours, while the forecast says 56 minutes. They could walk, or choose afresh, once several full buses have passed.
+- **Should riders ever give up on a queue?** Today they don't, and they don't allow for full buses. Under the first plan, a rider can still be queuing three hours after setting out. If the only line across the river has one bus, that can be 22 hours, while the forecast's average journey is 56 minutes. They could walk, or choose afresh, once several full buses have passed.
 - **Should a bus that's held at the start of its run count as having come?** Today it does, so riders board it and stay, even if another of their set leaves first. Under the first plan that happens to about 50 riders a day, and the other bus leaves up to four minutes sooner. They could board only in its last minute.
 - **Should walkers keep their order?** Today those who reach a stop in the same three seconds join its queue in no particular order, even if they left another queue together.
 - **Should Undo reach further?** Today it restores the plan, but not the town: closing Red at 17:30 and undoing that at once still takes 16 buses out of service. It doesn't outlast a reload, so Start over and then a reload loses a plan for good. Nor does it cover a line that's still being drawn, which Escape or a click on another line discards.
