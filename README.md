@@ -6,14 +6,6 @@ A river city with 39 stops, 17,200 people and 60 buses, drawn in the browser by 
     stet prove   # proves the claims
     stet test    # runs the tests, some of which need Chromium
 
-## Open questions
-
-- **Should riders who are put off a withdrawn bus go ahead of those who are waiting?** Today only those who boarded it at that stop get a place back. Anyone whom it brought from an earlier stop joins the back, even if a full bus had left them there, since otherwise riders left behind at this stop would lose their places. Closing Red at 17:30 shows both at Bridgefoot: two riders get their places back, and four who were left behind at Mint join the back.
-- **Should riders ever give up on a queue?** Today they don't, and they don't allow for full buses. Under the first plan, a rider can still be queuing three hours after setting out. If the only line across the river has one bus, that can be 22 hours, while the forecast's average journey is 56 minutes. They could walk, or choose afresh, once several full buses have passed.
-- **Should a bus that's held at the start of its run count as having come?** Today it does, so riders board it and stay, even if another of their set leaves first. Under the first plan that happens to about 50 riders a day, and the other bus leaves up to four minutes sooner. They could board only in its last minute.
-- **Should walkers keep their order?** Today those who reach a stop in the same three seconds join its queue in no particular order, even if they left another queue together.
-- **Should Undo reach further?** Today it restores the plan, but not the town: closing Red at 17:30 and undoing that at once still takes 16 buses out of service. It doesn't outlast a reload, so Start over and then a reload loses a plan for good. Nor does it cover a line that's still being drawn, which Escape or a click on another line discards.
-
 ## What you can do
 
 - **Click a neighborhood** to see its journeys fan out and rejoin like a delta, and narrow them to one destination.
@@ -45,11 +37,29 @@ These are **only tested**:
 - The town as a whole, by a watch that checks every step and change of plan (`rules/watching.tests`). It covers each queue's order across a change of plan, who's marked as left behind, where and how fast people walk and buses drive, that a moved bus goes out of service and a redrawn one goes on with its run, who gets off between calls, and the tally of journeys. It also checks that buses start a run four fifths of a headway apart, of which only the booking is proved. A change to a line starts its spacing afresh.
 - The forecast, the delta, and the page's figures, and that the page gives the town each new plan. Tests with a GPU look in the picture for water, roofs, lines, buses and their loads, queues, walkers, deltas and nightfall. They don't look for the boats or the pier. Others check that the town goes on when the GPU is lost, and that the boards fit windows from 360 to 1,440 pixels wide.
 
+## Rules that the owner has settled
+
+- **A place belongs to the stop where the rider queued.** When a bus is withdrawn, only those who boarded it at that stop get a place back. Anyone whom it brought from an earlier stop joins the back, even if a full bus had left them there.
+- **Nobody gives up on a queue,** however many full buses pass.
+- **A held bus has come.** Riders board a bus that's held at the start of its run, and stay on it even if another of their set leaves first.
+- **Walkers who arrive together join in any order.** Together means in the same three seconds.
+- **Undo restores only the plan, within one visit.** It doesn't put the town back, outlast a reload, or cover a line that's still being drawn.
+
+## Trials and kept plans
+
+- **A trial** runs a plan in a separate town, under the same rules, with one outing. Buses run empty from 14:00. People set out from 16:00 to 16:00 next day, and buses then run until everyone arrives, for at most 24 more hours.
+- **It's fair.** For one outing, every plan is offered the same 33,800 trips, and the same plan always gives the same results. It never changes the town on the map, the plan or Undo.
+- **Every trip counts once.** It has *arrived*, or is *unfinished* and counts with its time so far, or was *skipped* because nobody was indoors to make it, and has no time.
+- **A pass** is one rider left by one full bus of their set, at a *place*: a line, direction and stop. The five places with most are listed, with ties in the lines' order, then outbound first, then along the run. Each has its worst clock hour, the earliest if tied.
+- **Results are out of date** whenever the plan in force differs from the one that was tried. They don't outlast a reload.
+- **In a comparison,** a neighborhood's change is over the trips from it that arrived under both plans. Overall averages under 30 seconds apart are too close to tell.
+- **Up to six plans can be kept,** under different names of 1 to 24 characters, once trimmed. They outlast reloads and Start over, and tabs share them. Putting one in force is one change, which Undo reverses. A damaged one is left out, and the others stay.
+
 ## Where the brief was silent
 
 - Riders know how often a line runs but have no timetable, so they expect buses at random: a wait of one whole gap between buses. Real buses are more regular, so journeys can beat the forecast. Riders don't allow for full buses, so journeys can also be much worse.
 - A line that only ties with waiting stays out of the set. Each direction of a line is weighed by itself, so both can be in it.
-- Riders walk to a neighboring stop if that beats waiting, so every trip can be made under any plan. Nobody gives up on a queue, but everyone learns of a new plan at once, and may then walk off.
+- Riders walk to a neighboring stop if that beats waiting, so every trip can be made under any plan. Everyone learns of a new plan at once, and may then walk off.
 - A bus that's moved lets its riders off at the next stop, and drives empty to its new line. If a bus is moved, or its line redrawn, while it stands at a stop, those who boarded there step back to their places, and may board it again if it still suits them.
 - When a line is redrawn, its buses go on with their runs, and stop at any new call on their way. One whose next call has been dropped lets off, at the next stop, those who do better to leave it there. One with no call of its run left rejoins the line as a moved bus would.
 - A rider counts as left behind only at the stop where a full bus of their set left them.
