@@ -158,24 +158,26 @@ fn join(edit queue: List<Rider>, edit next_turn: Int, riders: [Rider]) {
   next_turn += riders.size
 }
 
-pub fn Crowd.set_out(edit self, from: Stop, destination: Stop, now: Int) {
+// Returns the new rider's id, or none if nobody is indoors there.
+pub fn Crowd.set_out(edit self, from: Stop, destination: Stop, now: Int) -> ignorable Int? {
   spec newcomer = Rider { id: old @journeys, destination, set_out: now }
   claim if (old @indoors)[Int(from)] == 0 {
-    identical(self, old self)
+    identical(self, old self) and result is none
   } else {
-    have_joined(old @queue(from), @queue(from), [newcomer]) and @journeys == old @journeys + 1
+    have_joined(old @queue(from), @queue(from), [newcomer]) and @journeys == old @journeys + 1 and result == newcomer.id
   }
 
   claim only_joined(old self, self)
   claim others_unchanged(old self, self, from)
   claim others_stay_indoors(old self, self, from)
 
-  if @indoors[Int(from)] == 0 { return }
+  if @indoors[Int(from)] == 0 { return none }
   @indoors[Int(from)] -= 1
   join(edit @queues[Int(from)], edit @next_turn, [
     Rider { id: @journeys, destination, set_out: now },
   ])
   @journeys += 1
+  @journeys - 1
 }
 
 // A bus takes the riders who are going to any of these destinations, from the head of the queue,

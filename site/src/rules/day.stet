@@ -95,6 +95,21 @@ pub fn Period.random_trip(self, edit rng: Rng) -> (Stop, Stop) {
   }
 }
 
+pub data Trip { from: Stop, to: Stop }
+
+// The trips that begin in these few seconds. `due` carries the part of a trip that's left over.
+pub fn Period.draw_trips(self, seconds: Int, edit due: Int, edit rng: Rng) -> List<Trip> {
+  var trips = List<Trip>()
+  due += @tide.trips_per_hour * seconds
+  while due >= hour {
+    due -= hour
+    (from, to) = @random_trip(edit rng)
+    trips.push(Trip { from, to })
+  }
+
+  trips
+}
+
 fn random_stop(edit rng: Rng, weight: fn(Stop) -> Int) -> Stop {
   Stop.all[
     rng.weighted(Stop.all.map(stop => F64(weight(stop)))) else panic("every stop has some appeal")

@@ -3,7 +3,7 @@ import random { Rng }
 import ./bus { Bus }
 import ./city { Stop }
 import ./crowd { BusId, Crowd, Rider, seats }
-import ./day
+import ./day { Trip }
 import ./guide { Advice, Guide }
 import ./plan { Color, Line, Plan, fleet_size }
 import ./services { Service }
@@ -27,6 +27,18 @@ pub fn Tally.average_seconds(self) -> F64? {
   if @arrivals == 0 { none } else { F64(@journey_seconds) / F64(@arrivals) }
 }
 
+// A bus leaves one of its calls with this many `riders`. `passed` has the ids of those of its set
+// whom it leaves there because it's full.
+pub data Departure { service: Service, stop: Stop, riders: Size, passed: List<Int> }
+
+// What happened in one step. `set_out` has a rider's id for each trip that was offered, or none if
+// nobody was indoors to make it.
+pub data News {
+  set_out: List<Int?> = [],
+  arrived: List<Rider> = [],
+  departures: List<Departure> = [],
+}
+
 pub type Town {
   pub readonly now: Int,
   pub readonly guide: Guide,
@@ -34,6 +46,7 @@ pub type Town {
   pub readonly buses: List<Bus>,
   pub readonly today: Tally = Tally {},
   pub readonly yesterday: Tally? = none,
+  pub readonly news: News = News {},
   last_departures: Map<Service, Int> = Map(),
   trips_due: Int = 0,
   rng: Rng,
@@ -41,9 +54,8 @@ pub type Town {
   // The buses on the map are divided among the lines just as the plan says.
   claim every color: Color { bus.count_on(@buses, color) == @guide.plan.buses(color) }
 
-// It begins at four in the afternoon, with every bus at one end of its line or the other.
-pub fn Town.new(take guide: Guide, seed: Int) -> Town {
-  now = 16 * day.hour
+// It begins with every bus at one end of its line or the other.
+pub fn Town.new(take guide: Guide, seed: Int, now: Int = 16 * day.hour) -> Town {
   var buses = List<Bus>()
   colors = guide.plan.colors()
   for done, color in colors {
@@ -73,9 +85,17 @@ pub fn Town.run_until(edit self, time: Int) {
 }
 
 fn Town.step(edit self) {
+  @step_with(day.period_at(@now).draw_trips(step_seconds, edit @trips_due, edit @rng))
+}
+
+// Takes a step in which these trips begin, and no others.
+pub fn Town.step_with(edit self, trips: [Trip]) {
+  claim never uses Crowd.board except [Town.take_on]
+
   @now += step_seconds
+  @news = News {}
   if day.since_daybreak(@now) == 0 { @yesterday = replace(edit @today, Tally {}) }
-  @start_trips()
+  for trip in trips { @start(trip) }
   @end_walks()
   for id in 0..fleet_size {
     if @now < @buses[id].until { continue }
@@ -95,15 +115,9 @@ fn Town.take_reading(edit self) {
 
 // ## People
 
-fn Town.start_trips(edit self) {
-  period = day.period_at(@now - step_seconds)
-  @trips_due += period.tide.trips_per_hour * step_seconds
-  while @trips_due >= day.hour {
-    @trips_due -= day.hour
-    (from, destination) = period.random_trip(edit @rng)
-    @crowd.set_out(from, destination, @now)
-    @sort_out(from)
-  }
+fn Town.start(edit self, trip: Trip) {
+  @news.set_out.push(@crowd.set_out(trip.from, trip.to, @now))
+  @sort_out(trip.from)
 }
 
 fn Town.end_walks(edit self) {
@@ -115,7 +129,7 @@ fn Town.end_walks(edit self) {
 // Sends on whoever in this queue has no reason to wait. They may have arrived, or would rather
 // walk, or a bus of theirs may be standing here, in which case they take the one that came first.
 fn Town.sort_out(edit self, stop: Stop) {
-  claim identical(self, Town { ..old self, crowd: @crowd, today: @today })
+  claim identical(self, Town { ..old self, crowd: @crowd, today: @today, news: @news })
   claim every id: BusId {
     if @stands_at(id, stop) {
       @leaves_nobody(id)
@@ -127,6 +141,7 @@ fn Town.sort_out(edit self, stop: Stop) {
   for rider in @crowd.go_indoors(stop) {
     @today.arrivals += 1
     @today.journey_seconds += @now - rider.set_out
+    @news.arrived.push(rider)
   }
 
   for next in streets.neighbors(stop) {
@@ -284,7 +299,11 @@ fn Town.book_departure(edit self, service: Service, earliest: Int) -> Int {
 }
 
 fn Town.pull_out(edit self, id: BusId) {
-  @crowd.mark_left_behind(@buses[id].to, @served_by(id))
+  (service, stop, served) = (@buses[id].service, @buses[id].to, @served_by(id))
+  riders = @crowd.aboard[id].size
+  left = @crowd.queue(stop).filter(rider => riders == seats and served.has(rider.destination))
+  @news.departures.push(Departure { service, stop, riders, passed: left.map(rider => rider.id) })
+  @crowd.mark_left_behind(stop, served)
   @buses[id].target =
     @buses[id].call_after(@guide.plan) else panic("it turned round as it pulled in")
   @drive_on(id)
@@ -293,7 +312,7 @@ fn Town.pull_out(edit self, id: BusId) {
 fn Town.drive_on(edit self, id: BusId) { @buses[id].drive_on(@now, traffic: @rng.between(85, 115)) }
 
 fn Town.let_off(edit self, id: BusId, staying: Set<Stop>) {
-  claim identical(self, Town { ..old self, crowd: @crowd, today: @today })
+  claim identical(self, Town { ..old self, crowd: @crowd, today: @today, news: @news })
   claim if not @buses[id].is_standing {
     @crowd.aboard[id]
       == (old @crowd).aboard[id]

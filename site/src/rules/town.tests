@@ -257,3 +257,15 @@ test "a line that's drawn again from its other end carries its riders on as befo
   expect not homeward.is_empty()
   expect homeward.all(rider => ids(town.crowd.aboard[id]).has(rider))
 }
+
+test "a town that's given its trips starts just those, and says which had nobody to make them" {
+  var town = Town(Guide(inherited.plan()), 1, now: 14 * day.hour)
+  for _ in 0..100 { town.step_with([]) }
+  expect town.now == 14 * day.hour + 300 and town.crowd.indoors.sum() == 17_200
+
+  // Dunes has 300 people.
+  town.step_with(
+    List.filled(301, Trip { from: :dunes, to: :heath }) + [Trip { from: :mint, to: :pier }]
+  )
+  expect town.news.set_out[299..] == [some(299), none, some(300)]
+}

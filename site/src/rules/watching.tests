@@ -73,6 +73,7 @@ pub fn Watch.run(edit self, steps: Int) {
     }
 
     for id in gone { @check_departure(id) }
+    @check_news(gone)
     @look(gone)
   }
 }
@@ -291,6 +292,29 @@ fn Watch.check_tally(self) {
   expect @town.today.arrivals == @tally.arrivals + arrived.size
   expect @town.today.journey_seconds
     == @tally.journey_seconds + arrived.sum(rider => @town.now - rider.set_out)
+}
+
+// The step's news has just the journeys that began and ended, and the buses that left their calls.
+fn Watch.check_news(self, gone: [Int]) {
+  (news, before, after) = (@town.news, travelers(@crowd), travelers(@town.crowd))
+  expect news.set_out.filter_map(id => id) == after.keys().filter(id => not before.has(id)).sorted()
+  expect ids(news.arrived).sorted() == before.keys().filter(id => not after.has(id)).sorted()
+  expect news.departures.map(it => (it.service, it.stop, Int(it.riders)))
+    == gone.map(id => (@buses[id].service, @buses[id].to, @town.crowd.aboard[id].size))
+
+  // Others may have come to the stop, or boarded another bus there, within the same step.
+  for k, id in gone {
+    (stop, passed) = (@buses[id].to, news.departures[k].passed)
+    were_waiting = ids(@crowd.queue(stop))
+    left = @town.crowd.queue(stop).filter(rider => @wants(id, rider) and were_waiting.has(rider.id))
+    expect left.all(rider => passed.count(it => it == rider.id) == 1)
+    var here = ids(@town.crowd.queue(stop))
+    for other, it in @buses {
+      if it.to == stop and other != id { here.extend(ids(@town.crowd.aboard[other])) }
+    }
+
+    expect passed.all(it => here.has(it) and @wants(id, after[it]) and after[it].was_left_behind)
+  }
 }
 
 // A rider gains the mark only as a full bus of theirs leaves, and keeps it while they're at the
