@@ -41,3 +41,19 @@ pub fn edited(changes: [Edit]) -> Plan {
   for change in changes { apply(edit changed, change) }
   changed
 }
+
+// The first plan, with six buses moved from Green to Orange.
+pub fn more_orange() -> Plan { edited([:move(:green, :orange, 6)]) }
+
+pub fn beach_shuttle() -> Plan { plan_of([(:red, 60, [:dunes, :pier])]) }
+
+// Only one bus crosses the river.
+pub fn bottleneck() -> Plan {
+  plan_of([
+    (:red, 1, [:market, :bridgefoot]),
+    (:orange, 15, [:windmill, :highfield, :college_gate, :cathedral, :market]),
+    (:yellow, 14, [:dunes, :pavilion, :clock_tower, :fish_stairs, :market]),
+    (:green, 15, [:bridgefoot, :exchange, :larkrise, :heath]),
+    (:teal, 15, [:bridgefoot, :customs_house, :ropewalk, :shipyard]),
+  ])
+}
