@@ -1,9 +1,10 @@
 // A plan's trial: one whole day in a town of its own.
 import random
 import ./crowd { population }
+import ./crowding { Crowding, Hotspot }
 import ./day { Outing, Period, hour }
 import ./guide { Guide }
-import ./outcomes { Fate, Outcome, Start }
+import ./outcomes { Fate, Figures, Outcome, Start }
 import ./plan { Plan }
 import ./town { Town, step_seconds }
 
@@ -37,6 +38,7 @@ pub type Trial {
   starts: List<Start>,
   riders: List<Int?> = [],
   journey_seconds: Map<Int, Int> = Map(),
+  crowding: Crowding = Crowding(),
 }
 
 pub fn Trial.new(plan: Plan, outing: Outing) -> Trial {
@@ -70,6 +72,7 @@ fn Trial.step(edit self) {
   @town.step_with(waiting[..due].map(start => start.trip))
   @riders.extend(@town.news.set_out)
   for rider in @town.news.arrived { @journey_seconds[rider.id] = @town.now - rider.set_out }
+  for departure in @town.news.departures { @crowding.record(departure, @town.now) }
 }
 
 // What became of each trip, once the trial is over.
@@ -83,4 +86,26 @@ fn Trial.fate(self, trip: Size) -> Fate {
   id = @riders[trip] else return :skipped
   seconds = @journey_seconds.get(id) else return :unfinished(@town.now - @starts[trip].time)
   :arrived(seconds)
+}
+
+// What a trial found, and of which plan. It `ended` at this time on its town's clock.
+pub data Findings {
+  plan: Plan,
+  figures: Figures,
+  crowding: Crowding,
+  hotspots: List<Hotspot>,
+  ended: Int,
+}
+
+pub fn Trial.findings(self) -> Findings {
+  require @is_over()
+
+  plan = @town.guide.plan
+  Findings {
+    plan,
+    figures: Figures(@outcomes()),
+    crowding: @crowding,
+    hotspots: @crowding.hotspots(plan),
+    ended: @town.now,
+  }
 }

@@ -1,7 +1,7 @@
 import ./city { Neighborhood, Stop }
 import ./crowd { Crowd }
+import ./crowding { Count, Place }
 import ./inherited
-import ./outcomes { Figures }
 import ./samples { Edit }
 import ./watching
 
@@ -12,6 +12,13 @@ pub fn tried(plan: Plan, outing: Outing) -> Trial {
 }
 
 fn minutes(figures: Figures) -> F64 { (figures.times else panic("no journeys")).average() / 60.0 }
+
+fn worst_places(findings: Findings) -> List<Text> {
+  findings.hotspots.map(it => {
+    Place { service, stop } = it.place
+    "{service.color.name} to {service.calls(findings.plan).last()?.name else ""} at {stop.name}"
+  })
+}
 
 fn counts(figures: Figures) -> (Int, Int, Int) {
   (figures.arrived, figures.unfinished, figures.skipped)
@@ -45,14 +52,17 @@ test "under the first plan everyone arrives, and the trial ends with the last of
   expect counts(fair) == (33_800, 0, 0) and 25.5 <= minutes(fair) <= 28.0
   expect trial.outcomes().map(it => it.start.time + (it.fate.seconds() else 0)).max()
     == trial.town.now
+  expect worst_places(trial.findings())[0] == "blue to dunes at market"
+  expect trial.findings().hotspots[0].worst_hour is 20 | 21
   expect 23.0 <= minutes(Figures(tried(inherited.plan(), :night_market).outcomes())) <= 25.0
 }
 
-test "with every bus at the beach, everyone still arrives" {
+test "with every bus at the beach, everyone still arrives, and nobody is left behind" {
   set_time_limit(2m)
   for outing in Outing.all {
-    figures = Figures(tried(samples.beach_shuttle(), outing).outcomes())
-    expect counts(figures) == (33_800, 0, 0) and 55.0 <= minutes(figures) <= 58.0
+    found = tried(samples.beach_shuttle(), outing).findings()
+    expect counts(found.figures) == (33_800, 0, 0) and 55.0 <= minutes(found.figures) <= 58.0
+    expect found.hotspots.is_empty() and found.crowding.left_behind.is_empty()
   }
 }
 
@@ -83,6 +93,8 @@ test "with one bus across the river, hundreds are still traveling a day after th
   expect 200 <= figures.unfinished < 1000 and figures.skipped > 0 and minutes(figures) > 300.0
   expect figures.arrived + figures.unfinished + figures.skipped == 33_800
   expect trial.town.now == 64 * hour
+  expect worst_places(trial.findings())[..2].sorted()
+    == ["red to bridgefoot at market", "red to market at bridgefoot"]
   check_outcomes(trial)
 }
 
@@ -111,5 +123,41 @@ test "a plan gives the same results, however its lines are listed and its run is
     expect before <= again.progress() <= 1.0
   }
 
-  expect again.outcomes() == tried(plan, :football).outcomes()
+  once = tried(plan, :football)
+  expect again.outcomes() == once.outcomes() and again.findings() == once.findings()
+}
+
+test "taking buses from Green crowds Violet, which wasn't changed" {
+  set_time_limit(2m)
+  places = worst_places(tried(samples.more_orange(), :fair).findings())
+  expect places.size == 5 and places.has("violet to shipyard at bridgefoot")
+  expect places.has("violet to shipyard at boathouse")
+}
+
+// This watches the buses and the riders' marks, and doesn't read the town's news.
+test "the loads, and the journeys left behind, are those that can be seen in the trial's town" {
+  set_time_limit(5m)
+  var trial = Trial(inherited.plan(), :night_market)
+  var loads = Map<(Place, Int), List<Int>>(), marked = Set<Int>()
+  while not trial.is_over() {
+    before = copy trial.town.buses
+    trial.run(step_seconds)
+    for id, bus in before {
+      if not bus.is_standing or trial.town.buses[id].is_standing { continue }
+      key = (Place { service: bus.service, stop: bus.to }, trial.town.now / hour)
+      loads.get_or_insert(key, []).push(trial.town.crowd.aboard[id].size)
+      for riders in trial.town.crowd.queues + trial.town.crowd.aboard {
+        for rider in riders {
+          if rider.was_left_behind { marked.add(rider.id) }
+        }
+      }
+    }
+  }
+
+  found = trial.findings().crowding
+  expect found.left_behind == marked and marked.size > 1000
+  for (place, at), riders in loads {
+    expect Count { ..found.at(place, at), passes: 0 }
+      == Count { buses: riders.size, riders: riders.sum() }
+  }
 }
