@@ -41,4 +41,7 @@ select { width: auto; background-color: var(--raised); }
 @media (max-width: 860px) {
   main { display: block; height: auto; }
   aside { border: 0; }
+
+  /* Whatever is scrolled to has to clear the map, which stays at the top. */
+  html { scroll-padding-top: calc(min(84vw, 50dvh) + 12px); }
 }

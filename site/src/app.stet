@@ -1,4 +1,5 @@
 // The page: the map, and the panels around it.
+import widgets/dialog
 import widgets/tooltips
 import ./page/board { Board }
 import ./page/fleet { Fleet }
@@ -18,6 +19,7 @@ view Page() {
         <Fleet report={report}/>
       }
     </aside>
+    <dialog.ConfirmDialog/>
     <tooltips.Tooltips/>
   </main>
 }

@@ -1,6 +1,7 @@
 // The strip under the map, which explains whatever is selected.
 import icons { Icon }
 import ./focus
+import ./kept_board { KeptBoard }
 import ./line_board { LineBoard }
 import ./neighborhood_board { NeighborhoodBoard }
 import ./stop_board { StopBoard }
@@ -16,6 +17,7 @@ pub view Board() {
       } else {
         <p>"There are nine lines now, which leaves no room for the one that you're drawing."</p>
       }
+      :kept_plans => <KeptBoard/>
     }
     if focus.current != :nothing {
       <button class="ghost icon close" aria-label="Put away" on.click={focus.select(:nothing)}>

@@ -1,7 +1,8 @@
 .fleet { display: flex; flex: 1; flex-direction: column; gap: 8px; padding-top: 12px; border-top: 1px solid var(--rule); }
 header, footer { display: flex; align-items: center; justify-content: space-between; gap: 6px; }
-footer { position: sticky; bottom: -16px; margin: auto 0 -16px; padding: 6px 0 12px; background: var(--panel); }
-.draw { flex: 1; }
+footer { flex-wrap: wrap; position: sticky; bottom: -16px; margin: auto 0 -16px; padding: 6px 0 12px; background: var(--panel); }
+.draw, .boards button { flex: 1; }
+.boards { display: flex; gap: 6px; width: 100%; }
 h2 { font: 600 16px var(--font-sans); }
 label { display: flex; align-items: center; gap: 6px; font-size: 12px; color: var(--faint); white-space: nowrap; }
 small, p { font-size: 12px; color: var(--faint); }

@@ -26,6 +26,9 @@ pub view Fleet(report: Report) {
     </ul>
     <p role="status">{planner.last_change}</p>
     <footer>
+      <div class="boards">
+        <button on.click={focus.open(:kept_plans)}><Icon name={icons.bookmark}/>"Kept plans…"</button>
+      </div>
       <button
         class="draw"
         disabled={spare is none or focus.drawing == spare}

@@ -15,6 +15,7 @@ pub type Focus =
   | neighborhood(from: Neighborhood, to: Neighborhood?)
   | stop(at: Stop, to: Stop)
   | line(Draft)
+  | kept_plans
 
 pub var current = Focus.nothing
 
@@ -26,7 +27,7 @@ pub live revealed: List<Journey> = match @current {
   :neighborhood(from, some(to)) =>
     journeys.sample(planner.guide, @period, from.stops(), to.stops(), 200)
   :stop(at, to) => journeys.sample(planner.guide, @period, [at], [to], 120)
-  :line(_) | :nothing => []
+  :line(_) | :kept_plans | :nothing => []
 }
 
 pub live neighborhoods: List<Neighborhood> = match @current {
@@ -52,6 +53,12 @@ pub live proposal: Plan? = if @current is :line(draft) {
 }
 
 pub fn select(chosen: Focus) { @current = chosen }
+
+// The board can be far from the button that opens it, so the keyboard and the window go there too.
+pub fn open(chosen: Focus) {
+  @current = chosen
+  Window.focus("board-title")
+}
 
 // Selecting the same neighborhood again lets it go.
 pub fn toggle_neighborhood(chosen: Neighborhood) {

@@ -6,6 +6,7 @@ import ../rules/forecast { Forecast }
 import ../rules/guide { Guide }
 import ../rules/inherited
 import ../rules/plan { Color, Plan }
+import ../rules/shelf { Kept }
 
 // Undo would erase another tab's work, so it starts afresh when one changes the plan.
 live saved = storage.slot("plan", inherited.plan(), on.outside_change: forget_changes())
@@ -63,6 +64,10 @@ pub fn close_line(color: Color) {
 
 pub fn start_over() {
   change("Went back to the first plan.", (edit plan) => { plan = inherited.plan() })
+}
+
+pub fn restore(kept: Kept) {
+  change("Put “{kept.name}” in force.", (edit plan) => { plan = kept.plan })
 }
 
 fn change(description: Str, make_change: fn(edit Plan)) {

@@ -69,6 +69,16 @@ test "riders keep their places through changes of plan in the rush hour" {
   }
 }
 
+// A kept plan can differ from the one in force in every line at once.
+test "the buses follow a wholly different plan, and come back" (changes: List<Edit>, steps: u8) {
+  set_time_limit(2m)
+  var watch = Watch(town_at(inherited.plan(), 17))
+  for plan in [samples.edited(changes), samples.bottleneck(), inherited.plan()] {
+    watch.adopt(plan)
+    watch.run(Int(steps) % 41)
+  }
+}
+
 // Lines of random stops have little in common with the first plan's, so these are tapped out from
 // them. Each change may also turn the line round.
 test "buses go on with their runs, whichever stops are added and dropped" (

@@ -1,0 +1,16 @@
+// The kept plans, which every tab shares.
+import storage
+import ../rules/shelf { Kept, Refusal, Shelf }
+import ./planner
+
+live saved = storage.slot("kept", Shelf(), from_text: shelf.from_text, to_text: shelf.to_text)
+pub live plans = @saved.value.plans
+
+// Keeps the plan in force, or says why it can't.
+pub fn keep(name: Str) -> Refusal? {
+  plan = planner.plan
+  @saved.change(it => it.keep(name, plan)) catch refusal { return refusal }
+  none
+}
+
+pub fn delete(unwanted: Kept) { @saved.change(it => it.delete(unwanted)) }
