@@ -14,6 +14,9 @@
 .board :global(p), .board :global(small) { font-size: 12.5px; line-height: 1.35; color: var(--faint); }
 .board :global(.crowded) { color: var(--crowded); }
 
+/* A trial's results need more room than the other boards. */
+.board.tall { grid-template: auto minmax(0, 1fr) / minmax(0, 1fr); gap: 10px; height: auto; min-height: 156px; max-height: 54dvh; padding-right: 16px; }
+
 .close { position: absolute; top: 6px; right: 6px; }
 
 .hints { display: grid; grid-template-columns: repeat(auto-fit, minmax(130px, 1fr)); gap: 10px; margin: 0 -28px 0 0; padding: 0; list-style: none; }
@@ -29,5 +32,6 @@
 
 @media (max-width: 860px) {
   .board { grid-template: auto / minmax(0, 1fr); gap: 10px; height: auto; padding-right: 16px; }
+  .board.tall { max-height: none; }
   .hints { margin: 0; }
 }

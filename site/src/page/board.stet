@@ -5,9 +5,10 @@ import ./kept_board { KeptBoard }
 import ./line_board { LineBoard }
 import ./neighborhood_board { NeighborhoodBoard }
 import ./stop_board { StopBoard }
+import ./trial_board { TrialBoard }
 
 pub view Board() {
-  <section class="board" aria-label="Selection">
+  <section class="board" class.tall={focus.current == :trial} aria-label="Selection">
     match focus.current {
       :nothing => <Welcome/>
       :neighborhood(from, to) => <NeighborhoodBoard from={from} to={to}/>
@@ -18,6 +19,7 @@ pub view Board() {
         <p>"There are nine lines now, which leaves no room for the one that you're drawing."</p>
       }
       :kept_plans => <KeptBoard/>
+      :trial => <TrialBoard/>
     }
     if focus.current != :nothing {
       <button class="ghost icon close" aria-label="Put away" on.click={focus.select(:nothing)}>

@@ -7,6 +7,7 @@ import ../rules/services
 import ./figures { minutes, signed }
 import ./focus
 import ./planner
+import ./trials
 
 pub view Fleet(report: Report) {
   spare = planner.plan.spare_color()
@@ -27,6 +28,10 @@ pub view Fleet(report: Report) {
     <p role="status">{planner.last_change}</p>
     <footer>
       <div class="boards">
+        <button on.click={focus.open(:trial)}>
+          <Icon name={icons.flask_conical}/>
+          if trials.try_a_day.running { "Trying… {(trials.progress * 100.0).to_fixed(0)}%" } else { "Try a day…" }
+        </button>
         <button on.click={focus.open(:kept_plans)}><Icon name={icons.bookmark}/>"Kept plans…"</button>
       </div>
       <button

@@ -16,6 +16,7 @@ pub type Focus =
   | stop(at: Stop, to: Stop)
   | line(Draft)
   | kept_plans
+  | trial
 
 pub var current = Focus.nothing
 
@@ -27,7 +28,7 @@ pub live revealed: List<Journey> = match @current {
   :neighborhood(from, some(to)) =>
     journeys.sample(planner.guide, @period, from.stops(), to.stops(), 200)
   :stop(at, to) => journeys.sample(planner.guide, @period, [at], [to], 120)
-  :line(_) | :kept_plans | :nothing => []
+  :line(_) | :kept_plans | :trial | :nothing => []
 }
 
 pub live neighborhoods: List<Neighborhood> = match @current {

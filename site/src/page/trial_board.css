@@ -1,0 +1,15 @@
+.controls { display: flex; flex-wrap: wrap; align-items: center; gap: 6px 14px; padding-right: 28px; }
+label { display: flex; align-items: center; gap: 6px; font-size: 12.5px; color: var(--faint); }
+select { max-width: 170px; }
+.go { width: 96px; }
+progress { width: 120px; }
+.about { max-width: 70ch; }
+
+.results { display: flex; flex-wrap: wrap; align-content: start; align-items: start; gap: 14px 24px; overflow-y: auto; outline-offset: -2px; }
+header { display: flex; flex-wrap: wrap; align-items: baseline; gap: 4px 14px; width: 100%; }
+h3 { margin: 0; font-size: 16px; overflow-wrap: anywhere; color: var(--cream); }
+
+details { margin: 0; padding: 0; border: 0; }
+details[open] { width: 100%; }
+summary { display: flex; flex-wrap: wrap; align-items: center; justify-content: start; gap: 6px; padding: 0; font-size: 12.5px; font-weight: 400; overflow-wrap: anywhere; color: var(--faint); }
+details b { color: var(--cream); }

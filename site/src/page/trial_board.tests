@@ -1,0 +1,121 @@
+import test_tabs { BrowserTab, becomes_true, css, open_tab, wait }
+import ../rules/inherited
+import ../rules/trial { tried }
+import ./figures { minutes }
+
+with test_tabs
+
+pub fn open_board() -> BrowserTab {
+  tab = open_tab("/")
+  tab.set_frame_rate(4)
+  tab.click("Try a day…")
+  tab
+}
+
+pub fn finish(tab: BrowserTab) { expect becomes_true(10s, () => tab.is_visible("Done.")) }
+
+pub fn try_with(tab: BrowserTab, outing: Outing) {
+  tab.type("Outing", outing.name)
+  tab.click("Try a day")
+  finish(tab)
+}
+
+fn results(tab: BrowserTab) -> List<Text> { tab.texts(css(".results")) }
+fn is_marked(tab: BrowserTab) -> Bool { tab.is_visible("Out of date: the plan in force differs") }
+
+test "the results say which plan and outing they describe, and have the trial's figures" {
+  set_time_limit(5m)
+  tab = open_board()
+  try_with(tab, :night_market)
+  tab.type("Outing", "fair")
+  expect tab.texts(css("h3"))[0] == "The first plan, with the night market"
+
+  found = tried(inherited.plan(), :night_market).findings()
+  times = found.figures.times else panic("some arrived")
+  expect tab.texts(css(".figures td")).chunks(2).map(row => row.join(": ")) == [
+    "Trips arrived: 33,800",
+    "Unfinished: 0",
+    "Skipped: 0",
+    "Average journey: {minutes(times.average())}",
+    "95% end within: {minutes(F64(times.most_within))}",
+    "Longest: {minutes(F64(times.longest))}",
+    "Journeys left behind: {found.crowding.left_behind.size.with_commas()}",
+  ]
+
+  tab.click(css("summary"))
+  expect tab.texts(css("details p"))[1]
+    == "Orange, 7 buses: Pear Lane, Cider Press, Market, Exchange Square, Larkrise Parade, Heath"
+}
+
+test "a plan's results are the same on any day of the town, and after a reload" {
+  set_time_limit(10m)
+  tab = open_board()
+  try_with(tab, :fair)
+  first = results(tab)
+  tab.click("Fastest")
+  expect becomes_true(1m, () => tab.has_text(css(".clock h2"), "Tue"))
+  tab.click("Pause")
+  expect not is_marked(tab)
+  tab.click("Add a bus to Red")
+  expect is_marked(tab)
+  tab.click("Undo")
+  expect not is_marked(tab)
+
+  try_with(tab, :fair)
+  expect results(tab) == first
+  tab.reload()
+  tab.click("Try a day…")
+  try_with(tab, :fair)
+  expect results(tab) == first
+}
+
+test "a change during a trial, even in another tab, puts it out of date" {
+  set_time_limit(5m)
+  (tab, other) = (open_board(), open_tab("/"))
+  tab.click("Try a day")
+  wait(100ms)
+  expect tab.is_visible("Trying…")
+  other.click("Add a bus to Red")
+  expect tab.is_visible("Out of date: the plan has changed since this trial began.")
+  finish(tab)
+  expect is_marked(tab) and tab.texts(css("h3"))[0] == "The first plan, with the match"
+}
+
+fn progress(tab: BrowserTab) -> F64 { tab.value(css("progress")).to_float() else panic("a number") }
+
+test "a trial shows its progress, and canceling it leaves the last results" {
+  set_time_limit(5m)
+  tab = open_board()
+  try_with(tab, :fair)
+  before = results(tab)
+  tab.type("Outing", "football")
+  tab.click("Try a day")
+  wait(100ms)
+  early = progress(tab)
+  wait(100ms)
+  expect 0.0 < early < progress(tab) < 1.0
+  tab.click("Cancel")
+  wait(2s)
+  expect tab.is_visible("The trial was canceled.") and results(tab) == before
+  expect tab.is_focused("Try a day")
+}
+
+test "the town, the plan and Undo are as they would have been with no trial" {
+  set_time_limit(5m)
+  (tab, twin) = (open_tab("/"), open_tab("/", browser: "another"))
+  for it in [tab, twin] {
+    it.set_frame_rate(4)
+    for label in ["Add a bus to Red", "Add a bus to Blue", "Undo", "Try a day…"] { it.click(label) }
+  }
+
+  try_with(tab, :fair)
+  wait(2s)
+  expect tab.texts(css("aside")) == twin.texts(css("aside"))
+  expect tab.stored(:local, "plan") == twin.stored(:local, "plan")
+  for label in ["Redo", "Undo", "Undo"] {
+    for it in [tab, twin] { it.click(label) }
+    expect tab.texts(css(".stepper b")) == twin.texts(css(".stepper b"))
+  }
+
+  expect tab.is_disabled("Undo")
+}
