@@ -2,7 +2,9 @@
 import shading { Vec2, vec2 }
 import ../rules/city { Neighborhood, Stop }
 import ./focus
+import ./hotspots { HotspotMarks }
 import ./map_view
+import ./trials
 
 // Most names sit in the middle of their neighborhoods. These would hide a street or a queue there.
 fn label_place(neighborhood: Neighborhood) -> Vec2 {
@@ -41,5 +43,8 @@ pub view Labels() {
     >
       {neighborhood.title}
     </button>
+  }
+  if focus.current == :trial and trials.results is some(results) {
+    <HotspotMarks findings={results.tried.findings}/>
   }
 }

@@ -1,5 +1,7 @@
 // Starts a trial, and shows its results.
 import ../rules/day { Outing }
+import ./hotspots { HotspotList }
+import ./load_chart { LoadChart }
 import ./shares { Shares }
 import ./trial_figures { FigureTable }
 import ./trials { Results, Tried }
@@ -36,6 +38,8 @@ pub view TrialBoard() {
     <div class="results" tabindex="0" role="region" aria-label="Results">
       <Heading results={results}/>
       <FigureTable results={results}/>
+      <HotspotList findings={results.tried.findings}/>
+      <LoadChart findings={results.tried.findings}/>
     </div>
   } else {
     <p class="about">

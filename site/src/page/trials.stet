@@ -1,9 +1,11 @@
 // The trial that's under way, and the results of the last one. A trial runs in a worker, which has
 // only a copy of the plan.
 import worker
+import ../rules/crowding { Place }
 import ../rules/day { Outing }
 import ../rules/inherited
 import ../rules/plan { Plan }
+import ../rules/services { Service }
 import ../rules/trial { Findings, Trial }
 import ./keeping
 import ./planner
@@ -26,10 +28,17 @@ pub var progress = 0.0
 // Why the last trial gave no results.
 pub var setback = ""
 
+// The line whose chart has been chosen, and the place on it that's been picked.
+pub var charted: Service? = none
+pub var picked: Place? = none
+
 pub live is_overtaken = try_a_day.running and @plan_on_trial != planner.plan
 pub live is_out_of_date = @results is some(last) and last.tried.findings.plan != planner.plan
 
 pub fn choose_outing(chosen: Outing) { @outing = chosen }
+
+pub fn chart(service: Service?) { (@charted, @picked) = (service, none) }
+pub fn pick(place: Place) { (@charted, @picked) = (place.service, place) }
 
 pub action try_a_day() {
   skip if running
@@ -43,6 +52,7 @@ pub action try_a_day() {
   }
 
   @results = Results { outing: evening, tried: Tried { title, findings } }
+  chart(none)
 }
 
 pub fn cancel() {
