@@ -19,6 +19,20 @@ pub fn signed(change: F64) -> Text {
 
 expect [-1200.4, -0.4, 2.6].map(change => signed(change)) == ["−1,200", "±0", "+3"]
 
+// A change of time, to a tenth of a minute.
+pub fn signed_minutes(seconds: F64) -> Text {
+  if seconds == 0.0 { return "±0" }
+  "{if seconds < 0.0 { "−" } else { "+" }}{minutes(seconds.abs())}"
+}
+
+pub fn better_or_worse(seconds: F64) -> Text {
+  if seconds == 0.0 { return "no change" }
+  "{minutes(seconds.abs())} {if seconds < 0.0 { "better" } else { "worse" }}"
+}
+
+expect [-90.0, 0.0, 270.0].map(it => signed_minutes(it)) == ["−1.5 min", "±0", "+4.5 min"]
+expect [-120.0, 0.0, 30.0].map(it => better_or_worse(it)) == ["2.0 min better", "no change", "0.5 min worse"]
+
 // A time in a trial, which can run into a third day.
 pub fn time_text(time: Int) -> Text {
   clock = "{(time % day.day / day.hour).zero_pad(2)}:{(time % day.hour / 60).zero_pad(2)}"

@@ -18,9 +18,10 @@ fn pick(place: Place) {
   Window.scroll_into_view("worst-hour")
 }
 
-pub view HotspotList(findings: Findings) {
+pub view HotspotList(findings: Findings, children: view()) {
   <section class="places">
     <h4>"Where full buses left most riders"</h4>
+    children()
     if findings.hotspots.is_empty() {
       <p>"Nobody was left behind."</p>
     } else {

@@ -44,7 +44,7 @@ pub view Labels() {
       {neighborhood.title}
     </button>
   }
-  if focus.current == :trial and trials.results is some(results) {
-    <HotspotMarks findings={results.tried.findings}/>
+  if focus.current == :trial and trials.shown is some(shown) {
+    <HotspotMarks findings={shown.findings}/>
   }
 }

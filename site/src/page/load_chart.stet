@@ -16,7 +16,7 @@ fn option_name(service: Service) -> Text {
   "{service.color.name}-{if service.is_outbound { "out" } else { "back" }}"
 }
 
-pub view LoadChart(findings: Findings) {
+pub view LoadChart(findings: Findings, plan_title: Str) {
   all = services.all(findings.plan)
 
   // Until a line of this plan is chosen, it's the one with the worst place.
@@ -27,7 +27,7 @@ pub view LoadChart(findings: Findings) {
 
   <section class="chart" id="load-chart">
     <header>
-      <h4>"Seats taken as buses leave, in %"</h4>
+      <h4>"{plan_title}: % of seats taken as buses leave"</h4>
       <select
         aria-label="Line and direction"
         value={option_name(service)}

@@ -14,3 +14,8 @@ details { margin: 0; padding: 0; border: 0; }
 details[open] { width: 100%; }
 summary { display: flex; flex-wrap: wrap; align-items: center; justify-content: start; gap: 6px; padding: 0; font-size: 12.5px; font-weight: 400; overflow-wrap: anywhere; color: var(--faint); }
 details b { color: var(--cream); }
+
+[role="status"] { display: flex; flex-wrap: wrap; align-items: center; gap: 4px 10px; }
+.results .verdict { width: 100%; font-size: 14px; font-weight: 600; overflow-wrap: anywhere; color: var(--cream); }
+.segmented { display: flex; }
+.segmented button { flex: 1; min-width: 0; overflow-wrap: anywhere; white-space: normal; }

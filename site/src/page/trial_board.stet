@@ -1,9 +1,11 @@
 // Starts a trial, and shows its results.
+import ../rules/comparison
 import ../rules/day { Outing }
+import ./figures { better_or_worse }
 import ./hotspots { HotspotList }
 import ./load_chart { LoadChart }
 import ./shares { Shares }
-import ./trial_figures { FigureTable }
+import ./trial_figures { ChangeTable, FigureTable }
 import ./trials { Results, Tried }
 
 pub view TrialBoard() {
@@ -20,6 +22,18 @@ pub view TrialBoard() {
         for outing in Outing.all { <option value={outing.name}>{outing.title}</option> }
       </select>
     </label>
+    <label>
+      "against"
+      <select
+        aria-label="Against"
+        disabled={trials.try_a_day.running}
+        value={trials.rival?.title else ""}
+        on.change={trials.choose_rival(value)}
+      >
+        <option value="">"no other plan"</option>
+        for it in trials.rivals key it.title { <option value={it.title}>{it.title}</option> }
+      </select>
+    </label>
 
     // It's one button, so that it keeps the focus as the trial starts and ends.
     <button
@@ -32,14 +46,22 @@ pub view TrialBoard() {
     if trials.try_a_day.running {
       <progress aria-label="The trial's progress" value={trials.progress}></progress>
     }
-    <p role="status">{state()}</p>
+    <p role="status">
+      <span class.crowded={trials.is_overtaken}>{state()}</span>
+      if trials.is_out_of_date {
+        <span class="badge warning">"Out of date: the plan in force differs"</span>
+      }
+    </p>
   </div>
   if trials.results is some(results) {
     <div class="results" tabindex="0" role="region" aria-label="Results">
       <Heading results={results}/>
       <FigureTable results={results}/>
-      <HotspotList findings={results.tried.findings}/>
-      <LoadChart findings={results.tried.findings}/>
+      if results.rival is not none { <ChangeTable changes={results.changes}/> }
+      if trials.shown is some(shown) {
+        <HotspotList findings={shown.findings}><Sides results={results}/></HotspotList>
+        <LoadChart findings={shown.findings} plan_title={shown.title}/>
+      }
     </div>
   } else {
     <p class="about">
@@ -57,14 +79,44 @@ fn state() -> Text {
   if trials.setback.is_empty() and trials.results is not none { "Done." } else { trials.setback }
 }
 
+fn in_a_sentence(title: Str) -> Text {
+  title.strip_prefix("The ").map(rest => "the {rest}") else title
+}
+
 view Heading(results: Results) {
+  against = results.rival.map(it => " against {in_a_sentence(it.title)}") else ""
+
   <header>
-    <h3>"{results.tried.title}, with {results.outing.title}"</h3>
-    if trials.is_out_of_date {
-      <span class="badge warning" role="status">"Out of date: the plan in force differs"</span>
-    }
+    <h3>"{results.tried.title}{against}, with {results.outing.title}"</h3>
     <Lines tried={results.tried}/>
+    if results.rival is some(rival) {
+      <Lines tried={rival}/>
+      <p class="verdict">{verdict(results.tried, rival)}</p>
+    }
   </header>
+}
+
+fn verdict(tried: Tried, rival: Tried) -> Text {
+  (some(ours), some(theirs)) =
+    (tried.findings.figures.times, rival.findings.figures.times) else return ""
+  if comparison.verdict(ours, theirs) == :too_close {
+    return "Too close to tell: the averages are under {comparison.telling_seconds} seconds apart."
+  }
+
+  "{tried.title} is {better_or_worse(ours.average() - theirs.average())} on the average journey."
+}
+
+view Sides(results: Results) {
+  rival = results.rival else return
+
+  <div class="segmented" role="group" aria-label="Whose places and charts">
+    <button aria-pressed={not trials.shows_rival} on.click={trials.show_rival(false)}>
+      {results.tried.title}
+    </button>
+    <button aria-pressed={trials.shows_rival} on.click={trials.show_rival(true)}>
+      {rival.title}
+    </button>
+  </div>
 }
 
 // A plan may have no name, or have been deleted, so this says just what it was.

@@ -1,9 +1,9 @@
-// A trial's figures.
+// A trial's figures, and how they differ from its rival's.
 import fields
 import extra/data_table
-import ../rules/outcomes { Times }
+import ../rules/comparison { Change }
 import ../rules/trial { Findings }
-import ./figures { minutes }
+import ./figures { better_or_worse, minutes, signed, signed_minutes }
 import ./trials { Results }
 
 table Measure | label: Str {
@@ -39,19 +39,77 @@ fn Amount.text(self) -> Text {
   }
 }
 
-data FigureRow { label: Text, tried: Text }
+fn Amount.minus(self, other: Amount) -> Text {
+  match (self, other) {
+    (:count(ours), :count(theirs)) => signed(F64(ours - theirs))
+    (:time(some(ours)), :time(some(theirs))) => signed_minutes(ours - theirs)
+    else => "–"
+  }
+}
+
+data FigureRow { label: Text, tried: Text, rival: Text = "", difference: Text = "" }
 FigureRow is fields.Fields
 
+fn Measure.row(self, results: Results) -> FigureRow {
+  ours = @of(results.tried.findings)
+  rival = results.rival else return FigureRow { label: @label, tried: ours.text() }
+  theirs = @of(rival.findings)
+  FigureRow {
+    label: @label,
+    tried: ours.text(),
+    rival: theirs.text(),
+    difference: ours.minus(theirs),
+  }
+}
+
 pub view FigureTable(results: Results) {
-  live rows = Measure.all.map(measure => FigureRow {
-    label: measure.label,
-    tried: measure.of(results.tried.findings).text(),
-  })
+  live is_alone = results.rival is none
+  live rows = Measure.all.map(measure => measure.row(results))
   live columns = [
     data_table.column("label", "The whole day", sortable: false),
     data_table.column("tried", results.tried.title, sortable: false, numeric: true),
+    data_table.column(
+      "rival",
+      results.rival?.title else "",
+      sortable: false,
+      hidden: @is_alone,
+      numeric: true,
+    ),
+    data_table.column(
+      "difference",
+      "Difference",
+      sortable: false,
+      hidden: @is_alone,
+      numeric: true,
+    ),
   ]
   live table = data_table.table(@rows, row => row.label, @columns)
 
   <div class="figures"><data_table.Table table={@table} label="Figures" cards={false}/></div>
+}
+
+data ChangeRow { from: Text, seconds: F64? }
+ChangeRow is fields.Fields
+
+pub view ChangeTable(changes: List<Change>) {
+  live rows =
+    changes.map(change => ChangeRow { from: change.from.title, seconds: change.average() })
+  live columns = [
+    data_table.column("from", "Trips from"),
+    data_table.column("seconds", "Average change", numeric: true),
+  ]
+  live table = data_table.table(@rows, row => row.from, @columns)
+
+  <div class="changes">
+    <data_table.Table table={@table} label="Changes by neighborhood" cards={false}>
+      view cell(row, field) {
+        if field == "from" {
+          {row.from}
+        } else {
+          {row.seconds.map(it => better_or_worse(it)) else "–"}
+        }
+      }
+    </data_table.Table>
+    <p>"Of the trips that arrived under both plans."</p>
+  </div>
 }

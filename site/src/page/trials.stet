@@ -1,11 +1,15 @@
 // The trial that's under way, and the results of the last one. A trial runs in a worker, which has
 // only a copy of the plan.
 import worker
+import ../rules/city { Neighborhood }
+import ../rules/comparison { Change }
 import ../rules/crowding { Place }
 import ../rules/day { Outing }
 import ../rules/inherited
+import ../rules/outcomes { Outcome }
 import ../rules/plan { Plan }
 import ../rules/services { Service }
+import ../rules/shelf { Kept }
 import ../rules/trial { Findings, Trial }
 import ./keeping
 import ./planner
@@ -13,12 +17,16 @@ import ./planner
 // How much of a trial's time goes by between one report of its progress and the next.
 const seconds_between_reports = 1800
 
+pub data Entry { title: Text, plan: Plan }
+
 // A plan's `title` is what it was called when the trial began.
 pub data Tried { title: Text, findings: Findings }
 
-pub data Results { outing: Outing, tried: Tried }
+// `tried` was the plan in force. A comparison also has a `rival`, and each neighborhood's change.
+pub data Results { outing: Outing, tried: Tried, rival: Tried? = none, changes: List<Change> = [] }
 
 pub var outing = Outing.football
+var rival_title = ""
 pub var results: Results? = none
 
 // The plan that's being tried, and how far it has got, from 0 to 1.
@@ -28,14 +36,23 @@ pub var progress = 0.0
 // Why the last trial gave no results.
 pub var setback = ""
 
-// The line whose chart has been chosen, and the place on it that's been picked.
+// Whose places are on show, the line whose chart has been chosen, and the place that's been picked.
+pub var shows_rival = false
 pub var charted: Service? = none
 pub var picked: Place? = none
+
+// The plans that the one in force can be tried against.
+pub live rivals: List<Entry> = keeping.plans.map(kept => entry_for(kept)) + [Entry { title: "The first plan", plan: inherited.plan() }]
+pub live rival: Entry? = @rivals.first_where(it => it.title == @rival_title)
+
+pub live shown: Tried? = if @shows_rival { @results?.rival } else { @results?.tried }
 
 pub live is_overtaken = try_a_day.running and @plan_on_trial != planner.plan
 pub live is_out_of_date = @results is some(last) and last.tried.findings.plan != planner.plan
 
 pub fn choose_outing(chosen: Outing) { @outing = chosen }
+pub fn choose_rival(title: Str) { @rival_title = title }
+pub fn show_rival(is_shown: Bool) { @shows_rival = is_shown }
 
 pub fn chart(service: Service?) { (@charted, @picked) = (service, none) }
 pub fn pick(place: Place) { (@charted, @picked) = (place.service, place) }
@@ -43,16 +60,15 @@ pub fn pick(place: Place) { (@charted, @picked) = (place.service, place) }
 pub action try_a_day() {
   skip if running
 
-  (plan, evening) = (planner.plan, @outing)
-  title = title_of(plan)
-  (@plan_on_trial, @progress, @setback) = (plan, 0.0, "")
-  findings = await run(plan, evening) else {
+  (evening, other) = (@outing, @rival)
+  ours = Entry { title: title_of(planner.plan), plan: planner.plan }
+  (@plan_on_trial, @progress, @setback) = (ours.plan, 0.0, "")
+  if await run_all(ours, other, evening) is some(found) {
+    (@results, @shows_rival) = (found, false)
+    chart(none)
+  } else {
     @setback = "The trial couldn't start. Check the connection, and try again."
-    return
   }
-
-  @results = Results { outing: evening, tried: Tried { title, findings } }
-  chart(none)
 }
 
 pub fn cancel() {
@@ -61,7 +77,17 @@ pub fn cancel() {
 }
 
 // It's none if the worker's script couldn't be loaded.
-fn run(plan: Plan, evening: Outing) -> Findings? {
+fn run_all(ours: Entry, other: Entry?, evening: Outing) -> Results? {
+  (tried, outcomes) = try await run(ours, evening, share: if other is none { 1.0 } else { 0.5 })
+  theirs = other else return Results { outing: evening, tried }
+  (compared, rival_outcomes) = try await run(theirs, evening, share: 0.5)
+  changes = Neighborhood.all.map(from => Change(from, outcomes, rival_outcomes))
+  Results { outing: evening, tried, rival: compared, changes }
+}
+
+// This trial is `share` of the whole job.
+fn run(entry: Entry, evening: Outing, share: F64) -> (Tried, List<Outcome>)? {
+  (plan, done_before) = (entry.plan, @progress)
   var elsewhere = try await worker.keep(() => Trial(plan, evening))
   loop {
     (done, is_over) = await elsewhere.run((edit it) => {
@@ -69,12 +95,17 @@ fn run(plan: Plan, evening: Outing) -> Findings? {
       (it.progress(), it.is_over())
     })
 
-    @progress = done
-    if is_over { return await elsewhere.run(it => it.findings()) }
+    @progress = done_before + done * share
+    if is_over { break }
   }
+
+  (findings, outcomes) = await elsewhere.run(it => (it.findings(), it.outcomes()))
+  (Tried { title: entry.title, findings }, outcomes)
 }
 
+// The quotes tell a kept plan from any other, whatever its name.
+fn entry_for(kept: Kept) -> Entry { Entry { title: "“{kept.name}”", plan: kept.plan } }
+
 fn title_of(plan: Plan) -> Text {
-  if keeping.plans.first_where(kept => kept.plan == plan) is some(kept) { return "“{kept.name}”" }
-  if plan == inherited.plan() { "The first plan" } else { "Your plan" }
+  @rivals.first_where(it => it.plan == plan)?.title else "Your plan"
 }
