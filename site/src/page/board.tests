@@ -1,8 +1,10 @@
 import json
-import test_tabs { BrowserTab, css, open_tab }
+import test_tabs { BrowserTab, css, open_tab, wait }
 import ../rules/city { Stop }
 import ../rules/plan { Color }
 import ../rules/samples
+import ./kept_board { keep_as }
+import ./trial_board { finish, try_with }
 
 with test_tabs
 
@@ -56,4 +58,68 @@ test "a verdict that names nine lines stays on the board" {
   tab.click("Market")
   expect tab.count(css(".offers li")) == 9
   check_fit(tab)
+}
+
+test "a comparison and six kept plans fit at any width, with the longest names and figures" {
+  set_time_limit(5m)
+  tab = window_of(360)
+  tab.store(:local, "plan", json.encode(samples.bottleneck()))
+  tab.click("Kept plans…")
+  for k in 0..6 { keep_as(tab, "{"W".repeat(23)}{k}") }
+  tab.click("Start over")
+  tab.click("Try a day…")
+  tab.type("Against", "“{"W".repeat(23)}5”")
+  try_with(tab, :fair)
+  tab.click(css(".places .segmented button:last-child"))
+  tab.click("Undo")
+  for width in 360..=1440 by 60 {
+    tab.resize(width, 700)
+    tab.click("Kept plans…")
+    check_fit(tab)
+
+    // Only the chart scrolls sideways.
+    tab.click("Try a day…")
+    expect not tab.overflows_horizontally(
+      css("html, .board, .controls, .results, .places, .places button")
+    )
+    figures = tab.bounding_box(css(".figures"))
+    expect tab.bounding_box(css(".figures table")).width <= figures.width + 20
+    expect tab.bounding_box(css("canvas")).height >= 300
+  }
+}
+
+fn tab_to(tab: BrowserTab, target: Str) {
+  for _ in 0..100 {
+    if tab.is_focused(target) { return }
+    tab.press("tab")
+  }
+
+  panic("Tab never reaches {target}")
+}
+
+fn enter(tab: BrowserTab, target: Str) {
+  tab_to(tab, target)
+  tab.press("enter")
+}
+
+test "a plan is kept and tried by keyboard on a phone, and a place's worst hour comes into view" {
+  set_time_limit(5m)
+  tab = window_of(390)
+  enter(tab, "Kept plans…")
+  expect 0 < tab.bounding_box(css("#board-title")).y - tab.bounding_box(css("canvas")).height < 350
+  tab_to(tab, "Name")
+  for key in ["m", "e", "enter"] { tab.press(key) }
+  enter(tab, "Add a bus to Red")
+  enter(tab, "Put in force: me")
+  expect tab.is_focused("me is in force")
+
+  enter(tab, "Try a day…")
+  tab_to(tab, "Outing")
+  tab.type("Outing", "fair")
+  enter(tab, "Try a day")
+  finish(tab)
+  enter(tab, "1: Blue toward Dunes at Market")
+  wait(1s)
+  (cell, map) = (tab.bounding_box(css("#worst-hour")), tab.bounding_box(css("canvas")))
+  expect map.y + map.height <= cell.y <= 700 - cell.height and 120 < cell.x <= 390 - cell.width
 }

@@ -5,7 +5,7 @@ select { max-width: 170px; }
 progress { width: 120px; }
 .about { max-width: 70ch; }
 
-.results { display: flex; flex-wrap: wrap; align-content: start; align-items: start; gap: 14px 24px; overflow-y: auto; outline-offset: -2px; }
+.results { display: flex; flex-wrap: wrap; align-content: start; align-items: start; gap: 14px 24px; margin-inline: -12px; padding-inline: 12px; overflow-y: auto; outline-offset: -2px; }
 header { display: flex; flex-wrap: wrap; align-items: baseline; gap: 4px 14px; width: 100%; }
 h3 { margin: 0; font-size: 16px; overflow-wrap: anywhere; color: var(--cream); }
 .results :global(h4) { margin: 0; font: 600 13px/1.3 var(--font-sans); color: var(--cream); }
