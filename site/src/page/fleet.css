@@ -17,9 +17,10 @@ li:has(.name:hover), li:has(.name[aria-pressed="true"]) { background: var(--rais
 
 .name { display: grid; justify-content: start; gap: 0; border-radius: 0; padding-left: 9px; border-left: 4px solid var(--line); line-height: 1.2; text-align: left; white-space: nowrap; }
 
-.use { display: grid; gap: 3px; line-height: 1.1; white-space: nowrap; }
+.use { display: grid; gap: 1px; line-height: 1.1; white-space: nowrap; }
 .use em { font-style: normal; font-weight: 600; color: var(--cream); }
-.gauge { height: 7px; margin-top: 4px; overflow: hidden; border-radius: 4px; background: var(--rule); }
+.load { font-size: 11px; }
+.gauge { height: 5px; overflow: hidden; border-radius: 4px; background: var(--rule); }
 .gauge i { display: block; height: 100%; background: var(--line); }
 
 .stepper { display: flex; align-items: center; }

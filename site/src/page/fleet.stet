@@ -30,9 +30,15 @@ pub view Fleet(report: Report) {
       <div class="boards">
         <button on.click={focus.open(:trial)}>
           <Icon name={icons.flask_conical}/>
-          if trials.try_a_day.running { "Trying… {(trials.progress * 100.0).to_fixed(0)}%" } else { "Try a day…" }
+          if trials.try_a_day.running {
+            "Trying… {(trials.progress * 100.0).to_fixed(0)}%"
+          } else {
+            "Try a day…"
+          }
         </button>
-        <button on.click={focus.open(:kept_plans)}><Icon name={icons.bookmark}/>"Kept plans…"</button>
+        <button on.click={focus.open(:kept_plans)}>
+          <Icon name={icons.bookmark}/>"Kept plans…"
+        </button>
       </div>
       <button
         class="draw"
@@ -101,6 +107,10 @@ view LineRow(color: Color, load: Load) {
       <small>"every {minutes(F64(services.headway_seconds(line)))}"</small>
     </button>
     <div class="use">
+      <span class="load">
+        "Load {load.percent}%"
+        if load.full_buses > 0 { ", {load.full_buses} full" }
+      </span>
       <div
         class="gauge"
         data-tip="{load.percent}% of its seats are taken now, and {load.full_buses} of its buses are full"

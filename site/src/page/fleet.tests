@@ -2,6 +2,8 @@ import test_tabs { BrowserTab, css, open_tab }
 import ../rules/forecast { Forecast }
 import ../rules/guide { Guide }
 import ../rules/inherited
+import ../rules/town { Town }
+import ./world
 
 with test_tabs
 
@@ -53,4 +55,16 @@ test "a change can be undone and redone" {
   expect shares(tab) == "9 7 9 10 9 8 8"
   tab.click("Redo")
   expect shares(tab) == "10 7 9 10 8 8 8" and tab.is_disabled("Redo")
+}
+
+test "each line's load and full buses are written out" {
+  var twin = Town(Guide(inherited.plan()), 1)
+  twin.run_until(world.opening_time)
+  loads = inherited.plan().colors().map(color => Report(twin).load(color))
+  shown = open_tab("/").texts(css(".load"))
+  expect loads.any(load => load.full_buses == 0) and loads.any(load => load.full_buses > 0)
+  for k, load in loads {
+    full = if load.full_buses == 0 { "" } else { ", {load.full_buses} full" }
+    expect shown[k] == "Load {load.percent}%{full}"
+  }
 }

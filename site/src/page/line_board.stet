@@ -46,6 +46,9 @@ pub view LineBoard(draft: Draft, color: Color) {
     <p>
       "Click stops to add or drop them, or drag through them. A line that skips stops is an express."
     </p>
+    if is_new and focus.proposal is some(plan) {
+      <p class="donors">{donors(planner.plan, plan)}</p>
+    }
     <div class="chips">
       for stop in draft.calls {
         <button class="plain" aria-label="Drop {stop.title}" on.click={focus.tap_stop(stop)}>
@@ -71,4 +74,11 @@ fn prospect(proposal: Plan?, color: Color) -> Text {
   summary = "{service}, for {forecast.riders(color).with_commas()} riders a day."
   if plan == planner.plan { return summary }
   "{summary} The average journey would change by {signed(forecast.journey_seconds - planner.forecast.journey_seconds)} s."
+}
+
+fn donors(before: Plan, after: Plan) -> Text {
+  gifts = before.colors()
+    .filter(color => after.buses(color) < before.buses(color))
+    .map(color => "{before.buses(color) - after.buses(color)} from {color.title()}")
+  "Its buses: {gifts.join(", ")}."
 }

@@ -14,6 +14,7 @@ test "a new line needs two stops, and takes its buses from the others" {
   tab.type("Add a stop", "beehives")
   expect tab.has_text(css(".prospect"), "2 buses, one every 5.1 min")
   expect shares(tab) == "9 7 9 10 9 8 8"
+  expect tab.texts(css(".donors")) == ["Its buses: 1 from Red, 1 from Green."]
   tab.click("Open the line")
   expect shares(tab) == "8 7 9 9 9 8 8 2" and tab.is_visible("Opened the Pink line.")
 }
@@ -23,6 +24,7 @@ test "a line that skips a stop comes more often, but only once that's saved" {
   tab.click(css(".name", showing: "Red"))
   expect tab.is_disabled("Save")
   tab.click("Drop Cathedral")
+  expect tab.count(css(".donors")) == 0
   expect tab.texts(css(".name"))[0] == "Red every 6.8 min"
   tab.click("Save")
   expect tab.texts(css(".name"))[0] == "Red every 6.6 min"
@@ -93,4 +95,12 @@ test "a new line moves to an earlier color that Undo has freed" {
   expect tab.is_visible("A new Pink line") and tab.has_text(css(".prospect"), "2 buses")
   tab.click("Open the line")
   expect calls_of(tab, "Pink") == ["Heath", "Mint"]
+}
+
+test "the lines that would give up buses follow the plan while a line is drawn" {
+  tab = open_tab("/")
+  start_a_line(tab, ["dunes", "pier", "lido"])
+  tab.type(css(".fleet select"), "orange")
+  for _ in 0..5 { tab.click("Add a bus to Blue") }
+  expect tab.texts(css(".donors")) == ["Its buses: 3 from Blue."]
 }

@@ -3,7 +3,7 @@ label { display: flex; align-items: center; gap: 8px; font-size: 12.5px; color: 
 
 .offers { overflow-y: auto; }
 ul { display: grid; gap: 0; margin: 4px 0 0; padding: 0; list-style: none; }
-li { display: grid; grid-template-columns: 160px 86px 56px minmax(0, 1fr) 72px; align-items: center; gap: 8px; margin: 0; white-space: nowrap; }
+li { display: grid; grid-template-columns: 160px 86px 56px minmax(0, 1fr) 82px 72px; align-items: center; gap: 8px; margin: 0; white-space: nowrap; }
 
 .service { overflow: hidden; text-overflow: ellipsis; }
 .service b { color: var(--line); }
@@ -17,6 +17,12 @@ li { display: grid; grid-template-columns: 160px 86px 56px minmax(0, 1fr) 72px; 
 .passed .share, .passed .onward { font-weight: 400; color: var(--faint); }
 
 @media (max-width: 1100px) {
-  li { grid-template-columns: 110px 56px minmax(0, 1fr) 72px; }
+  li { grid-template-columns: 110px 56px minmax(0, 1fr) 82px 72px; }
   .headway { display: none; }
+}
+
+/* On a phone, a tick's figure goes under its bar. */
+@media (max-width: 520px) {
+  li { grid-template-columns: 110px 56px minmax(0, 1fr) 72px; row-gap: 0; }
+  .tick { grid-area: 2 / 3 / auto / -1; }
 }

@@ -123,6 +123,9 @@ view OfferRow(advice: Advice, rank: Int, scale: F64) {
         ></i>
       }
     </span>
+    <small class="tick">
+      if by_waiting is some(seconds) { "tick {minutes(F64(seconds))}" }
+    </small>
     <span class="share">{outcome(advice, offer)}</span>
   </li>
 }
