@@ -1,6 +1,7 @@
 import shading { Vec2, vec2 }
 import test_tabs { TestColor, css, open_tab, wait }
 import ./looking { Viewer, is_near }
+import ./map/berths { berthed }
 import ./map/blocks
 import ./map/camera { Camera }
 import ./map/forecourts
@@ -12,6 +13,8 @@ import ./page/world
 import ./rules/city { Stop }
 import ./rules/guide { Guide }
 import ./rules/inherited
+import ./rules/plan { Plan }
+import ./rules/samples
 import ./rules/town { Town }
 
 with test_tabs
@@ -29,8 +32,8 @@ test "the map has water, fields, and each line on its own streets" {
 }
 
 // The page's town always has the same seed, so this twin of it says where to look.
-fn twin_after(seconds: Int) -> Town {
-  var twin = Town(Guide(inherited.plan()), 1)
+fn twin_after(seconds: Int, plan: Plan? = none) -> Town {
+  var twin = Town(Guide(plan else inherited.plan()), 1)
   twin.run_until(world.opening_time + seconds)
   twin
 }
@@ -59,6 +62,29 @@ test "a bus is where the town says, in its line's color, and shows how full it i
   }
 
   expect checked.has(true) and checked.has(false)
+}
+
+test "buses that stand at one stop can each be seen" {
+  set_time_limit(10m)
+  plan = samples.beach_shuttle()
+  viewer = Viewer(plan: plan)
+  viewer.tab.click("Pause")
+  viewer.look_after(2s)
+
+  // The town had run for this long when it was paused.
+  town = twin_after(9, plan: plan)
+  drawn = berthed(town)
+  standing = List.filled_by(60, id => id).filter(id => town.buses[id].is_standing)
+  expect standing.size >= 20
+  for id in standing {
+    // A bus's side is under three pixels wide, and on a slant some of those blend with its edge.
+    (at, heading) = (drawn[id].at, drawn[id].heading)
+    for side in [F32(-0.69), 0.69] {
+      expect any k in -2..=2 {
+        viewer.shows_line(:red, at + heading.perpendicular() * side + heading * (F32(k) * 0.3))
+      }
+    }
+  }
 }
 
 test "riders queue beside their stop, and those whom a full bus has left are red" {

@@ -2,12 +2,13 @@
 import browser
 import gpu
 import graphics as g
-import shading { black, exp, mix }
+import shading { Vec2, black, exp, mix }
 import ../rules/city { Neighborhood, Stop }
 import ../rules/day
 import ../rules/journeys { Journey }
-import ../rules/plan { Color, Plan }
+import ../rules/plan { Color, Plan, fleet_size }
 import ../rules/town { Town }
+import ./berths
 import ./blocks
 import ./braids { Strand }
 import ./buildings { Building }
@@ -20,7 +21,7 @@ import ./light { Light }
 import ./network
 import ./people { People }
 import ./strokes
-import ./vehicles
+import ./vehicles { Vehicle }
 
 // What the page wants of one frame. `now` is the town's time, with the fraction of a step that has
 // passed, and `seconds` is the real time since the last frame. `haste` is how much people hurry
@@ -43,6 +44,7 @@ pub type Scene {
   distances: g.Texture,
   built: gpu.Buffer<Building>,
   crowd: People = People(),
+  bus_shifts: List<Vec2> = List.filled(fleet_size, Vec2.zero()),
   strands: gpu.Buffer<Strand>,
   has_delta: Bool = false,
   flooded: F32 = 0,
@@ -72,7 +74,7 @@ pub fn Scene.show_delta(edit self, journeys: [Journey], floods: Bool) {
 pub fn Scene.draw(edit self, canvas: HTMLCanvasElement, town: Town, shot: Shot) {
   @ease(shot.seconds)
   layout = Lanes(shot.plan)
-  buses = vehicles.all(town, layout, shot.now, color => @prominence(color, shot))
+  buses = @place_buses(town, layout, shot)
   @crowd.follow(town.crowd, buses.map(bus => bus.at), shot.now, shot.seconds * shot.haste)
 
   var frame = g.Frame.new(canvas)
@@ -98,6 +100,17 @@ pub fn Scene.draw(edit self, canvas: HTMLCanvasElement, town: Town, shot: Shot) 
     if river is some(picture) { delta.draw(edit pass, picture, light) }
     strokes.draw(edit pass, gpu.Buffer.of(pins), light)
   })
+}
+
+// A bus's berth changes in an instant when the one ahead leaves, and the bus rolls after it.
+fn Scene.place_buses(edit self, town: Town, layout: Lanes, shot: Shot) -> List<Vehicle> {
+  var buses = vehicles.all(town, layout, shot.now, color => @prominence(color, shot))
+  for id, shift in berths.shifts(town.buses, buses, layout) {
+    @bus_shifts[id] = shift.mix(@bus_shifts[id], exp(-7 * shot.seconds * shot.haste))
+    buses[id].at += @bus_shifts[id]
+  }
+
+  buses
 }
 
 fn Scene.ease(edit self, seconds: F32) {

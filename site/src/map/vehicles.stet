@@ -18,7 +18,7 @@ const half_size = vec2(2.1, 0.9)
 // Buses keep to the right of their line, so that two can pass.
 const keep_right: F32 = 0.75
 
-pub data Vehicle { at: Vec2, heading: Vec2, paint: Rgb, riders: F32, opacity: F32 }
+pub data Vehicle { at: Vec2, heading: Vec2, paint: Rgb, riders: F32, opacity: F32, is_standing: Bool }
 
 // `now` is the town's time, with the fraction of a step that has passed since.
 pub fn all(town: Town, layout: Lanes, now: F64, opacity: fn(Color) -> F32) -> List<Vehicle> {
@@ -34,6 +34,7 @@ pub fn all(town: Town, layout: Lanes, now: F64, opacity: fn(Color) -> F32) -> Li
         .mix(paints.of(bus.service.color), if bus.is_in_service { 1 } else { 0.3 }),
       riders: F32(town.crowd.aboard[id].size),
       opacity: opacity(bus.service.color),
+      is_standing: bus.is_standing,
     }
   })
 }
@@ -41,18 +42,24 @@ pub fn all(town: Town, layout: Lanes, now: F64, opacity: fn(Color) -> F32) -> Li
 // A bus first bends across the junction that it's leaving, and then runs straight.
 fn place(bus: Bus, layout: Lanes, progress: F32) -> Vec2 {
   before = lane_for(bus, Street { from: bus.came_from, to: bus.from }, layout)
-  lane = lane_for(bus, Street { from: bus.from, to: bus.to }, layout)
+  lane = lane_of(bus, layout)
   bend_share = 5 / (5 + (lane.end - lane.start).length())
   if progress < bend_share { return before.bend(lane, progress / bend_share) }
   lane.start.mix(lane.end, (progress - bend_share) / (1 - bend_share))
+}
+
+// The lane that a bus is driving along, or standing at the end of.
+pub fn lane_of(bus: Bus, layout: Lanes) -> Lane {
+  lane_for(bus, Street { from: bus.from, to: bus.to }, layout)
 }
 
 fn lane_for(bus: Bus, street: Street, layout: Lanes) -> Lane {
   Lane(street, layout.aside(street, bus.service.color) + keep_right)
 }
 
+// A bus that's driving by doesn't hide one that's standing.
 pub fn draw(edit pass: g.RenderPass, vehicles: [Vehicle], light: Light) {
-  on_gpu = gpu.Buffer.of(vehicles)
+  on_gpu = gpu.Buffer.of(vehicles.sorted_by(vehicle => vehicle.is_standing))
   pass.draw_quads(
     on_gpu,
     :add,

@@ -2,10 +2,8 @@ import json
 import shading { vec2 }
 import test_tabs { BrowserTab, css, wait }
 import ../map/camera { Camera }
-import ../rules/city { Stop }
 import ../rules/inherited
 import ../rules/samples
-import ../rules/services { Service }
 import ../rules/trial { tried }
 import ./trial_board { open_board, try_with }
 
