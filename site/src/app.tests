@@ -7,13 +7,14 @@ import ./map/camera { Camera }
 import ./map/forecourts
 import ./map/landmarks
 import ./map/lanes { Lanes }
+import ./map/paints
 import ./map/people { People }
 import ./map/vehicles
 import ./page/world
 import ./rules/city { Stop }
 import ./rules/guide { Guide }
 import ./rules/inherited
-import ./rules/plan { Plan }
+import ./rules/plan { Color, Plan }
 import ./rules/samples
 import ./rules/town { Town }
 
@@ -225,6 +226,29 @@ test "a line is drawn by tapping and dragging, and then its buses come to run on
   viewer.tab.click("Fastest")
   viewer.look_after(5s)
   expect viewer.tab.attribute(css("li:last-child .gauge"), "data-tip")?.starts_with("0%") == false
+}
+
+test "while a line is drawn, the others are dimmer but keep their colors" {
+  set_time_limit(10m)
+  viewer = Viewer()
+  viewer.tab.click("Draw a new line")
+  viewer.look_after(0s)
+  alone: List<(Color, Stop, Stop)> = [
+    (:red, :beehives, :orchard_green),
+    (:orange, :heath, :allotments),
+    (:yellow, :library, :toll_house),
+    (:green, :windmill, :highfield),
+    (:teal, :saltings, :lido),
+    (:blue, :pavilion, :dunes),
+    (:violet, :ropewalk, :shipyard),
+  ]
+  for (color, from, to) in alone {
+    // Each part of the color is about seven tenths of the line's own. A bus may be in the way.
+    dimmed = [16, 8, 0].sum(bits => (Int(paints.hex(color) >> bits) & 255) * 7 / 10 * 2.pow(bits))
+    expect [0.3, 0.5, 0.7].any(
+      share => is_near(viewer.color_at(between(from, to, F32(share))), u32(dimmed), slack: 20)
+    )
+  }
 }
 
 test "the map is drawn again after the GPU is lost, and the town has gone on meanwhile" {

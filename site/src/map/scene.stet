@@ -121,5 +121,5 @@ fn Scene.ease(edit self, seconds: F32) {
 
 // How strongly a line and its buses show, from 0 to 1.
 fn Scene.prominence(self, color: Color, shot: Shot) -> F32 {
-  mix(if shot.featured is none or shot.featured == color { 1 } else { 0.14 }, 0.07, @veil)
+  mix(if shot.featured is none or shot.featured == color { 1 } else { 0.45 }, 0.07, @veil)
 }
