@@ -18,7 +18,14 @@ const half_size = vec2(2.1, 0.9)
 // Buses keep to the right of their line, so that two can pass.
 const keep_right: F32 = 0.75
 
-pub data Vehicle { at: Vec2, heading: Vec2, paint: Rgb, riders: F32, opacity: F32, is_standing: Bool }
+pub data Vehicle {
+  at: Vec2,
+  heading: Vec2,
+  paint: Rgb,
+  riders: F32,
+  opacity: F32,
+  is_standing: Bool,
+}
 
 // `now` is the town's time, with the fraction of a step that has passed since.
 pub fn all(town: Town, layout: Lanes, now: F64, opacity: fn(Color) -> F32) -> List<Vehicle> {

@@ -31,7 +31,9 @@ pub fn better_or_worse(seconds: F64) -> Text {
 }
 
 expect [-90.0, 0.0, 270.0].map(it => signed_minutes(it)) == ["−1.5 min", "±0", "+4.5 min"]
-expect [-120.0, 0.0, 30.0].map(it => better_or_worse(it)) == ["2.0 min better", "no change", "0.5 min worse"]
+
+expect [-120.0, 0.0, 30.0].map(it => better_or_worse(it))
+  == ["2.0 min better", "no change", "0.5 min worse"]
 
 // A time in a trial, which can run into a third day.
 pub fn time_text(time: Int) -> Text {

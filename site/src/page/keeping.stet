@@ -3,14 +3,27 @@ import storage
 import ../rules/shelf { Kept, Refusal, Shelf }
 import ./planner
 
-live saved = storage.slot("kept", Shelf(), from_text: shelf.from_text, to_text: shelf.to_text)
-pub live plans = @saved.value.plans
+live saved = storage.slot("kept", List<Kept>(), from_text: shelf.from_text, to_text: shelf.to_text)
+pub live plans = @saved.value
 
 // Keeps the plan in force, or says why it can't.
 pub fn keep(name: Str) -> Refusal? {
   plan = planner.plan
-  @saved.change(it => it.keep(name, plan)) catch refusal { return refusal }
+  @saved.change((edit all) => {
+    var changed = Shelf(all)
+    changed.keep(name, plan)
+    all = changed.plans
+  }) catch refusal {
+    return refusal
+  }
+
   none
 }
 
-pub fn delete(unwanted: Kept) { @saved.change(it => it.delete(unwanted)) }
+pub fn delete(unwanted: Kept) {
+  @saved.change((edit all) => {
+    var changed = Shelf(all)
+    changed.delete(unwanted)
+    all = changed.plans
+  })
+}

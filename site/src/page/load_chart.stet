@@ -21,7 +21,8 @@ pub view LoadChart(findings: Findings, plan_title: Str) {
 
   // Until a line of this plan is chosen, it's the one with the worst place.
   service = all.first_where(it => it == trials.charted)
-    else findings.hotspots.first()?.place.service else all[0]
+    else findings.hotspots.first()?.place.service
+    else all[0]
   first_hour = trial.trips_start / day.hour
   hours = List.filled_by(findings.crowding.last_hour + 1 - first_hour, k => first_hour + k)
 
@@ -38,7 +39,12 @@ pub view LoadChart(findings: Findings, plan_title: Str) {
         }
       </select>
     </header>
-    <div class="hours" tabindex="0" role="group" aria-label="Seats taken on {service_title(service, findings.plan)}">
+    <div
+      class="hours"
+      tabindex="0"
+      role="group"
+      aria-label="Seats taken on {service_title(service, findings.plan)}"
+    >
       <table>
         <thead>
           <tr>
@@ -70,7 +76,9 @@ pub view LoadChart(findings: Findings, plan_title: Str) {
 
 view Cell(count: Count, is_worst: Bool) {
   if count.percent() is some(percent) {
-    <td class={shade(percent)} id={if is_worst { "worst-hour" } else { none }}>{percent}</td>
+    <td class={shade(percent)} id={if is_worst { "worst-hour" } else { none }}>
+      {percent}
+    </td>
   } else {
     <td class="no-bus" aria-label="No bus">"–"</td>
   }

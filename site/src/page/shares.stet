@@ -8,6 +8,8 @@ pub view Shares(plan: Plan) {
     role="img"
     aria-label={plan.colors().map(color => "{color.title()} {plan.buses(color)}").join(", ")}
   >
-    for color in plan.colors() { <b style.--line={paints.css(color)}>{plan.buses(color)}</b> }
+    for color in plan.colors() {
+      <b style.--line={paints.css(color)}>{plan.buses(color)}</b>
+    }
   </span>
 }

@@ -42,7 +42,9 @@ pub var charted: Service? = none
 pub var picked: Place? = none
 
 // The plans that the one in force can be tried against.
-pub live rivals: List<Entry> = keeping.plans.map(kept => entry_for(kept)) + [Entry { title: "The first plan", plan: inherited.plan() }]
+pub live rivals: List<Entry> = keeping.plans.map(kept => entry_for(kept))
+  + [Entry { title: "The first plan", plan: inherited.plan() }]
+
 pub live rival: Entry? = @rivals.first_where(it => it.title == @rival_title)
 
 pub live shown: Tried? = if @shows_rival { @results?.rival } else { @results?.tried }
@@ -59,6 +61,9 @@ pub fn pick(place: Place) { (@charted, @picked) = (place.service, place) }
 
 pub action try_a_day() {
   skip if running
+
+  // Every change of plan is saved, so a trial makes none.
+  claim never uses Storage.set
 
   (evening, other) = (@outing, @rival)
   ours = Entry { title: title_of(planner.plan), plan: planner.plan }

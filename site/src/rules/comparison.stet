@@ -9,6 +9,12 @@ pub type Verdict = better | worse | too_close
 
 // It's worked out in whole numbers, so that rounding can't tip it.
 pub fn verdict(tried: Times, rival: Times) -> Verdict {
+  // These are the two averages, each multiplied by both counts.
+  spec ours = tried.total * rival.count
+  spec theirs = rival.total * tried.count
+  claim (result == :better) == (ours + 30 * tried.count * rival.count <= theirs)
+  claim (result == :worse) == (ours >= theirs + 30 * tried.count * rival.count)
+
   gap = tried.total * rival.count - rival.total * tried.count
   if gap.abs() < telling_seconds * tried.count * rival.count { return :too_close }
   if gap < 0 { :better } else { :worse }
@@ -20,6 +26,9 @@ pub data Change { from: Neighborhood, trips: Int, seconds: Int }
 
 pub fn Change.new(from: Neighborhood, tried: [Outcome], rival: [Outcome]) -> Change {
   require tried.size == rival.size
+
+  // A plan never differs from itself.
+  claim if tried == rival { result.seconds == 0 }
 
   var trips = 0, seconds = 0
   for k, outcome in tried {

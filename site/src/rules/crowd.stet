@@ -164,7 +164,9 @@ pub fn Crowd.set_out(edit self, from: Stop, destination: Stop, now: Int) -> igno
   claim if (old @indoors)[Int(from)] == 0 {
     identical(self, old self) and result is none
   } else {
-    have_joined(old @queue(from), @queue(from), [newcomer]) and @journeys == old @journeys + 1 and result == newcomer.id
+    have_joined(old @queue(from), @queue(from), [newcomer])
+      and @journeys == old @journeys + 1
+      and result == newcomer.id
   }
 
   claim only_joined(old self, self)

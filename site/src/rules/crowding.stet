@@ -22,6 +22,11 @@ pub data Count { buses: Int = 0, riders: Int = 0, passes: Int = 0 }
 // The share of seats taken, which is none if no bus left. It's only 0 if every bus was empty, and
 // only 100 if every one was full.
 pub fn Count.percent(self) -> Int? {
+  claim (result is none) == (@buses <= 0)
+  claim if @buses > 0 and 0 <= @riders <= @buses * seats {
+    (result == 0) == (@riders == 0) and (result == 100) == (@riders == @buses * seats)
+  }
+
   offered = @buses * seats
   if offered <= 0 { return none }
   nearest = (@riders * 200 + offered) / (offered * 2)
@@ -43,6 +48,28 @@ pub fn Crowding.at(self, place: Place, hour: Int) -> Count {
 }
 
 pub fn Crowding.record(edit self, departure: Departure, time: Size) {
+  spec here = Place { service: departure.service, stop: departure.stop }
+  claim every at: Place {
+    every hour: Int {
+      before = (old self).at(at, hour)
+      @at(at, hour)
+        == if at == here and hour == time / day.hour {
+          Count {
+            buses: before.buses + 1,
+            riders: before.riders + departure.riders,
+            passes: before.passes + departure.passed.size,
+          }
+        } else {
+          before
+        }
+    }
+  }
+
+  // A journey is left behind once, however often it's passed.
+  claim every id: Int {
+    @left_behind.has(id) == ((old @left_behind).has(id) or departure.passed.has(id))
+  }
+
   (place, hour) = (Place { service: departure.service, stop: departure.stop }, time / day.hour)
   edit count = @counts.get_or_insert((place, hour), Count {})
   count.buses += 1
@@ -55,6 +82,15 @@ pub fn Crowding.record(edit self, departure: Departure, time: Size) {
 pub data Hotspot { place: Place, passes: Int, worst_hour: Int }
 
 fn Crowding.hotspot(self, place: Place) -> Hotspot {
+  claim every hour in 0..=@last_hour {
+    worst = @at(place, result.worst_hour).passes
+    if hour < result.worst_hour {
+      @at(place, hour).passes < worst
+    } else {
+      @at(place, hour).passes <= worst
+    }
+  }
+
   var passes = 0, worst_hour = 0
   for hour in 0..=@last_hour {
     passes += @at(place, hour).passes
@@ -71,6 +107,15 @@ pub fn Crowding.hotspots(self, plan: Plan) -> List<Hotspot> {
 }
 
 fn worst_of(all: [Hotspot]) -> List<Hotspot> {
+  claim result.size == min(all.count(it => it.passes > 0), 5)
+  claim every it in result { all.has(it) and it.passes > 0 }
+  claim every k in 1..result.size { result[k - 1].passes >= result[k].passes }
+
+  // No place is left off the list for one that had fewer passes.
+  claim every it in all {
+    result.has(it) or every listed in result { listed.passes >= it.passes }
+  }
+
   ranked = all.filter(it => it.passes > 0).sorted_by(it => -it.passes)
   ranked[..min(ranked.size, most_hotspots)]
 }

@@ -20,6 +20,20 @@ pub fn Fate.seconds(self) -> Int? {
 pub data Times { count: Int, total: Int, most_within: Int, longest: Int } where count >= 1
 
 pub fn Times.of(seconds: [Int]) -> Times? {
+  claim (result is none) == seconds.is_empty()
+  claim if result is some(times) {
+    times.count == seconds.size
+      and times.total == seconds.sum()
+      and seconds.has(times.longest)
+      and every it in seconds { it <= times.longest }
+  }
+
+  // At least 95% end within it, and no shorter time would do.
+  claim if result is some(times) {
+    seconds.count(it => it <= times.most_within) * 100 >= seconds.size * 95
+      and seconds.count(it => it < times.most_within) * 100 < seconds.size * 95
+  }
+
   ranked = seconds.sorted()
   longest = try ranked.last()
   Times {
@@ -36,6 +50,10 @@ pub fn Times.average(self) -> F64 { F64(@total) / F64(@count) }
 pub data Figures { arrived: Int, unfinished: Int, skipped: Int, times: Times? }
 
 pub fn Figures.new(outcomes: [Outcome]) -> Figures {
+  // Every trip is counted once, and only those that were skipped have no time.
+  claim result.arrived + result.unfinished + result.skipped == outcomes.size
+  claim (result.times?.count else 0) == result.arrived + result.unfinished
+
   Figures {
     arrived: outcomes.count(it => it.fate is :arrived(_)),
     unfinished: outcomes.count(it => it.fate is :unfinished(_)),

@@ -8,41 +8,63 @@ pub const longest_name = 24
 
 pub data Kept { name: Text, plan: Plan }
 
+pub Kept is Json
+
 pub type Refusal = full | no_name | name_too_long | name_used
 
 // Plans are in the order in which they were kept.
 pub type Shelf { pub readonly plans: List<Kept> = [] }
-
-Kept is Json
-pub Shelf is Json
-
-pub fn Shelf.new() -> Shelf { Shelf {} }
-
-// Names that differ only in case count as the same.
-pub fn Shelf.keep(edit self, typed: Str, plan: Plan) {
-  name = unicode.trim(typed)
-  if @plans.size >= most_plans { fail Refusal.full }
-  if name.is_empty() { fail Refusal.no_name }
-  if unicode.grapheme_count(name) > longest_name { fail Refusal.name_too_long }
-  if @plans.any(kept => unicode.name_key(kept.name) == unicode.name_key(name)) {
-    fail Refusal.name_used
+  claim @plans.size <= 6
+  claim every kept in @plans { is_a_name(kept.name) }
+  claim every later in 0..@plans.size {
+    every earlier in 0..later { not are_alike(@plans[earlier].name, @plans[later].name) }
   }
 
-  @plans.push(Kept { name, plan })
-}
+fn is_a_name(name: Str) -> Bool { not name.is_empty() and unicode.grapheme_count(name) <= 24 }
 
-pub fn Shelf.delete(edit self, unwanted: Kept) { @plans.retain(kept => kept != unwanted) }
+// Names that differ only in case count as the same.
+fn are_alike(a: Str, b: Str) -> Bool { unicode.name_key(a) == unicode.name_key(b) }
 
-// Each plan is saved on a line of its own, so that no damage to one can make another unreadable.
-pub fn to_text(shelf: Shelf) -> Text { shelf.plans.map(kept => json.encode(kept)).join("\n") }
-
-// A line is left out unless it has a plan that could be kept now.
-pub fn from_text(text: Str) -> Shelf? {
-  var shelf = Shelf()
-  for line in text.split('\n') {
-    kept = json.try_decode<Kept>(line) else continue
+// It leaves out any of these that couldn't be kept after the ones before it.
+pub fn Shelf.new(plans: [Kept]) -> Shelf {
+  var shelf = Shelf {}
+  for kept in plans {
     shelf.keep(kept.name, kept.plan) catch _ { continue }
   }
 
   shelf
+}
+
+pub fn Shelf.keep(edit self, typed: Str, plan: Plan) {
+  spec trimmed = unicode.trim(typed)
+  claim succeeds
+    == (old @plans.size < 6
+      and is_a_name(trimmed)
+      and every kept in old @plans { not are_alike(kept.name, trimmed) })
+  claim if fails {
+    identical(self, old self)
+  } else {
+    @plans == old @plans + [Kept { name: trimmed, plan }]
+  }
+
+  name = unicode.trim(typed)
+  if @plans.size >= most_plans { fail Refusal.full }
+  if name.is_empty() { fail Refusal.no_name }
+  if unicode.grapheme_count(name) > longest_name { fail Refusal.name_too_long }
+  if @plans.any(kept => are_alike(kept.name, name)) { fail Refusal.name_used }
+
+  @plans.push(Kept { name, plan })
+}
+
+pub fn Shelf.delete(edit self, unwanted: Kept) {
+  claim @plans == (old @plans).filter(kept => kept != unwanted)
+
+  @plans.retain(kept => kept != unwanted)
+}
+
+// Each plan is saved on a line of its own, so that no damage to one can make another unreadable.
+pub fn to_text(plans: List<Kept>) -> Text { plans.map(kept => json.encode(kept)).join("\n") }
+
+pub fn from_text(text: Str) -> List<Kept>? {
+  Shelf(text.split('\n').list().filter_map(line => json.try_decode<Kept>(line))).plans
 }

@@ -2,7 +2,7 @@ import ./inherited
 import ./samples { Edit }
 
 fn shelf_of(names: [Str]) -> Shelf {
-  var shelf = Shelf()
+  var shelf = Shelf([])
   for k, name in names { shelf.keep(name, samples.corridor(k + 1, 2)) }
   shelf
 }
@@ -41,12 +41,12 @@ test "any plans read back as they were kept" (plans: List<(Text, List<Edit>)>) {
     shelf.keep(name, samples.edited(changes)) catch _ { continue }
   }
 
-  expect from_text(to_text(shelf)) == shelf
+  expect from_text(to_text(shelf.plans)) == shelf.plans
 }
 
 test "a damaged plan is left out, and the others stay" {
   shelf = shelf_of(["a", "b", "c"])
-  lines = to_text(shelf).lines()
+  lines = to_text(shelf.plans).lines()
   good = lines[1]
   broken = List.filled_by(good.size, size => Text(good[..size])) + [
     good.replace(`"buses":56`, `"buses":57`),
@@ -56,7 +56,6 @@ test "a damaged plan is left out, and the others stay" {
     good.replace(`"name":"b"`, `"name":"a"`),
   ]
   for line in broken {
-    expect from_text("{lines[0]}\n{line}\n{lines[2]}")?.plans
-      == [shelf.plans[0], shelf.plans[2]].list()
+    expect from_text("{lines[0]}\n{line}\n{lines[2]}") == [shelf.plans[0], shelf.plans[2]].list()
   }
 }

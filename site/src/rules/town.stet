@@ -299,14 +299,27 @@ fn Town.book_departure(edit self, service: Service, earliest: Int) -> Int {
 }
 
 fn Town.pull_out(edit self, id: BusId) {
-  (service, stop, served) = (@buses[id].service, @buses[id].to, @served_by(id))
-  riders = @crowd.aboard[id].size
-  left = @crowd.queue(stop).filter(rider => riders == seats and served.has(rider.destination))
-  @news.departures.push(Departure { service, stop, riders, passed: left.map(rider => rider.id) })
-  @crowd.mark_left_behind(stop, served)
+  @news.departures.push(@departure(id))
+  @crowd.mark_left_behind(@buses[id].to, @served_by(id))
   @buses[id].target =
     @buses[id].call_after(@guide.plan) else panic("it turned round as it pulled in")
   @drive_on(id)
+}
+
+fn Town.departure(self, id: BusId) -> Departure {
+  // A pass is one rider left by one full bus of their set.
+  spec waiting = @crowd.queue(@buses[id].to)
+  claim result.passed
+    == if @is_full(id) {
+      waiting.filter(rider => @suits(id, rider)).map(rider => rider.id)
+    } else {
+      []
+    }
+
+  (service, stop, riders) = (@buses[id].service, @buses[id].to, @crowd.aboard[id].size)
+  if riders < seats { return Departure { service, stop, riders, passed: [] } }
+  left = @crowd.queue(stop).filter(rider => @guide.advice(stop, rider.destination).boards(service))
+  Departure { service, stop, riders, passed: left.map(rider => rider.id) }
 }
 
 fn Town.drive_on(edit self, id: BusId) { @buses[id].drive_on(@now, traffic: @rng.between(85, 115)) }

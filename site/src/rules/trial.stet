@@ -40,8 +40,13 @@ pub type Trial {
   journey_seconds: Map<Int, Int> = Map(),
   crowding: Crowding = Crowding(),
 }
+  // The trips depend on the outing alone.
+  claim @starts == starts_for(@outing)
+  claim every method { @outing == old @outing }
 
 pub fn Trial.new(plan: Plan, outing: Outing) -> Trial {
+  claim result.outing == outing
+
   Trial {
     outing,
     town: Town(Guide(plan), traffic_seed, now: buses_start),
@@ -78,6 +83,7 @@ fn Trial.step(edit self) {
 // What became of each trip, once the trial is over.
 pub fn Trial.outcomes(self) -> List<Outcome> {
   require @is_over()
+  claim result.map(it => it.start) == starts_for(@outing)
 
   List.filled_by(@starts.size, k => Outcome { start: @starts[k], fate: @fate(k) })
 }
@@ -99,6 +105,8 @@ pub data Findings {
 
 pub fn Trial.findings(self) -> Findings {
   require @is_over()
+  claim result.figures.arrived + result.figures.unfinished + result.figures.skipped
+    == starts_for(@outing).size
 
   plan = @town.guide.plan
   Findings {
