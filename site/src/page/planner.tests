@@ -15,6 +15,17 @@ test "the plan outlasts a reload, until the planner starts over" {
   expect shares(tab) == "10 7 9 10 8 8 8"
 }
 
+test "a plan that was saved before there were kept plans still opens" {
+  tab = open_tab("/")
+  tab.store(
+    :local,
+    "plan",
+    `{"lines":[["red",{"calls":["dunes","pier"],"buses":41}],["blue",{"calls":["mint","heath"],"buses":19}]]}`,
+  )
+  tab.reload()
+  expect shares(tab) == "41 19"
+}
+
 test "a saved plan that has gained a bus is refused" {
   tab = open_tab("/")
   tab.click("Add a bus to Red")

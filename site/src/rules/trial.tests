@@ -2,6 +2,7 @@ import ./city { Neighborhood, Stop }
 import ./crowd { Crowd }
 import ./crowding { Count, Place }
 import ./inherited
+import ./services
 import ./samples { Edit }
 import ./watching
 
@@ -57,12 +58,16 @@ test "under the first plan everyone arrives, and the trial ends with the last of
   expect 23.0 <= minutes(Figures(tried(inherited.plan(), :night_market).outcomes())) <= 25.0
 }
 
-test "with every bus at the beach, everyone still arrives, and nobody is left behind" {
+test "with every bus at the beach, everyone arrives, mostly on foot, and nobody is left behind" {
   set_time_limit(2m)
   for outing in Outing.all {
     found = tried(samples.beach_shuttle(), outing).findings()
     expect counts(found.figures) == (33_800, 0, 0) and 55.0 <= minutes(found.figures) <= 58.0
     expect found.hotspots.is_empty() and found.crowding.left_behind.is_empty()
+
+    places = services.all(found.plan).flat_map(it => crowding.places_on(it, found.plan))
+    rides = places.sum(place => List.filled_by(64, at => found.crowding.at(place, at).riders).sum())
+    expect 0 < rides < 33_800 / 8
   }
 }
 
