@@ -11,7 +11,9 @@ A river city with 39 stops, 17,200 people and 60 buses, drawn in the browser by 
 - **Click a neighborhood** to see its journeys fan out and rejoin like a delta, and narrow them to one destination.
 - **Click a stop** to see the choice that a rider faces there, and watch it change as you move buses.
 - **Move a bus** with a line's − and +. It goes to the line with most riders for each bus, or comes from the one with fewest, unless you choose a line to trade with. Each line then shows how its forecast of riders changed.
-- **Draw a line** by clicking stops or dragging through them, or click a line's name to redraw or close it. A line that skips stops is an express. There can be nine lines.
+- **Draw a line** by clicking stops or dragging through them, or click a line's name to redraw or close it. A line that skips stops is an express, and a new one says which lines give up buses for it. There can be nine lines.
+- **Try a day** to see what the plan in force really does, full buses and all: its figures, its five worst places, and each line's loads by call and hour. Try it against a kept plan or the first plan to see the differences. It takes a few seconds.
+- **Keep a plan** under a name, to put it in force again or to try another against it.
 - Drag and zoom the map, far enough to count the riders in a bus. `P`, `1`, `2` and `3` set the speed, Escape puts a selection away, and Ctrl+Z undoes. The plan is kept in the browser, but the town starts afresh at each visit.
 
 ## The rules
@@ -25,6 +27,12 @@ These are **proved**, for every input. A proof says nothing about a call that pa
 - **A change to the plan leaves the other lines' calls alone.** Moving a bus takes one from one line, gives it to another and changes no other share, and is refused if it would leave a line with none. Redrawing a line moves no bus, opening one gives no other line a bus, and closing one takes none from another. A new line replaces no other, even if the plan changes while it's being drawn (`rules/plan.stet`, `rules/draft.stet`).
 - **Riders left by a full bus keep their place.** Whoever joins a queue goes to its back and takes a turn that nobody else holds, and every queue is always in order of turns. A bus takes its riders from the head of the queue, and the rest stay in order. Riders who step back off a bus return to their turns. That a new plan has the right riders step back, and that only those who'd rather walk leave a queue on foot, is only tested (`rules/crowd.stet`).
 - **Nobody appears, vanishes or changes destination.** Those indoors, waiting, riding and walking always add up to 17,200, and people go indoors only at their destination. Boarding, getting off and walking move just the riders concerned, and leave other buses and queues alone. The mark of being left behind is dropped on walking off, or at the bus's next call. No bus holds more than 30 (`rules/crowd.stet`).
+- **A trial's results have one entry for each of its outing's trips, whatever the plan,** with that trip's origin, destination and starting time. Arrived, unfinished and skipped add up to those trips, and only the skipped have no time. That the town starts each trip on time, and that each gets the right fate and time, is only tested (`rules/trial.stet`, `rules/outcomes.stet`).
+- **Of the times that are summed up, at least 95% are within the figure given, and no shorter figure would do.** The count, the total and the longest are theirs too (`rules/outcomes.stet`).
+- **A bus's passes are just the waiting riders of its set, and only if it's full.** Recording a departure adds to its own place and hour alone, and a journey is left behind once, however often it's passed. The list has the five with most passes, or all that have any, from the worst down. A worst hour is the earliest with most. That every departure is recorded, each place's total, and the order of ties are only tested (`rules/town.stet`, `rules/crowding.stet`).
+- **Averages are too close to tell exactly when they're under 30 seconds apart,** and otherwise the shorter is the better. Each neighborhood's change is only tested, except that it's nil between equal results (`rules/comparison.stet`).
+- **A plan is kept unless there are six already, or its trimmed name is empty, too long or used.** Keeping or deleting one leaves the others as they were. Saving them, and reading them back, is only tested (`rules/shelf.stet`).
+- **A trial saves nothing,** and every change of plan is saved. The compiler checks this, and that a trial's worker reads nothing but its copy of the plan and the outing (`page/trials.stet`).
 
 These are **checked as it runs**:
 
@@ -35,6 +43,8 @@ These are **only tested**:
 
 - The frequencies and onward times that the choice is given. Each offer, and each stop's time, is compared with a search of every place to get off, every set of lines and every walk, on generated plans.
 - The town as a whole, by a watch that checks every step and change of plan (`rules/watching.tests`). It covers each queue's order across a change of plan, who's marked as left behind, where and how fast people walk and buses drive, that a moved bus goes out of service and a redrawn one goes on with its run, who gets off between calls, and the tally of journeys. It also checks that buses start a run four fifths of a headway apart, of which only the booking is proved. A change to a line starts its spacing afresh.
+- Whole trials. On generated plans, the fates are checked against where everyone is at the end. Other tests compare the loads with what can be seen in the trial's town, repeat a trial after a reload, and compare the town, the plan and Undo with those of a page that ran none.
+- That standing buses are clear of each other, on generated plans and in the picture.
 - The forecast, the delta, and the page's figures, and that the page gives the town each new plan. Tests with a GPU look in the picture for water, roofs, lines, buses and their loads, queues, walkers, deltas and nightfall. They don't look for the boats or the pier. Others check that the town goes on when the GPU is lost, and that the boards fit windows from 360 to 1,440 pixels wide.
 
 ## Rules that the owner has settled
@@ -68,13 +78,24 @@ These are **only tested**:
 - The delta shows where riders would go if every bus had room. A busier channel is wider, but less than in proportion.
 - From midnight to six, the clock runs faster.
 
+## Where the ticket for trials was silent
+
+- A trial's hours run on from one day into the next, so 17:00 on day 2 isn't added to the first 17:00. A bus counts in the hour in which it leaves.
+- A chart runs from 16:00 to the end of the trial, and has no row for a line's last call, which no bus leaves in that direction. It shows 0 only if every bus was empty, and 100 only if all were full.
+- Trips and traffic come from two fixed seeds. Other seeds move the first plan's average by up to about half a minute.
+- The last results stay until another trial finishes, so canceling loses nothing. Their places are marked on the map while the trial's board is open. They keep the name that the plan had when the trial began.
+- Names that differ only in case count as the same, and a character is what a reader would take for one, such as an emoji.
+- Deleting a kept plan asks first, since Undo doesn't bring it back. A damaged one is gone for good once the list is next saved.
+- Buses at a stop line up back along the street, and then in rows beside it. One that's driving by passes under them.
+
 ## The code
 
-It's all in site/src. `rules/` is the world with no page: start with choice.stet, and then guide.stet and town.stet. The crowd's and the town's lemmas are in `rules/proofs/`. `map/` draws it, from scene.stet. `page/` has the state and the panels, and world.stet there runs each frame.
+It's all in site/src. `rules/` is the world with no page: start with choice.stet, and then guide.stet, town.stet and trial.stet. The crowd's and the town's lemmas are in `rules/proofs/`. `map/` draws it, from scene.stet. `page/` has the state and the panels, where world.stet runs each frame and trials.stet runs a trial in a worker.
 
-The page uses Stet's look, icons, tooltips, shortcuts, gestures, undo and zoom buttons. It leaves out these parts:
+The page uses Stet's look, icons, tooltips, shortcuts, gestures, undo and zoom buttons, its dialog to confirm a deletion, and data_table for a trial's figures. It leaves out these parts:
 
 - **zoomable's frame** scales markup, where the map has to be drawn afresh at each zoom.
-- **data_table:** the lines and a stop's offers are short lists of bars, whose order is fixed and has a meaning.
+- **data_table, elsewhere:** the lines, a stop's offers and the worst places are short lists whose order is fixed and has a meaning. A load chart is a shaded grid, with a column for each hour that its trial lasted, where data_table's columns are a record's fields.
 - **combobox:** a plain select holds 39 stops, grouped by neighborhood. A line's calls are in route order, which MultiSelect's chips and **sortable** would let a person scramble.
-- **panes, dialog and toasts:** the panels have fixed sizes, every change can be undone, and one line of status reports it.
+- **tabs:** a comparison's two buttons also switch the marks on the map and the chart, which aren't in one panel.
+- **panes and toasts:** the panels size themselves, and one line of status reports each change.
