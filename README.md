@@ -29,7 +29,7 @@ These are **proved**, for every input. A proof says nothing about a call that pa
 - **Nobody appears, vanishes or changes destination.** Those indoors, waiting, riding and walking always add up to 17,200, and people go indoors only at their destination. Boarding, getting off and walking move just the riders concerned, and leave other buses and queues alone. The mark of being left behind is dropped on walking off, or at the bus's next call. No bus holds more than 30 (`rules/crowd.stet`).
 - **A trial's results have one entry for each of its outing's trips, whatever the plan,** with that trip's origin, destination and starting time. Arrived, unfinished and skipped add up to those trips, and only the skipped have no time. That the town starts each trip on time, and that each gets the right fate and time, is only tested (`rules/trial.stet`, `rules/outcomes.stet`).
 - **Of the times that are summed up, at least 95% are within the figure given, and no shorter figure would do.** The count, the total and the longest are theirs too (`rules/outcomes.stet`).
-- **A bus's passes are just the waiting riders of its set, and only if it's full.** Recording a departure adds to its own place and hour alone, and a journey is left behind once, however often it's passed. The list has the five with most passes, or all that have any, from the worst down. A worst hour is the earliest with most. That every departure is recorded, each place's total, and the order of ties are only tested (`rules/town.stet`, `rules/crowding.stet`).
+- **A bus's passes are just the waiting riders of its set, and only if it's full.** Recording a departure adds to its own place and hour alone, and a journey is left behind once, however often it's passed. The list has the five with most passes, or all that have any, from the worst down. A worst hour is the earliest with most. That every departure is recorded and every place is ranked, each place's total, and the order of ties are only tested (`rules/town.stet`, `rules/crowding.stet`).
 - **Averages are too close to tell exactly when they're under 30 seconds apart,** and otherwise the shorter is the better. Each neighborhood's change is only tested, except that it's nil between equal results (`rules/comparison.stet`).
 - **A plan is kept unless there are six already, or its trimmed name is empty, too long or used.** Keeping or deleting one leaves the others as they were. Saving them, and reading them back, is only tested (`rules/shelf.stet`).
 - **A trial saves nothing,** and every change of plan is saved. The compiler checks this, and that a trial's worker reads nothing but its copy of the plan and the outing (`page/trials.stet`).

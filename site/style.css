@@ -31,7 +31,6 @@ aside {
   gap: 14px;
   padding: 16px;
   overflow-y: auto;
-  scroll-padding-bottom: 84px;
   border-right: 1px solid var(--rule);
 }
 
@@ -43,6 +42,6 @@ select { width: auto; background-color: var(--raised); }
   main { display: block; height: auto; }
   aside { border: 0; }
 
-  /* Whatever is scrolled to has to clear the map at the top, and the buttons at the bottom. */
-  html { scroll-padding-block: calc(min(84vw, 50dvh) + 12px) 84px; }
+  /* Whatever is scrolled to has to clear the map, which stays at the top. */
+  html { scroll-padding-top: calc(min(84vw, 50dvh) + 12px); }
 }

@@ -13,6 +13,9 @@ small, p { font-size: 12px; color: var(--faint); }
 ul { margin: 0 -6px; padding: 0; list-style: none; }
 li { display: grid; grid-template-columns: 104px 1fr auto; align-items: center; gap: 8px; margin: 0; padding: 3px 6px; border-radius: 6px; }
 
+/* A button that takes the focus is scrolled clear of the footer. */
+li button { scroll-margin-bottom: 84px; }
+
 li:has(.name:hover), li:has(.name[aria-pressed="true"]) { background: var(--raised); }
 
 .name { display: grid; justify-content: start; gap: 0; border-radius: 0; padding-left: 9px; border-left: 4px solid var(--line); line-height: 1.2; text-align: left; white-space: nowrap; }
