@@ -11,6 +11,7 @@ A river city with 39 stops, 17,200 people and 60 buses, drawn in the browser by 
 - **Click a neighborhood** to see its journeys fan out and rejoin like a delta, and narrow them to one destination.
 - **Click a stop** to see the choice that a rider faces there, and watch it change as you move buses.
 - **Move a bus** with a line's − and +. It goes to the line with most riders for each bus, or comes from the one with fewest, unless you choose a line to trade with. Each line then shows how its forecast of riders changed.
+- **Lock a line** that you've got right, and it keeps its buses while you change the others.
 - **Draw a line** by clicking stops or dragging through them, or click a line's name to redraw or close it. A line that skips stops is an express, and a new one says which lines give up buses for it. There can be nine lines.
 - **Try a day** to see what the plan in force really does, full buses and all: its figures, its five worst places, and each line's loads by call and hour. Try it against a kept plan or the first plan to see the differences. It takes a few seconds.
 - **Keep a plan** under a name, to put it in force again or to try another against it.
@@ -64,6 +65,21 @@ These are **only tested**:
 - **Results are out of date** whenever the plan in force differs from the one that was tried. They don't outlast a reload.
 - **In a comparison,** a neighborhood's change is over the trips from it that arrived under both plans. Overall averages under 30 seconds apart are too close to tell.
 - **Up to six plans can be kept,** under different names of 1 to 24 characters, once trimmed. They outlast reloads and Start over, and tabs share them. Putting one in force is one change, which Undo reverses. A damaged one is left out, and the others stay.
+
+## Locks
+
+- **A locked line keeps its number of buses.** Its − and + are disabled, and it can't be chosen in "Trade with". Locking the line that's chosen there puts the choice back to any line.
+- **Other changes pass over it.** Another line's − and +, opening a line and closing one choose among the unlocked lines, as they otherwise would among all. The tips and a new line's preview say what will really happen.
+- **It can still be redrawn,** and stays locked, or closed. A new line starts unlocked.
+- **A whole plan outranks a lock.** Undo, Redo, Start over, a kept plan and a change in another tab put exactly their plan in force. If that changes a locked line's number or removes the line, its lock is cleared, and the status says so. Other locks stay.
+- **Locks aren't part of the plan.** Setting one isn't a change for Undo, and doesn't put a trial's results out of date. They belong to one tab, and don't outlast a reload.
+
+## Where the ticket for locks was silent
+
+- A line can't be closed while all the others are locked, since its buses would have nowhere to go. One can't be opened while no unlocked line has a bus to spare. The board says why, and keeps what's been drawn.
+- A new line gets its usual share if the unlocked lines can spare it, even if that leaves them one bus each. Otherwise it gets what they can spare.
+- Closing a locked line clears its lock, and Undo brings the line back unlocked.
+- The status goes on naming the locks that another tab's changes have cleared, until you change the plan here or lock those lines again.
 
 ## Where the brief was silent
 
