@@ -63,9 +63,19 @@ spec fn others_keep_their_calls(before: Plan, after: Plan, changed: Color) -> Bo
   }
 }
 
-// A line never gives up its last bus.
-pub fn Plan.move_bus(edit self, from: Color, to: Color) -> ignorable Bool {
-  claim result == (from != to and old @buses(from) > 1 and (old @lines).has(to))
+// Every locked line that's there before and after has the same number of buses.
+spec fn locks_hold(before: Plan, after: Plan, locked: [Color]) -> Bool {
+  every color: Color {
+    if locked.has(color) and before.lines.has(color) and after.lines.has(color) {
+      after.buses(color) == before.buses(color)
+    }
+  }
+}
+
+// A line never gives up its last bus, and a locked one neither gives nor takes any.
+pub fn Plan.move_bus(edit self, from: Color, to: Color, locked: [Color] = []) -> ignorable Bool {
+  spec is_allowed = not locked.has(from) and not locked.has(to)
+  claim result == (is_allowed and from != to and old @buses(from) > 1 and (old @lines).has(to))
   claim if result {
     @buses(from) == old @buses(from) - 1 and @buses(to) == old @buses(to) + 1
   }
@@ -76,7 +86,9 @@ pub fn Plan.move_bus(edit self, from: Color, to: Color) -> ignorable Bool {
   }
 
   claim every color: Color { calls_of(self, color) == calls_of(old self, color) }
+  claim locks_hold(old self, self, locked)
 
+  if locked.has(from) or locked.has(to) { return false }
   if from == to or @buses(from) <= 1 or not @lines.has(to) { return false }
   @lines[from].buses -= 1
   @lines[to].buses += 1
@@ -84,10 +96,15 @@ pub fn Plan.move_bus(edit self, from: Color, to: Color) -> ignorable Bool {
 }
 
 // Changes where a line calls. If there's no line of that color, it opens one with a share of the
-// fleet, taken a bus at a time from whichever line has most.
-pub fn Plan.draw(edit self, color: Color, calls: Calls) {
-  claim calls_of(self, color) == calls
+// fleet, taken a bus at a time from whichever unlocked line has most. It returns false if they
+// can't spare even one.
+pub fn Plan.draw(edit self, color: Color, calls: Calls, locked: [Color] = []) -> ignorable Bool {
+  spec can_spare = any other: Color { not locked.has(other) and (old self).buses(other) > 1 }
+  claim result == ((old @lines).has(color) or can_spare)
+  claim if locked.is_empty() { result }
+  claim if result { calls_of(self, color) == calls } else { identical(self, old self) }
   claim others_keep_their_calls(old self, self, color)
+  claim locks_hold(old self, self, locked)
 
   // Redrawing a line moves no bus, and opening one only moves buses to it.
   claim every other: Color {
@@ -100,30 +117,42 @@ pub fn Plan.draw(edit self, color: Color, calls: Calls) {
 
   if @lines.has(color) {
     @lines[color].calls = calls
-    return
+    return true
   }
 
-  donor = @largest_line()
+  donors = @unlocked_others(color, locked)
+  if not donors.any(other => @buses(other) > 1) { return false }
+  donor = @largest_of(donors)
   @lines[donor].buses -= 1
   @lines[color] = Line { calls, buses: 1 }
-  for _ in 1..min(calls.size, fleet_size / @lines.size) { @move_bus(@largest_line(), color) }
+  for _ in 1..min(calls.size, fleet_size / @lines.size) { @move_bus(@largest_of(donors), color) }
+  true
 }
 
-// Deals a line's buses out to the others. The last line can't be closed.
-pub fn Plan.close(edit self, color: Color) {
-  spec has_others = any other: Color { other != color and (old @lines).has(other) }
+// Deals a line's buses out to the unlocked others. It stays open if there are none.
+pub fn Plan.close(edit self, color: Color, locked: [Color] = []) {
+  spec has_others = any other: Color {
+    other != color and (old @lines).has(other) and not locked.has(other)
+  }
+
   claim if has_others { not @lines.has(color) }
   claim if not has_others or not (old @lines).has(color) { identical(self, old self) }
   claim others_keep_their_calls(old self, self, color)
   claim every other: Color { other == color or @buses(other) >= old @buses(other) }
+  claim locks_hold(old self, self, locked)
 
-  others = @colors().filter(other => other != color)
+  others = @unlocked_others(color, locked)
   if others.is_empty() or not @lines.has(color) { return }
 
   for turn in 1..@buses(color) { @move_bus(color, others[turn % others.size]) }
   if @lines.swap_remove(color) is some(closed) { @lines[others[0]].buses += closed.buses }
 }
 
-fn Plan.largest_line(self) -> Color {
-  @colors().max_by(color => @buses(color)) else panic("the fleet is on some line")
+// The lines that may give this one buses, or take its own.
+pub fn Plan.unlocked_others(self, color: Color, locked: [Color]) -> List<Color> {
+  @colors().filter(other => other != color and not locked.has(other))
+}
+
+fn Plan.largest_of(self, colors: [Color]) -> Color {
+  colors.max_by(color => @buses(color)) else panic("some line has a bus to spare")
 }
