@@ -18,7 +18,7 @@ body { margin: 0; background: var(--panel); }
 
 main {
   display: grid;
-  grid-template: "side map" minmax(0, 1fr) "side board" auto / 330px minmax(0, 1fr);
+  grid-template: "side map" minmax(0, 1fr) "side board" auto / 356px minmax(0, 1fr);
   height: 100dvh;
   background: var(--panel);
   font-variant-numeric: tabular-nums;

@@ -11,7 +11,7 @@ small, p { font-size: 12px; color: var(--faint); }
 .pips i { flex: 1; height: 13px; border-radius: 2px; background: var(--line); }
 
 ul { margin: 0 -6px; padding: 0; list-style: none; }
-li { display: grid; grid-template-columns: 104px 1fr auto; align-items: center; gap: 8px; margin: 0; padding: 3px 6px; border-radius: 6px; }
+li { display: grid; grid-template-columns: 100px 1fr auto auto; align-items: center; gap: 6px; margin: 0; padding: 3px 6px; border-radius: 6px; }
 
 /* A button that takes the focus is scrolled clear of the footer. */
 li button { scroll-margin-bottom: 84px; }
@@ -28,4 +28,8 @@ li:has(.name:hover), li:has(.name[aria-pressed="true"]) { background: var(--rais
 
 .stepper { display: flex; align-items: center; }
 .stepper b { width: 26px; font-size: 15px; text-align: center; }
-.stepper button { width: 28px; min-height: 28px; padding: 0; border-color: var(--rule); background: var(--raised); }
+.stepper button, .lock { width: 28px; min-height: 28px; padding: 0; }
+.stepper button { border-color: var(--rule); background: var(--raised); }
+
+.lock { color: var(--faint); }
+.lock[aria-pressed="true"] { color: var(--panel); background: var(--line); }

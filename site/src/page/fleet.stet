@@ -25,7 +25,7 @@ pub view Fleet(report: Report) {
     <ul>
       for color in planner.plan.colors() { <LineRow color={color} load={report.load(color)}/> }
     </ul>
-    <p role="status">{planner.last_change}</p>
+    <p role="status">{status(planner.last_change, planner.cleared_locks)}</p>
     <footer>
       <div class="boards">
         <button on.click={focus.open(:trial)}>
@@ -79,6 +79,15 @@ pub view Fleet(report: Report) {
   </section>
 }
 
+// A change that has no description was made in another tab.
+fn status(change: Str, cleared_locks: [Color]) -> Text {
+  names = cleared_locks.map(color => color.title())
+  last = names.last() else return change
+  cause = if change.is_empty() { "Another tab changed the plan." } else { change }
+  if names.size == 1 { return "{cause} {last}'s lock was cleared." }
+  "{cause} The locks on {names[..names.size - 1].join(", ")} and {last} were cleared."
+}
+
 view PartnerPicker() {
   <label data-tip="Every bus is on some line, so one line's gain is another's loss">
     "Trade with"
@@ -87,7 +96,9 @@ view PartnerPicker() {
       on.change={planner.choose_partner(Color.from_name(value))}
     >
       <option value="">"any line"</option>
-      for color in planner.plan.colors() { <option value={color.name}>{color.title()}</option> }
+      for color in planner.plan.colors() {
+        <option value={color.name} disabled={planner.locked.has(color)}>{color.title()}</option>
+      }
     </select>
   </label>
 }
@@ -127,7 +138,22 @@ view LineRow(color: Color, load: Load) {
       </small>
     </div>
     <Stepper color={color}/>
+    <Lock color={color}/>
   </li>
+}
+
+view Lock(color: Color) {
+  is_locked = planner.locked.has(color)
+
+  <button
+    class="ghost lock"
+    aria-label="Lock {color.title()}"
+    aria-pressed={is_locked}
+    data-tip={if is_locked { "Clear the lock" } else { "Lock its number of buses" }}
+    on.click={planner.toggle_lock(color)}
+  >
+    <Icon name={if is_locked { icons.lock } else { icons.lock_open }}/>
+  </button>
 }
 
 view Stepper(color: Color) {

@@ -5,11 +5,11 @@ import ../rules/draft { Draft }
 import ../rules/forecast { Forecast }
 import ../rules/guide { Guide }
 import ../rules/inherited
+import ../rules/locks { Locks }
 import ../rules/plan { Color, Plan }
 import ../rules/shelf { Kept }
 
-// Undo would erase another tab's work, so it starts afresh when one changes the plan.
-live saved = storage.slot("plan", inherited.plan(), on.outside_change: forget_changes())
+live saved = storage.slot("plan", inherited.plan(), on.outside_change: follow_other_tab())
 pub live plan = @saved.value
 pub live guide = Guide(@plan)
 pub live forecast = Forecast(@guide)
@@ -19,6 +19,15 @@ pub var earlier_forecast: Forecast? = none
 pub var last_change = ""
 
 pub var history = undo.History<Plan>.new()
+
+var locks = Locks()
+pub live locked = @locks.colors()
+
+// While a line is locked, its number of buses never changes.
+tested claim @locks.hold_in(@plan)
+
+// The lines whose locks the last change cleared.
+pub var cleared_locks = List<Color>()
 
 // The line that gives or takes a bus when another gains or loses one. With none, it's chosen by
 // need.
@@ -32,6 +41,12 @@ pub live partner = if @chosen_partner is some(color) and @plan.lines.has(color) 
 
 pub fn choose_partner(color: Color?) { @chosen_partner = color }
 
+pub fn toggle_lock(color: Color) {
+  @locks.toggle(@plan, color)
+  @cleared_locks.retain(other => other != color)
+  if @chosen_partner == color { @chosen_partner = none }
+}
+
 pub fn donor_for(color: Color) -> Color? {
   candidates(color).first_where(other => @plan.buses(other) > 1)
 }
@@ -41,14 +56,15 @@ pub fn heir_of(color: Color) -> Color? {
 }
 
 fn candidates(color: Color) -> List<Color> {
+  if @locked.has(color) { return [] }
   if @partner is some(partner) and partner != color { return [partner] }
-  @forecast.others_by_need(@plan, color)
+  @forecast.others_by_need(@plan, color).filter(other => not @locked.has(other))
 }
 
 pub fn move_bus(from: Color?, to: Color?) {
   (some(giver), some(taker)) = (from, to) else return
   change("Moved a bus from {giver.title()} to {taker.title()}.", (edit plan) => {
-    plan.move_bus(giver, taker)
+    plan.move_bus(giver, taker, locked: @locked)
   })
 }
 
@@ -90,10 +106,15 @@ pub fn redo_change() {
 
 fn put_in_force(take changed: Plan, description: Str) {
   (@earlier_forecast, @last_change) = (@forecast, description)
+  @cleared_locks = @locks.yield_to(changed)
   @saved.set(changed)
 }
 
-fn forget_changes() {
+// Undo would erase another tab's work, so it starts afresh when one changes the plan. That tab may
+// make several changes before anyone looks here, so the locks that they clear add up.
+fn follow_other_tab() {
   @history.clear()
+  if not @last_change.is_empty() { @cleared_locks.clear() }
+  @cleared_locks += @locks.yield_to(@plan)
   (@earlier_forecast, @last_change) = (none, "")
 }
