@@ -228,6 +228,16 @@ test "a line is drawn by tapping and dragging, and then its buses come to run on
   expect viewer.tab.attribute(css("li:last-child .gauge"), "data-tip")?.starts_with("0%") == false
 }
 
+test "a new line is drawn on the map even while the locks leave no bus for it" {
+  set_time_limit(10m)
+  viewer = Viewer(plan: samples.beach_shuttle())
+  for button in ["Lock Red", "Draw a new line"] { viewer.tab.click(button) }
+  for stop in [Stop.beehives, Stop.dunes] { viewer.tap(stop.at()) }
+  viewer.look_after(0s)
+  expect viewer.tab.is_disabled("Open the line")
+  expect viewer.shows_line(:orange, between(:beehives, :dunes))
+}
+
 test "while a line is drawn, the others are dimmer but keep their colors" {
   set_time_limit(10m)
   viewer = Viewer()

@@ -48,10 +48,13 @@ pub live drawing: Color? = if @current is :line(draft) { draft.color(planner.pla
 
 // The plan as it would be with the line that's being drawn.
 pub live proposal: Plan? = if @current is :line(draft) {
-  draft.applied_to(planner.plan)
+  draft.applied_to(planner.plan, locked: planner.locked)
 } else {
   none
 }
+
+// The map shows the line that's being drawn even while the locks leave no bus for it.
+pub live sketch: Plan? = if @current is :line(draft) { draft.applied_to(planner.plan) } else { none }
 
 pub fn select(chosen: Focus) { @current = chosen }
 

@@ -13,6 +13,7 @@ import ./stop_board { StopPicker }
 
 pub view LineBoard(draft: Draft, color: Color) {
   is_new = not planner.plan.lines.has(color)
+  has_heir = not planner.plan.unlocked_others(color, planner.locked).is_empty()
 
   fn save() {
     planner.draw_line(draft)
@@ -28,7 +29,7 @@ pub view LineBoard(draft: Draft, color: Color) {
     <h2>
       if is_new { "A new {color.title()} line" } else { "The {color.title()} line" }
     </h2>
-    <p class="prospect">{prospect(focus.proposal, color)}</p>
+    <p class="prospect">{prospect(draft, focus.proposal, color)}</p>
     <div class="actions">
       <button
         class="primary"
@@ -38,7 +39,7 @@ pub view LineBoard(draft: Draft, color: Color) {
         if is_new { "Open the line" } else { "Save" }
       </button>
       if not is_new {
-        <button disabled={planner.plan.lines.size == 1} on.click={close()}>"Close the line"</button>
+        <button disabled={not has_heir} on.click={close()}>"Close the line"</button>
       }
     </div>
   </div>
@@ -48,6 +49,9 @@ pub view LineBoard(draft: Draft, color: Color) {
     </p>
     if is_new and focus.proposal is some(plan) {
       <p class="donors">{donors(planner.plan, plan)}</p>
+    }
+    if not is_new and not has_heir and planner.plan.lines.size > 1 {
+      <p class="donors">"It can't be closed until another line is unlocked, to take its buses."</p>
     }
     <div class="chips">
       for stop in draft.calls {
@@ -66,8 +70,9 @@ pub view LineBoard(draft: Draft, color: Color) {
   </div>
 }
 
-fn prospect(proposal: Plan?, color: Color) -> Text {
-  plan = proposal else return "It needs at least two stops."
+fn prospect(draft: Draft, proposal: Plan?, color: Color) -> Text {
+  if draft.calls.size < 2 { return "It needs at least two stops." }
+  plan = proposal else return "No unlocked line has a bus to spare. Clear a lock to open this one."
   line = plan.lines[color]
   service = "{line.buses.with_noun("bus", "buses")}, one every {minutes(F64(services.headway_seconds(line)))}"
   forecast = Forecast(Guide(plan))

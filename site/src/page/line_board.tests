@@ -42,7 +42,7 @@ test "every line but the last can be closed" {
   expect tab.is_disabled("Add a bus to Violet") and tab.is_disabled("Take a bus from Violet")
 }
 
-fn start_a_line(tab: BrowserTab, stops: [Text]) {
+pub fn start_a_line(tab: BrowserTab, stops: [Text]) {
   tab.click("Draw a new line")
   for stop in stops { tab.type("Add a stop", stop) }
 }

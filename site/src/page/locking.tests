@@ -1,8 +1,10 @@
 // Locks, as the planner meets them all over the page.
 import json
+import random
 import test_tabs { BrowserTab, css, open_tab, wait }
 import ../rules/samples
 import ./kept_board { keep_as }
+import ./line_board { start_a_line }
 import ./trial_board { open_board, try_with }
 
 with test_tabs
@@ -128,4 +130,119 @@ test "the status names every lock that another tab has cleared, however much mor
   expect status(first) == "Another tab changed the plan. The locks on Red and Green were cleared."
   first.click("Add a bus to Red")
   expect status(first) == "Moved a bus from Teal to Red."
+}
+
+fn pick(tab: BrowserTab, line: Str) { tab.click(css(".name", showing: line)) }
+
+test "a new line's preview follows the locks, and it opens as the preview says" {
+  tab = open_tab("/")
+  start_a_line(tab, ["dunes", "quarry", "market"])
+  expect tab.texts(css(".donors")) == ["Its buses: 1 from Red, 1 from Yellow, 1 from Green."]
+  for line in ["Red", "Green"] { tab.click("Lock {line}") }
+  expect tab.texts(css(".donors")) == ["Its buses: 2 from Yellow, 1 from Teal."]
+  tab.click("Open the line")
+  expect shares(tab) == "9 7 7 10 8 8 8 3" and locked(tab) == ["Red", "Green"]
+}
+
+test "a closed line's buses go to the unlocked lines" {
+  tab = with_locks(["Red", "Green"])
+  pick(tab, "Orange")
+  tab.click("Close the line")
+  expect shares(tab) == "9 11 10 11 10 9" and locked(tab) == ["Red", "Green"]
+}
+
+test "a locked line stays locked when it's redrawn, and its lock goes when it's closed" {
+  tab = with_locks(["Violet"])
+  pick(tab, "Violet")
+  for button in ["Drop Ropewalk", "Save"] { tab.click(button) }
+  expect status(tab) == "Redrew the Violet line."
+  expect shares(tab) == "9 7 9 10 9 8 8" and locked(tab) == ["Violet"]
+  pick(tab, "Violet")
+  tab.click("Close the line")
+  expect shares(tab) == "11 9 10 11 10 9"
+  start_a_line(tab, ["dunes", "pier"])
+  tab.click("Open the line")
+  expect status(tab) == "Opened the Violet line." and locked(tab) == []
+}
+
+test "a new line waits, with its calls, until an unlocked line can spare a bus" {
+  tab = with_locks(names)
+  start_a_line(tab, ["dunes", "pier"])
+  expect tab.is_disabled("Open the line") and tab.count(css(".donors")) == 0
+  expect tab.is_visible("No unlocked line has a bus to spare. Clear a lock to open this one.")
+  tab.click("Lock Orange")
+  tab.click("Open the line")
+  expect shares(tab) == "9 5 9 10 9 8 8 2"
+}
+
+test "while all the others are locked, a line can be redrawn but not closed" {
+  tab = with_locks(names)
+  why = "It can't be closed until another line is unlocked, to take its buses."
+  pick(tab, "Violet")
+  for button in ["Drop Ropewalk", "Save"] { tab.click(button) }
+  expect status(tab) == "Redrew the Violet line."
+  pick(tab, "Violet")
+  expect tab.is_disabled("Close the line") and tab.is_visible(why)
+  tab.click("Lock Teal")
+  expect not tab.is_visible(why)
+  tab.click("Close the line")
+  expect shares(tab) == "9 7 9 10 17 8"
+}
+
+type Move = lock | add | remove | open | close | undo | redo | start_over
+
+fn click_if_enabled(tab: BrowserTab, button: Str) {
+  if not tab.is_disabled(button) { tab.click(button) }
+}
+
+fn play(tab: BrowserTab, move: Move, line: Str) {
+  match move {
+    :lock => tab.click("Lock {line}")
+    :add => click_if_enabled(tab, "Add a bus to {line}")
+    :remove => click_if_enabled(tab, "Take a bus from {line}")
+    :open => if not tab.is_disabled("Draw a new line") {
+      start_a_line(tab, ["dunes", "pier", "lido"])
+      click_if_enabled(tab, "Open the line")
+    }
+    :close => {
+      pick(tab, line)
+      click_if_enabled(tab, "Close the line")
+    }
+    :undo => click_if_enabled(tab, "Undo")
+    :redo => click_if_enabled(tab, "Redo")
+    :start_over => tab.click("Start over")
+  }
+
+  tab.press("escape")
+}
+
+fn buses_by_line(tab: BrowserTab) -> Map<Text, Text> {
+  var buses = Map<Text, Text>()
+  counts = tab.texts(css(".stepper b"))
+  for k, line in tab.texts(css(".name b")) { buses[line] = counts[k] }
+  buses
+}
+
+test "whatever two tabs do, a lock keeps its line's buses or is cleared with a word" {
+  set_time_limit(5m)
+  var rng = random.new(1)
+  (mine, other) = (with_locks(names[..4]), open_tab("/"))
+  for _ in 0..150 {
+    (before, locks) = (buses_by_line(mine), locked(mine))
+    (move, line) = (Move.all[rng.below(Move.all.size)], before.keys()[rng.below(before.size)])
+    is_mine = rng.below(5) > 0
+    play(if is_mine { mine } else { other }, move, line)
+    (after, still_locked) = (buses_by_line(mine), locked(mine))
+    for name in locks {
+      if is_mine and name == line and move is :lock | :close { continue }
+      expect still_locked.has(name) == (after.get(name) == before.get(name))
+      if not still_locked.has(name) {
+        expect not is_mine or move is :undo | :redo | :start_over
+        expect status(mine).contains(name) and status(mine).ends_with("cleared.")
+      }
+    }
+
+    // Otherwise the locks would soon all be gone.
+    if still_locked.size < 3 { play(mine, :lock, after.keys()[rng.below(after.size)]) }
+  }
 }

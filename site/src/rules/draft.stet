@@ -50,16 +50,22 @@ pub fn Draft.trace(edit self, from: Stop, to: Stop) {
   }
 }
 
-// The plan with this line in it, unless the line can't run yet or there's no color for it.
-pub fn Draft.applied_to(self, take plan: Plan) -> Plan? {
-  plan.draw(try @color(plan), try Calls.of(copy @calls))
+// The plan with this line in it, unless the line can't run yet, or there's no color or bus for it.
+pub fn Draft.applied_to(self, take plan: Plan, locked: [Color] = []) -> Plan? {
+  if not plan.draw(try @color(plan), try Calls.of(copy @calls), locked: locked) { return none }
   plan
 }
 
 // What was begun as a new line replaces no other, however the plan has changed since.
-pub proof fn a_new_line_replaces_none(at_first: Plan, color: Color, calls: List<Stop>, plan: Plan) {
+pub proof fn a_new_line_replaces_none(
+  at_first: Plan,
+  color: Color,
+  calls: List<Stop>,
+  plan: Plan,
+  locked: [Color],
+) {
   spec draft = Draft { ..Draft(at_first, color), calls }
-  claim if not at_first.lines.has(color) and draft.applied_to(plan) is some(after) {
+  claim if not at_first.lines.has(color) and draft.applied_to(plan, locked: locked) is some(after) {
     every other, line in plan.lines { after.lines.get(other)?.calls == line.calls }
   }
 }
