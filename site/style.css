@@ -18,7 +18,7 @@ body { margin: 0; background: var(--panel); }
 
 main {
   display: grid;
-  grid-template: "side map" minmax(0, 1fr) "side board" auto / 356px minmax(0, 1fr);
+  grid-template: "side map" minmax(0, 1fr) "side board" auto / 360px minmax(0, 1fr);
   height: 100dvh;
   background: var(--panel);
   font-variant-numeric: tabular-nums;
@@ -37,6 +37,11 @@ aside {
 h1 { font-size: 21px; line-height: 1.2; color: var(--cream); }
 h1, h2, p, dl, dd { margin: 0; }
 select { width: auto; background-color: var(--raised); }
+
+/* In a short window the panel closes up, here and in its parts, so that seven lines show. */
+@media (min-width: 861px) and (max-height: 900px) {
+  aside { gap: 6px; padding-top: 8px; font-size: 14px; }
+}
 
 @media (max-width: 860px) {
   main { display: block; height: auto; }

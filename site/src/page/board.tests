@@ -1,5 +1,5 @@
 import json
-import test_tabs { BrowserTab, css, open_tab, wait }
+import test_tabs { BrowserTab, css, open_blank_tab, open_tab, wait }
 import ../rules/city { Stop }
 import ../rules/plan { Color }
 import ../rules/samples
@@ -86,6 +86,72 @@ test "a comparison and six kept plans fit at any width, with the longest names a
     expect tab.bounding_box(css(".figures table")).width <= figures.width + 20
     expect tab.bounding_box(css("canvas")).height >= 300
   }
+}
+
+// Every row is whole, above the footer, and no figure in it runs under a button.
+fn check_rows(tab: BrowserTab) {
+  expect tab.count(css(".fleet li")) == 7
+  (last, footer) =
+    (tab.bounding_box(css(".fleet li:last-child")), tab.bounding_box(css(".fleet footer")))
+  expect last.y + last.height <= footer.y
+  expect not tab.overflows_horizontally(css("html, aside, .fleet li, .fleet .name, .fleet .use"))
+}
+
+fn check_seven_lines_show(tab: BrowserTab) {
+  tab.set_frame_rate(2)
+  tab.resize(1280, 720)
+  tab.visit("/")
+  check_rows(tab)
+
+  // This leaves a long status: the widest name, and seven locks cleared.
+  name = "W".repeat(24)
+  tab.click("Kept plans…")
+  keep_as(tab, name)
+  for from in ["Red", "Orange", "Yellow", "Green", "Teal", "Blue"] {
+    tab.type(css(".fleet select"), "violet")
+    tab.click("Take a bus from {from}")
+    tab.click("Lock {from}")
+  }
+
+  for button in ["Lock Violet", "Put in force: {name}"] { tab.click(button) }
+  expect tab.has_text(
+    css(".fleet [role=status]"),
+    "Red, Orange, Yellow, Green, Teal, Blue and Violet",
+  )
+  for height in [720, 900, 901] {
+    tab.resize(1280, height)
+    check_rows(tab)
+    footer = tab.bounding_box(css(".fleet footer"))
+    expect tab.bounding_box(css("h1")).y >= 0 and footer.y + footer.height <= F64(height)
+  }
+}
+
+test "the first plan's seven lines show in a window of 1280 by 720, whatever the status says" {
+  set_time_limit(5m)
+  check_seven_lines_show(open_blank_tab())
+}
+
+test "they show there on a touch screen too" {
+  set_time_limit(5m)
+  tab = open_blank_tab()
+  tab.add_touch_screen()
+  check_seven_lines_show(tab)
+}
+
+test "a lock is set by touch on a phone, and cleared by keyboard" {
+  set_time_limit(5m)
+  tab = open_blank_tab()
+  tab.add_touch_screen()
+  tab.resize(360, 700)
+  tab.visit("/")
+  tab.tap("Lock Teal")
+  expect tab.is_disabled("Add a bus to Teal")
+  check_rows(tab)
+  enter(tab, "Lock Green")
+  tab_to(tab, "Lock Teal")
+  tab.press("space")
+  expect tab.is_disabled("Add a bus to Green") and not tab.is_disabled("Add a bus to Teal")
+  expect tab.is_focused("Lock Teal")
 }
 
 fn tab_to(tab: BrowserTab, target: Str) {

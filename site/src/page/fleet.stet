@@ -25,8 +25,8 @@ pub view Fleet(report: Report) {
     <ul>
       for color in planner.plan.colors() { <LineRow color={color} load={report.load(color)}/> }
     </ul>
-    <p role="status">{status(planner.last_change, planner.cleared_locks)}</p>
     <footer>
+      <p role="status">{status(planner.last_change, planner.cleared_locks)}</p>
       <div class="boards">
         <button on.click={focus.open(:trial)}>
           <Icon name={icons.flask_conical}/>

@@ -16,3 +16,9 @@ dt, small { font-size: 12px; color: var(--faint); }
 .scores dt { font-size: 13px; }
 .scores .better { color: #7fe3a0; }
 .scores .worse { color: var(--crowded); }
+
+@media (min-width: 861px) and (max-height: 900px) {
+  .status-panel { gap: 5px; }
+  .counts { padding-block: 4px; }
+  .scores { gap: 0; }
+}
