@@ -54,7 +54,11 @@ pub live proposal: Plan? = if @current is :line(draft) {
 }
 
 // The map shows the line that's being drawn even while the locks leave no bus for it.
-pub live sketch: Plan? = if @current is :line(draft) { draft.applied_to(planner.plan) } else { none }
+pub live sketch: Plan? = if @current is :line(draft) {
+  draft.applied_to(planner.plan)
+} else {
+  none
+}
 
 pub fn select(chosen: Focus) { @current = chosen }
 

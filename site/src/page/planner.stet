@@ -69,7 +69,8 @@ pub fn move_bus(from: Color?, to: Color?) {
 }
 
 pub fn draw_line(draft: Draft) {
-  (some(color), some(drawn)) = (draft.color(@plan), draft.applied_to(@plan, locked: @locked)) else return
+  (some(color), some(drawn)) =
+    (draft.color(@plan), draft.applied_to(@plan, locked: @locked)) else return
   verb = if @plan.lines.has(color) { "Redrew" } else { "Opened" }
   change("{verb} the {color.title()} line.", (edit plan) => { plan = drawn })
 }

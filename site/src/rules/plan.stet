@@ -3,6 +3,8 @@
 import json { Json }
 import ./city { Stop }
 
+part proofs/plan
+
 pub const fleet_size = 60
 
 // A line is known by its color.
@@ -120,12 +122,20 @@ pub fn Plan.draw(edit self, color: Color, calls: Calls, locked: [Color] = []) ->
     return true
   }
 
+  proof some_line_can_spare_a_bus(self)
   donors = @unlocked_others(color, locked)
   if not donors.any(other => @buses(other) > 1) { return false }
   donor = @largest_of(donors)
   @lines[donor].buses -= 1
   @lines[color] = Line { calls, buses: 1 }
-  for _ in 1..min(calls.size, fleet_size / @lines.size) { @move_bus(@largest_of(donors), color) }
+  for _ in 1..min(calls.size, fleet_size / @lines.size) {
+    invariant every other: Color {
+      other == color or not locked.has(other) or @buses(other) == old @buses(other)
+    }
+
+    @move_bus(@largest_of(donors), color)
+  }
+
   true
 }
 
@@ -144,7 +154,14 @@ pub fn Plan.close(edit self, color: Color, locked: [Color] = []) {
   others = @unlocked_others(color, locked)
   if others.is_empty() or not @lines.has(color) { return }
 
-  for turn in 1..@buses(color) { @move_bus(color, others[turn % others.size]) }
+  for turn in 1..@buses(color) {
+    invariant every other: Color {
+      other == color or not locked.has(other) or @buses(other) == old @buses(other)
+    }
+
+    @move_bus(color, others[turn % others.size])
+  }
+
   if @lines.swap_remove(color) is some(closed) { @lines[others[0]].buses += closed.buses }
 }
 

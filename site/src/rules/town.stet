@@ -5,7 +5,7 @@ import ./city { Stop }
 import ./crowd { BusId, Crowd, Rider, seats }
 import ./day { Trip }
 import ./guide { Advice, Guide }
-import ./plan { Color, Line, Plan, fleet_size }
+import ./plan { Color, Plan, fleet_size, shares_make_the_fleet }
 import ./services { Service }
 import ./streets
 
