@@ -26,6 +26,7 @@ These are **proved**, for every input. A proof says nothing about a call that pa
 - **A bus that pulls in keeps the riders who do best to stay,** unless its line ends there, and carries nobody else on. A bus that's out of service is empty whenever it drives on from a stop. Which buses go out of service, and who gets off between calls, is only tested (`rules/town.stet`).
 - **The buses on all lines add up to the fleet,** and each line has just its share of the buses on the map, however the plan changes. When a line is short, the bus that's picked for it is the emptiest that can be spared. That no other bus changes lines is only tested (`rules/plan.stet`, `rules/town.stet`).
 - **A change to the plan leaves the other lines' calls alone.** Moving a bus takes one from one line, gives it to another and changes no other share, and is refused if it would leave a line with none. Redrawing a line moves no bus, opening one gives no other line a bus, and closing one takes none from another. A new line replaces no other, even if the plan changes while it's being drawn (`rules/plan.stet`, `rules/draft.stet`).
+- **Moving a bus, or opening, redrawing or closing a line, never changes the number of a locked line that stays.** Locks refuse a move only if one of its two lines is locked, an opening only if no unlocked line can spare a bus, and a closing only if no other line is unlocked. A new plan clears just the locks whose lines it removes or gives another number. That the page applies its locks to each change, and which unlocked lines give or take the buses, is only tested (`rules/plan.stet`, `rules/locks.stet`).
 - **Riders left by a full bus keep their place.** Whoever joins a queue goes to its back and takes a turn that nobody else holds, and every queue is always in order of turns. A bus takes its riders from the head of the queue, and the rest stay in order. Riders who step back off a bus return to their turns. That a new plan has the right riders step back, and that only those who'd rather walk leave a queue on foot, is only tested (`rules/crowd.stet`).
 - **Nobody appears, vanishes or changes destination.** Those indoors, waiting, riding and walking always add up to 17,200, and people go indoors only at their destination. Boarding, getting off and walking move just the riders concerned, and leave other buses and queues alone. The mark of being left behind is dropped on walking off, or at the bus's next call. No bus holds more than 30 (`rules/crowd.stet`).
 - **A trial's results have one entry for each of its outing's trips, whatever the plan,** with that trip's origin, destination and starting time. Arrived, unfinished and skipped add up to those trips, and only the skipped have no time. That the town starts each trip on time, and that each gets the right fate and time, is only tested (`rules/trial.stet`, `rules/outcomes.stet`).
@@ -45,8 +46,9 @@ These are **only tested**:
 - The frequencies and onward times that the choice is given. Each offer, and each stop's time, is compared with a search of every place to get off, every set of lines and every walk, on generated plans.
 - The town as a whole, by a watch that checks every step and change of plan (`rules/watching.tests`). It covers each queue's order across a change of plan, who's marked as left behind, where and how fast people walk and buses drive, that a moved bus goes out of service and a redrawn one goes on with its run, who gets off between calls, and the tally of journeys. It also checks that buses start a run four fifths of a headway apart, of which only the booking is proved. A change to a line starts its spacing afresh.
 - Whole trials. On generated plans, the fates are checked against where everyone is at the end. Other tests compare the loads with what can be seen in the trial's town, repeat a trial after a reload, and compare the town, the plan and Undo with those of a page that ran none.
+- That with no line locked, opening or closing a line gives the plan that it gave before there were locks, on generated plans. With locks, both are compared with a plain model. After each event of a page test, every locked line is checked to have its number, and one test has two tabs make changes at random (`page/locking.tests`).
 - That standing buses are clear of each other, on generated plans and in the picture.
-- The forecast, the delta, and the page's figures, and that the page gives the town each new plan. Tests with a GPU look in the picture for water, roofs, lines, buses and their loads, queues, walkers, deltas and nightfall. They don't look for the boats or the pier. Others check that the town goes on when the GPU is lost, and that the boards fit windows from 360 to 1,440 pixels wide.
+- The forecast, the delta, and the page's figures, and that the page gives the town each new plan. Tests with a GPU look in the picture for water, roofs, lines, buses and their loads, queues, walkers, deltas and nightfall. They don't look for the boats or the pier. Others check that the town goes on when the GPU is lost, that the boards fit windows from 360 to 1,440 pixels wide, and that the first plan's seven lines show without scrolling in one of 1,280 by 720.
 
 ## Rules that the owner has settled
 
@@ -106,7 +108,7 @@ These are **only tested**:
 
 ## The code
 
-It's all in site/src. `rules/` is the world with no page: start with choice.stet, and then guide.stet, town.stet and trial.stet. The crowd's and the town's lemmas are in `rules/proofs/`. `map/` draws it, from scene.stet. `page/` has the state and the panels, where world.stet runs each frame and trials.stet runs a trial in a worker.
+It's all in site/src. `rules/` is the world with no page: start with choice.stet, and then guide.stet, town.stet and trial.stet. The plan's, the crowd's and the town's lemmas are in `rules/proofs/`. `map/` draws it, from scene.stet. `page/` has the state and the panels, where world.stet runs each frame and trials.stet runs a trial in a worker.
 
 The page uses Stet's look, icons, tooltips, shortcuts, gestures, undo and zoom buttons, its dialog to confirm a deletion, and data_table for a trial's figures. It leaves out these parts:
 
@@ -114,4 +116,4 @@ The page uses Stet's look, icons, tooltips, shortcuts, gestures, undo and zoom b
 - **data_table, elsewhere:** the lines, a stop's offers and the worst places are short lists whose order is fixed and has a meaning. A load chart is a shaded grid, with a column for each hour that its trial lasted, where data_table's columns are a record's fields.
 - **combobox:** a plain select holds 39 stops, grouped by neighborhood. A line's calls are in route order, which MultiSelect's chips and **sortable** would let a person scramble.
 - **tabs:** a comparison's two buttons also switch the marks on the map and the chart, which aren't in one panel.
-- **panes and toasts:** the panels size themselves, and one line of status reports each change.
+- **panes and toasts:** the panels size themselves, and the status under the lines reports each change.
