@@ -19,22 +19,25 @@ A river city with 39 stops, 17,200 people and 60 buses, drawn in the browser by 
 
 ## The rules
 
-These are **proved**, for every input. A proof says nothing about a call that panics or never ends.
+These rules are **proved** for every input, except for the parts that are marked as only tested. Two gaps apply to them all. A proof says nothing about code that crashes or never ends. And it's only tested that the page uses these rules, shows their answers, and saves plans and reads them back.
 
-- **A line is in a rider's set only if boarding it beats the expected result of waiting for the better ones.** No line that would beat that is left out, and no other set of the same lines has a shorter expected time. The advice is to board just those lines, unless the rider walks, and to stay aboard unless getting off is quicker, to the second. This holds for any frequencies, onward times and walks. Working those out is only tested (`rules/choice.stet`, `rules/guide.stet`).
-- **Riders board only the lines in their set, and take the first with room.** A bus that pulls in leaves nobody who wants it unless it's full. When a queue is offered the buses that are standing at its stop, a rider passes over an earlier one of their set only if it's full. That each newcomer is offered them at once, and that buses pull in at all of their calls, is only tested (`rules/town.stet`).
-- **A bus that pulls in keeps the riders who do best to stay,** unless its line ends there, and carries nobody else on. A bus that's out of service is empty whenever it drives on from a stop. Which buses go out of service, and who gets off between calls, is only tested (`rules/town.stet`).
-- **The buses on all lines add up to the fleet,** and each line has just its share of the buses on the map, however the plan changes. When a line is short, the bus that's picked for it is the emptiest that can be spared. That no other bus changes lines is only tested (`rules/plan.stet`, `rules/town.stet`).
-- **A change to the plan leaves the other lines' calls alone.** Moving a bus takes one from one line, gives it to another and changes no other share, and is refused if it would leave a line with none. Redrawing a line moves no bus, opening one gives no other line a bus, and closing one takes none from another. A new line replaces no other, even if the plan changes while it's being drawn (`rules/plan.stet`, `rules/draft.stet`).
-- **Moving a bus, or opening, redrawing or closing a line, never changes the number of a locked line that stays.** Locks refuse a move only if one of its two lines is locked, an opening only if no unlocked line can spare a bus, and a closing only if no other line is unlocked. A new plan clears just the locks whose lines it removes or gives another number. That the page applies its locks to each change, and which unlocked lines give or take the buses, is only tested (`rules/plan.stet`, `rules/locks.stet`).
-- **Riders left by a full bus keep their place.** Whoever joins a queue goes to its back and takes a turn that nobody else holds, and every queue is always in order of turns. A bus takes its riders from the head of the queue, and the rest stay in order. Riders who step back off a bus return to their turns. That a new plan has the right riders step back, and that only those who'd rather walk leave a queue on foot, is only tested (`rules/crowd.stet`).
-- **Nobody appears, vanishes or changes destination.** Those indoors, waiting, riding and walking always add up to 17,200, and people go indoors only at their destination. Boarding, getting off and walking move just the riders concerned, and leave other buses and queues alone. The mark of being left behind is dropped on walking off, or at the bus's next call. No bus holds more than 30 (`rules/crowd.stet`).
-- **A trial's results have one entry for each of its outing's trips, whatever the plan,** with that trip's origin, destination and starting time. Arrived, unfinished and skipped add up to those trips, and only the skipped have no time. That the town starts each trip on time, and that each gets the right fate and time, is only tested (`rules/trial.stet`, `rules/outcomes.stet`).
-- **Of the times that are summed up, at least 95% are within the figure given, and no shorter figure would do.** The count, the total and the longest are theirs too (`rules/outcomes.stet`).
-- **A bus's passes are just the waiting riders of its set, and only if it's full.** Recording a departure adds to its own place and hour alone, and a journey is left behind once, however often it's passed. The list has the five with most passes, or all that have any, from the worst down. A worst hour is the earliest with most. That every departure is recorded and every place is ranked, each place's total, and the order of ties are only tested (`rules/town.stet`, `rules/crowding.stet`).
-- **Averages are too close to tell exactly when they're under 30 seconds apart,** and otherwise the shorter is the better. Each neighborhood's change is only tested, except that it's nil between equal results (`rules/comparison.stet`).
-- **A plan is kept unless there are six already, or its trimmed name is empty, too long or used.** Keeping or deleting one leaves the others as they were. Saving them, and reading them back, is only tested (`rules/shelf.stet`).
-- **A trial saves nothing,** and every change of plan is saved. The compiler checks this, and that a trial's worker reads nothing but its copy of the plan and the outing (`page/trials.stet`).
+A rider's *set* is the lines that they're willing to board at a stop.
+
+- **A line is in a rider's set exactly when boarding it beats waiting for the better ones.** No other set of those lines has a shorter expected time. Riders are advised to board just those lines, unless they walk, and to stay aboard unless getting off is quicker. Working out the frequencies, onward times and walks that go into this choice is only tested (`rules/choice.stet`, `rules/guide.stet`).
+- **Riders board only the lines in their set, and take the first with room.** A bus that pulls in takes everyone who wants it, until it's full. If several are standing at a stop, a rider takes the one of their set that came first and has room. That buses pull in at all of their calls, and that someone who has just reached a stop is offered the buses there at once, is only tested (`rules/town.stet`).
+- **When a bus pulls in, those who do best to stay aboard stay, and the rest get off.** A bus that's out of service leaves each stop empty. Which buses go out of service, and who gets off at the end of a line or between calls, is only tested (`rules/town.stet`).
+- **The lines' buses always add up to 60,** and each line has as many in the town as the plan gives it. A line that's short is sent the emptiest bus that can be spared. That no other bus changes lines is only tested (`rules/plan.stet`, `rules/town.stet`).
+- **Changing one line leaves the other lines' calls alone.** Moving a bus changes just two lines' numbers, by one each, and never takes a line's last bus. Redrawing a line moves no bus, opening one gives no other line a bus, and closing one takes none from another. Which lines give or take the buses is only tested (`rules/plan.stet`).
+- **A line begun with "Draw a new line" replaces no other,** even if the plan changes while it's being drawn. This doesn't cover redrawing, which replaces whichever line has that color when you save (`rules/draft.stet`).
+- **A locked line keeps its number of buses** when you move a bus, open or redraw a line, or close another one. Locks refuse a move only if one of its two lines is locked. They refuse an opening only if no unlocked line can spare a bus, and a closing only if no other line is unlocked. A whole plan, as from Undo, clears just the locks of the lines that it removes or gives another number (`rules/plan.stet`, `rules/locks.stet`).
+- **Riders left by a full bus keep their place.** Newcomers join the back of a queue. A bus takes its riders from the front, and the rest stay in order. Riders who have to step back off a bus get their old places. That the right riders step back when the plan changes, and that only those who'd rather walk leave a queue on foot, is only tested (`rules/crowd.stet`).
+- **Nobody appears, vanishes or changes destination.** Those indoors, waiting, riding and walking always add up to 17,200, and people go indoors only at their destination. No bus holds more than 30 (`rules/crowd.stet`).
+- **A trial counts each of its outing's trips once, and they're the same trips for every plan.** Each has arrived, is unfinished or was skipped, and only the skipped have no time. That each trip starts on time, and gets the right one of those results and the right time, is only tested (`rules/trial.stet`, `rules/outcomes.stet`).
+- **"95% end within" is the shortest time that covers at least 95% of the journeys' times.** The longest time is right too, as are the total and the count behind the average (`rules/outcomes.stet`).
+- **Only a full bus passes anyone, and it passes just those who are waiting for it.** A journey counts as left behind once, however often it's passed. Up to five places with most passes are listed, worst first, each with its worst hour, the earliest if tied. That no departure or place is missed, each place's total, and the order of tied places are only tested (`rules/town.stet`, `rules/crowding.stet`).
+- **Two averages are too close to tell exactly when they're under 30 seconds apart.** Which plan the page otherwise calls better, and by how much, is only tested. So is each neighborhood's change (`rules/comparison.stet`).
+- **A plan can be kept unless there are six already, or its trimmed name is empty, too long or used.** Keeping or deleting one leaves the others as they were (`rules/shelf.stet`).
+- **A trial saves nothing,** and runs on its own copy of the plan and the outing (`page/trials.stet`).
 
 These are **checked as it runs**:
 
