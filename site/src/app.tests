@@ -208,15 +208,19 @@ test "a tap on a stop names it, and pins it and its destination on the map" {
   expect viewer.tab.texts(css(".map .stop")) == ["Pier", "Lido"]
 }
 
+fn drag_through(viewer: Viewer, stops: [Stop]) {
+  viewer.point_at(stops[0].at())
+  viewer.tab.pointer_down()
+  for stop in stops[1..] { viewer.point_at(stop.at()) }
+  viewer.tab.pointer_up()
+}
+
 test "a line is drawn by tapping and dragging, and then its buses come to run on it" {
   set_time_limit(10m)
   viewer = Viewer()
   viewer.tab.click("Draw a new line")
   viewer.tap(Stop.quarry.at())
-  viewer.point_at(Stop.pear_lane.at())
-  viewer.tab.pointer_down()
-  for stop in [Stop.beehives, Stop.dunes] { viewer.point_at(stop.at()) }
-  viewer.tab.pointer_up()
+  drag_through(viewer, [:pear_lane, :beehives, :dunes])
   viewer.look_after(0s)
   expect viewer.tab.texts(css(".chips button")) == ["Quarry", "Pear Lane", "Beehives", "Dunes"]
   expect viewer.shows_line(:pink, between(:beehives, :dunes))
@@ -226,6 +230,19 @@ test "a line is drawn by tapping and dragging, and then its buses come to run on
   viewer.tab.click("Fastest")
   viewer.look_after(5s)
   expect viewer.tab.attribute(css("li:last-child .gauge"), "data-tip")?.starts_with("0%") == false
+}
+
+test "a drag from one call to the next sends the line that way" {
+  set_time_limit(10m)
+  viewer = Viewer()
+  viewer.tab.click(css(".name", showing: "Red"))
+  for stop in [Stop.bridgefoot, Stop.exchange] { viewer.tap(stop.at()) }
+  drag_through(viewer, [:market, :fish_stairs, :eel_point, :customs_house, :mint])
+  drag_through(viewer, [:orchard_green, :pavilion, :dunes, :beehives])
+  expect viewer.tab.texts(css(".chips button")) == [
+    "Beehives", "Dunes", "Pavilion", "Orchard Green", "Cider Press", "Cathedral", "Market",
+    "Fish Stairs", "Eel Point", "Customs House", "Mint", "Gasworks",
+  ]
 }
 
 test "a new line is drawn on the map even while the locks leave no bus for it" {

@@ -30,6 +30,15 @@ test "a line that skips a stop comes more often, but only once that's saved" {
   expect tab.texts(css(".name"))[0] == "Red every 6.6 min"
 }
 
+test "a stop that's dropped and added again leaves nothing to save" {
+  tab = open_tab("/")
+  tab.click(css(".name", showing: "Teal"))
+  tab.click("Drop Stadium")
+  tab.type("Add a stop", "stadium")
+  expect tab.texts(css(".chips button"))[4..7] == ["Eel Point", "Stadium", "Saltings"]
+  expect tab.has_text(css(".prospect"), "one every 7.2 min") and tab.is_disabled("Save")
+}
+
 test "every line but the last can be closed" {
   tab = open_tab("/")
   for name in ["Red", "Orange", "Yellow", "Green", "Teal", "Blue"] {
