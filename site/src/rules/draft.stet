@@ -23,6 +23,17 @@ pub fn Draft.toggle(edit self, stop: Stop) {
 
 // A stop that the line already passes becomes a call on the way. Any other extends the nearer end.
 pub fn Draft.add(edit self, stop: Stop) {
+  spec before = old @calls
+  claim if not before.has(stop) {
+    any place in 0..=before.size { @calls == inserted(before, place, [stop]) }
+  }
+
+  claim if not before.has(stop) {
+    every place in 0..=before.size {
+      run_meters(@calls) <= run_meters(inserted(before, place, [stop]))
+    }
+  }
+
   if @calls.has(stop) { return }
   passing =
     streets.along(@calls).find_where(hop => streets.path_through([hop.from, hop.to]).has(stop))
@@ -34,6 +45,14 @@ pub fn Draft.add(edit self, stop: Stop) {
   } else {
     @calls.push(stop)
   }
+}
+
+fn inserted(calls: [Stop], place: Int, stops: [Stop]) -> List<Stop> {
+  calls[..place] + stops + calls[place..]
+}
+
+fn run_meters(calls: [Stop]) -> Int {
+  streets.along(calls).sum(hop => streets.meters(hop.from, hop.to))
 }
 
 // A drag from one end of the line carries that end along, even past the other.

@@ -56,6 +56,64 @@ test "each of the first plan's calls goes back to its place when it's dropped an
   }
 }
 
+fn distinct(stops: [Stop]) -> List<Stop> { Set.of(stops).keys() }
+
+// It measures the run a street at a time.
+fn length(calls: [Stop]) -> Int {
+  streets.along(streets.path_through(calls)).sum(street => streets.meters(street.from, street.to))
+}
+
+test "a tapped stop goes where the run is shortest, after the earliest call if places tie" (
+  stops: List<Stop>,
+) {
+  calls = distinct(stops)
+  for stop in Stop.all.filter(stop => not calls.has(stop)) {
+    var draft = Draft { ..tapped([]), calls }
+    draft.toggle(stop)
+    var best = [stop] + calls
+    for place in reverse 1..=calls.size {
+      other = calls[..place] + [stop] + calls[place..]
+      if length(other) <= length(best) { best = other }
+    }
+
+    expect draft.calls == best
+  }
+}
+
+test "any drag from a middle call to its neighbor puts the new stops between them, in order" (
+  stops: List<Stop>,
+  through: List<Stop>,
+) {
+  calls = distinct(stops)
+  detour = distinct(through).filter(stop => not calls.has(stop))
+  for k in 1..calls.size - 1 {
+    var onward = Draft { ..tapped([]), calls }, backward = Draft { ..tapped([]), calls }
+    drag(edit onward, [calls[k]] + detour + [calls[k + 1]])
+    drag(edit backward, [calls[k]] + detour + [calls[k - 1]])
+    expect onward.calls == calls[..k + 1] + detour + calls[k + 1..]
+    expect backward.calls == calls[..k] + detour.reversed() + calls[k..]
+  }
+}
+
+test "any drag from an end carries that end along, even back to its neighbor" (
+  stops: List<Stop>,
+  through: List<Stop>,
+) {
+  calls = distinct([Stop.market, Stop.mint] + stops)
+  var onward = copy calls, backward = copy calls
+  for stop in through {
+    if not streets.path_through(onward).has(stop) { onward.push(stop) }
+    if not streets.path_through(backward).has(stop) { backward.insert(0, stop) }
+  }
+
+  var draft = Draft { ..tapped([]), calls }
+  drag(edit draft, onward[calls.size - 1..] + [calls[calls.size - 2]])
+  expect draft.calls == onward
+  draft.calls = calls
+  drag(edit draft, backward[..backward.size - calls.size + 1].reversed() + [calls[1]])
+  expect draft.calls == backward
+}
+
 test "any draft of two calls or more can run" (strokes: List<(Stop, Stop?)>) {
   var draft = tapped([])
   for (stop, dragged_to) in strokes {
