@@ -28,6 +28,7 @@ A rider's *set* is the lines that they're willing to board at a stop.
 - **When a bus pulls in, those who do best to stay aboard stay, and the rest get off.** A bus that's out of service leaves each stop empty. Which buses go out of service, and who gets off at the end of a line or between calls, is only tested (`rules/town.stet`).
 - **The lines' buses always add up to 60,** and each line has as many in the town as the plan gives it. A line that's short is sent the emptiest bus that can be spared. That no other bus changes lines is only tested (`rules/plan.stet`, `rules/town.stet`).
 - **Changing one line leaves the other lines' calls alone.** Moving a bus changes just two lines' numbers, by one each, and never takes a line's last bus. Redrawing a line moves no bus, opening one gives no other line a bus, and closing one takes none from another. Which lines give or take the buses is only tested (`rules/plan.stet`).
+- **A stop that's added by a click goes where the run is shortest,** and the other calls keep their order. The distances between stops, ties and drags are only tested (`rules/draft.stet`).
 - **A line begun with "Draw a new line" replaces no other,** even if the plan changes while it's being drawn. This doesn't cover redrawing, which replaces whichever line has that color when you save (`rules/draft.stet`).
 - **A locked line keeps its number of buses** when you move a bus, open or redraw a line, or close another one. Locks refuse a move only if one of its two lines is locked. They refuse an opening only if no unlocked line can spare a bus, and a closing only if no other line is unlocked. A whole plan, as from Undo, clears just the locks of the lines that it removes or gives another number (`rules/plan.stet`, `rules/locks.stet`).
 - **Riders left by a full bus keep their place.** Newcomers join the back of a queue. A bus takes its riders from the front, and the rest stay in order. Riders who have to step back off a bus get their old places. That the right riders step back when the plan changes, and that only those who'd rather walk leave a queue on foot, is only tested (`rules/crowd.stet`).
@@ -60,6 +61,12 @@ These are **only tested**:
 - **A held bus has come.** Riders board a bus that's held at the start of its run, and stay on it even if another of their set leaves first.
 - **Walkers who arrive together join in any order.** Together means in the same three seconds.
 - **Undo restores only the plan, within one visit.** It doesn't put the town back, outlast a reload, or cover a line that's still being drawn.
+
+## Drawing a line
+
+- **A drag from a middle call, through new stops, to a neighboring call** puts them between those two, in the order dragged. That may be one stretch of a longer drag. Until it gets there, they may show in other places.
+- **A drag from an end carries that end along,** as does one that comes to an end and goes on. A stop that the line already passes becomes a call on the way. Once the drag has crossed the line, new stops go on the nearer end.
+- **Any other added stop goes where it lengthens the run least,** in meters: between two calls, or at either end. If places tie, it follows the earliest call that it can.
 
 ## Trials and kept plans
 

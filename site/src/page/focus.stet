@@ -3,7 +3,7 @@ import shading { Vec2 }
 import ../map/land
 import ../rules/city { Neighborhood, Stop }
 import ../rules/day
-import ../rules/draft { Draft }
+import ../rules/draft { Draft, Drag }
 import ../rules/journeys { Journey }
 import ../rules/plan { Color, Plan }
 import ./planner
@@ -88,8 +88,8 @@ pub fn tap_stop(chosen: Stop) {
   }
 }
 
-pub fn trace(from: Stop, to: Stop) {
-  if edit @current is :line(draft) { draft.trace(from, to) }
+pub fn trace(edit drag: Drag, to: Stop) {
+  if edit @current is :line(draft) { draft.trace(edit drag, to) }
 }
 
 pub fn toggle_line(color: Color) {

@@ -5,6 +5,7 @@ import extra/gestures { Motion }
 import extra/zoomable/buttons
 import ../map/camera { Camera, max_zoom }
 import ../rules/city { Stop }
+import ../rules/draft { Drag }
 import ./focus
 import ./labels { Labels }
 import ./world
@@ -14,9 +15,8 @@ pub var camera = Camera {}
 pub var hovered: Stop? = none
 var pointers = gestures.Pointers.new()
 
-// A drag that begins on a stop while a line is being drawn traces the line. This is its latest
-// stop.
-var traced: Stop? = none
+// A drag that begins on a stop while a line is being drawn traces the line.
+var drag: Drag? = none
 
 // Keeps the camera the size of the canvas.
 pub fn measure() {
@@ -39,16 +39,17 @@ fn stop_under(event: PointerEvent) -> Stop? {
 fn press(event: PointerEvent) {
   if event.button != 0 { return }
   @pointers.press(event)
-  @traced = if focus.is_drawing and @pointers.count() == 1 { stop_under(event) } else { none }
+  may_trace = focus.is_drawing and @pointers.count() == 1
+  @drag = if may_trace { stop_under(event).map(stop => Drag(stop)) } else { none }
 }
 
 fn move(event: PointerEvent) {
   @hovered = stop_under(event)
   motion = @pointers.move(event) else return
-  from = @traced else return @camera.follow(motion)
-  if @hovered is some(to) and to != from {
-    focus.trace(from, to)
-    @traced = to
+  var traced = @drag else return @camera.follow(motion)
+  if @hovered is some(to) and to != traced.at {
+    focus.trace(edit traced, to)
+    @drag = traced
   }
 }
 

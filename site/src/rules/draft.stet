@@ -21,7 +21,8 @@ pub fn Draft.toggle(edit self, stop: Stop) {
   if @calls.has(stop) { @calls.retain(call => call != stop) } else { @add(stop) }
 }
 
-// A stop that the line already passes becomes a call on the way. Any other extends the nearer end.
+// The stop goes where it lengthens the run least. If places tie, it follows the earliest call that
+// it can.
 pub fn Draft.add(edit self, stop: Stop) {
   spec before = old @calls
   claim if not before.has(stop) {
@@ -35,16 +36,14 @@ pub fn Draft.add(edit self, stop: Stop) {
   }
 
   if @calls.has(stop) { return }
-  passing =
-    streets.along(@calls).find_where(hop => streets.path_through([hop.from, hop.to]).has(stop))
-  if passing is some(hop) {
-    @calls.insert(hop + 1, stop)
-  } else if @calls.size > 1
-      and streets.meters(@calls[0], stop) < streets.meters(@calls[@calls.size - 1], stop) {
-    @calls.insert(0, stop)
-  } else {
-    @calls.push(stop)
+  places = List.filled_by(@calls.size, call => call + 1) + [0]
+  prove every place in 0..=@calls.size {
+    places[if place == 0 { @calls.size } else { place - 1 }] == place
   }
+
+  best = places.min_by(place => run_meters(inserted(@calls, place, [stop])))
+    else panic("any line has a place before its first call")
+  @calls = inserted(@calls, best, [stop])
 }
 
 fn inserted(calls: [Stop], place: Int, stops: [Stop]) -> List<Stop> {
@@ -55,18 +54,61 @@ fn run_meters(calls: [Stop]) -> Int {
   streets.along(calls).sum(hop => streets.meters(hop.from, hop.to))
 }
 
-// A drag from one end of the line carries that end along, even past the other.
-pub fn Draft.trace(edit self, from: Stop, to: Stop) {
-  @add(from)
-  if streets.path_through(@calls).has(to) {
-    @add(to)
-  } else if @calls.last() == from {
+// A drag that's under way, and is `at` a stop. It has `added` stops since it left the call `from`.
+pub type Drag {
+  pub readonly at: Stop,
+  from: Stop,
+  added: List<Stop> = [],
+  has_left_an_end: Bool = false,
+}
+
+pub fn Drag.new(start: Stop) -> Drag { Drag { at: start, from: start } }
+
+// Takes a drag on to another stop. Until it comes to a call, there's no telling which way it's
+// going, so the stops that it has added may then have to move.
+pub fn Draft.trace(edit self, edit drag: Drag, to: Stop) {
+  @add(drag.at)
+  others = @calls.filter(stop => not drag.added.has(stop))
+  is_from_an_end = others.first() == drag.from or others.last() == drag.from
+  if is_from_an_end { drag.has_left_an_end = true }
+
+  if not @calls.has(to) {
+    if drag.has_left_an_end { @carry_end(drag.at, to) } else { @add(to) }
+    drag.added.push(to)
+  } else if others.has(to) and to != drag.from {
+    if not is_from_an_end and detoured(others, drag.from, drag.added, to) is some(calls) {
+      @calls = calls
+    }
+
+    (drag.from, drag.added) = (to, [])
+  }
+
+  drag.at = to
+}
+
+// A drag from one end of the line carries that end along, even past the other. A stop that the line
+// passes becomes a call on the way, and once the drag has crossed the line it takes the nearer end.
+fn Draft.carry_end(edit self, from: Stop, to: Stop) {
+  (first, last) = (@calls[0], @calls[@calls.size - 1])
+  passing =
+    streets.along(@calls).find_where(hop => streets.path_through([hop.from, hop.to]).has(to))
+  if passing is some(hop) {
+    @calls.insert(hop + 1, to)
+  } else if last == from {
     @calls.push(to)
-  } else if @calls.first() == from {
+  } else if first == from or streets.meters(first, to) < streets.meters(last, to) {
     @calls.insert(0, to)
   } else {
-    @add(to)
+    @calls.push(to)
   }
+}
+
+// The calls with these stops on the way from one to another, unless those two aren't neighbors.
+fn detoured(calls: [Stop], from: Stop, through: [Stop], to: Stop) -> List<Stop>? {
+  (start, end) = (try calls.find(from), try calls.find(to))
+  if end == start + 1 { return inserted(calls, end, through) }
+  if start == end + 1 { return inserted(calls, start, through.reversed()) }
+  none
 }
 
 // The plan with this line in it, unless the line can't run yet, or there's no color or bus for it.

@@ -7,7 +7,8 @@ fn tapped(stops: [Stop]) -> Draft {
 }
 
 fn drag(edit draft: Draft, stops: [Stop]) {
-  for hop in streets.along(stops) { draft.trace(hop.from, hop.to) }
+  var under_way = Drag(stops[0])
+  for stop in stops[1..] { draft.trace(edit under_way, stop) }
 }
 
 fn redrawn(color: Color, taps: [Stop]) -> Draft {
@@ -16,7 +17,7 @@ fn redrawn(color: Color, taps: [Stop]) -> Draft {
   draft
 }
 
-test "taps extend the nearer end, fill in a stop that's passed, and take one out" {
+test "taps extend an end, fill in a stop that's passed, and take one out" {
   expect tapped([:market, :exchange, :mint]).calls == [:market, :exchange, :mint]
   expect tapped([:market, :exchange, :cathedral]).calls == [:cathedral, :market, :exchange]
   expect tapped([:market, :exchange, :bridgefoot]).calls == [:market, :bridgefoot, :exchange]
@@ -46,6 +47,41 @@ test "a drag to an end puts its stops before that end, though they'd be nearer b
   var draft = redrawn(:red, [])
   drag(edit draft, [:orchard_green, :pavilion, :dunes, :beehives])
   expect draft.calls[..5] == [:beehives, :dunes, :pavilion, :orchard_green, :cider_press]
+}
+
+test "a drag may run along the line first, waver, and go on past an end" {
+  var draft = redrawn(:red, [])
+  drag(edit draft, [
+    :cathedral, :cider_press, :orchard_green, :pavilion, :orchard_green, :pavilion, :dunes,
+    :pavilion, :dunes, :beehives, :pear_lane,
+  ])
+  expect draft.calls[..5] == [:pear_lane, :beehives, :dunes, :pavilion, :orchard_green]
+
+  draft = redrawn(:red, [])
+  drag(edit draft, [:gasworks, :mint, :customs_house, :exchange])
+  expect draft.calls[6..] == [:exchange, :customs_house, :mint, :gasworks]
+}
+
+test "a drag from a middle call that comes to no neighbor adds its stops as taps would" (
+  through: List<Stop>,
+) {
+  var draft = redrawn(:red, [])
+  added = distinct(through).filter(stop => not draft.calls.has(stop))
+  drag(edit draft, [Stop.orchard_green] + added + [Stop.mint])
+  expect draft.calls == redrawn(:red, added).calls
+}
+
+test "a drag from an end that crosses its own line goes on from the nearer end" {
+  var draft = tapped([])
+  drag(edit draft, [:pear_lane, :cider_press, :cathedral, :market, :cathedral, :college_gate])
+  expect draft.calls == [:pear_lane, :cider_press, :cathedral, :market, :college_gate]
+}
+
+// By way of Cathedral, it's just as far from Clock Tower to Cider Press.
+test "a drag from an end makes a stop a call where the line passes it" {
+  var draft = Draft { ..tapped([]), calls: [:market, :clock_tower, :cider_press] }
+  drag(edit draft, [:cider_press, :heath, :cathedral])
+  expect draft.calls == [:market, :clock_tower, :cider_press, :cathedral, :heath]
 }
 
 test "each of the first plan's calls goes back to its place when it's dropped and added again" {
@@ -114,10 +150,10 @@ test "any drag from an end carries that end along, even back to its neighbor" (
   expect draft.calls == backward
 }
 
-test "any draft of two calls or more can run" (strokes: List<(Stop, Stop?)>) {
+test "any draft of two calls or more can run" (strokes: List<(Stop, List<Stop>)>) {
   var draft = tapped([])
-  for (stop, dragged_to) in strokes {
-    if dragged_to is some(to) { draft.trace(stop, to) } else { draft.toggle(stop) }
+  for (stop, onward) in strokes {
+    if onward.is_empty() { draft.toggle(stop) } else { drag(edit draft, [stop] + onward) }
   }
 
   expect draft.applied_to(inherited.plan())?.lines.has(:pink)
