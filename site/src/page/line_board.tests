@@ -113,3 +113,71 @@ test "the lines that would give up buses follow the plan while a line is drawn" 
   for _ in 0..5 { tab.click("Add a bus to Blue") }
   expect tab.texts(css(".donors")) == ["Its buses: 3 from Blue."]
 }
+
+const red_has_changed = "The Red line has changed since you began redrawing it."
+
+fn drawn(tab: BrowserTab) -> List<Text> { tab.texts(css(".chips button")) }
+
+fn redrawing_red() -> BrowserTab {
+  tab = open_tab("/")
+  tab.click(css(".name", showing: "Red"))
+  tab.click("Drop Beehives")
+  tab
+}
+
+fn add_to_red(tab: BrowserTab, stop: Str) {
+  tab.click(css(".name", showing: "Red"))
+  tab.type("Add a stop", stop)
+  tab.click("Save")
+}
+
+fn red_calls(tab: BrowserTab) -> List<Text> {
+  calls = calls_of(tab, "Red")
+  tab.click("Put away")
+  calls
+}
+
+test "Save asks before it replaces calls that another tab has changed" {
+  (first, second) = (redrawing_red(), open_tab("/"))
+  eight = drawn(first)
+  expect eight.size == 8 and not first.is_visible(red_has_changed)
+  add_to_red(second, "ferry")
+  ten = red_calls(second)
+  expect ten == ["Beehives"] + eight + ["Ferry"]
+  expect first.is_visible(red_has_changed) and drawn(first) == eight
+
+  first.click("Save")
+  expect first.has_text(css("dialog"), ten.join(", "))
+  first.click("Cancel")
+  first.click("Save")
+  first.press("escape")
+  expect red_calls(second) == ten and first.texts(css(".name")) == second.texts(css(".name"))
+  expect drawn(first) == eight and first.is_disabled("Undo")
+
+  first.click("Save")
+  first.click("Replace")
+  expect red_calls(second) == eight and first.is_visible("Redrew the Red line.")
+}
+
+test "Save asks nothing if another tab has only moved a bus" {
+  (first, second) = (redrawing_red(), open_tab("/"))
+  second.click("Add a bus to Red")
+  expect not first.is_visible(red_has_changed)
+  first.click("Save")
+  expect red_calls(second).size == 8 and shares(first) == "10 7 9 10 8 8 8"
+}
+
+test "a drawing whose line is removed is a new line from then on" {
+  (first, second) = (open_tab("/"), open_tab("/"))
+  start_a_line(first, ["dunes", "pier"])
+  first.click("Open the line")
+  first.click(css(".name", showing: "Pink"))
+  first.click("Undo")
+  expect first.is_visible("A new Pink line")
+  start_a_line(second, ["heath", "mint", "ferry"])
+  second.click("Open the line")
+  expect first.is_visible("A new White line")
+  first.click("Open the line")
+  expect calls_of(second, "Pink") == ["Heath", "Mint", "Ferry"]
+  expect calls_of(second, "White") == ["Dunes", "Pier"]
+}
