@@ -130,3 +130,20 @@ pub proof fn a_new_line_replaces_none(
     every other, line in plan.lines { after.lines.get(other)?.calls == line.calls }
   }
 }
+
+// A drawing replaces no calls but those that it began from, however the plan has changed since.
+pub proof fn no_change_is_lost(
+  at_first: Plan,
+  color: Color,
+  calls: List<Stop>,
+  plan: Plan,
+  locked: [Color],
+) {
+  spec draft = Draft { ..Draft(at_first, color), calls }
+  claim if draft.applied_to(plan, locked: locked) is some(after) {
+    every other, line in plan.lines {
+      after.lines.get(other)?.calls == line.calls
+        or (other == color and at_first.lines.get(color)?.calls == line.calls)
+    }
+  }
+}
