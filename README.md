@@ -29,7 +29,7 @@ A rider's *set* is the lines that they're willing to board at a stop.
 - **The lines' buses always add up to 60,** and each line has as many in the town as the plan gives it. A line that's short is sent the emptiest bus that can be spared. That no other bus changes lines is only tested (`rules/plan.stet`, `rules/town.stet`).
 - **Changing one line leaves the other lines' calls alone.** Moving a bus changes just two lines' numbers, by one each, and never takes a line's last bus. Redrawing a line moves no bus, opening one gives no other line a bus, and closing one takes none from another. Which lines give or take the buses is only tested (`rules/plan.stet`).
 - **A stop that's added by a click goes where the run is shortest,** and the other calls keep their order. The distances between stops, ties and drags are only tested (`rules/draft.stet`).
-- **A line begun with "Draw a new line" replaces no other,** even if the plan changes while it's being drawn. This doesn't cover redrawing, which replaces whichever line has that color when you save (`rules/draft.stet`).
+- **Saving a drawing never replaces calls that have changed since it began, unless you agree to lose just those calls.** A line begun with "Draw a new line" replaces no other, even if the plan changes while it's being drawn, and nor does a drawing whose line has been removed. That the page notices each removal, asks when it should, and otherwise saves, is only tested (`rules/draft.stet`).
 - **A locked line keeps its number of buses** when you move a bus, open or redraw a line, or close another one. Locks refuse a move only if one of its two lines is locked. They refuse an opening only if no unlocked line can spare a bus, and a closing only if no other line is unlocked. A whole plan, as from Undo, clears just the locks of the lines that it removes or gives another number (`rules/plan.stet`, `rules/locks.stet`).
 - **Riders left by a full bus keep their place.** Newcomers join the back of a queue. A bus takes its riders from the front, and the rest stay in order. Riders who have to step back off a bus get their old places. That the right riders step back when the plan changes, and that only those who'd rather walk leave a queue on foot, is only tested (`rules/crowd.stet`).
 - **Nobody appears, vanishes or changes destination.** Those indoors, waiting, riding and walking always add up to 17,200, and people go indoors only at their destination. No bus holds more than 30 (`rules/crowd.stet`).
@@ -67,6 +67,8 @@ These are **only tested**:
 - **A drag from a middle call, through new stops, to a neighboring call** puts them between those two, in the order dragged. That may be one stretch of a longer drag. Until it gets there, they may show in other places.
 - **A drag from an end carries that end along,** as does one that comes to an end and goes on. A stop that the line already passes becomes a call on the way. Once the drag has crossed the line, new stops go on the nearer end.
 - **Any other added stop goes where it lengthens the run least,** in meters: between two calls, or at either end. If places tie, it follows the earliest call that it can.
+- **If a line's calls differ from when its redrawing began,** for whatever reason, the board says so and keeps the drawing, and Save asks before replacing them. Declining changes nothing. If they change again before you agree, it asks again. A change of buses alone asks nothing.
+- **If the line is removed,** the drawing is from then on a new line, even if that color comes back. If Save was asking at the time, neither answer saves it.
 
 ## Trials and kept plans
 
@@ -120,7 +122,7 @@ These are **only tested**:
 
 It's all in site/src. `rules/` is the world with no page: start with choice.stet, and then guide.stet, town.stet and trial.stet. The plan's, the crowd's and the town's lemmas are in `rules/proofs/`. `map/` draws it, from scene.stet. `page/` has the state and the panels, where world.stet runs each frame and trials.stet runs a trial in a worker.
 
-The page uses Stet's look, icons, tooltips, shortcuts, gestures, undo and zoom buttons, its dialog to confirm a deletion, and data_table for a trial's figures. It leaves out these parts:
+The page uses Stet's look, icons, tooltips, shortcuts, gestures, undo and zoom buttons, its dialog to confirm a deletion or a Save, and data_table for a trial's figures. It leaves out these parts:
 
 - **zoomable's frame** scales markup, where the map has to be drawn afresh at each zoom.
 - **data_table, elsewhere:** the lines, a stop's offers and the worst places are short lists whose order is fixed and has a meaning. A load chart is a shaded grid, with a column for each hour that its trial lasted, where data_table's columns are a record's fields.

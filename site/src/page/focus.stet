@@ -48,17 +48,13 @@ pub live drawing: Color? = if @current is :line(draft) { draft.color(planner.pla
 
 // The plan as it would be with the line that's being drawn.
 pub live proposal: Plan? = if @current is :line(draft) {
-  draft.applied_to(planner.plan, locked: planner.locked)
+  draft.preview(planner.plan, locked: planner.locked)
 } else {
   none
 }
 
 // The map shows the line that's being drawn even while the locks leave no bus for it.
-pub live sketch: Plan? = if @current is :line(draft) {
-  draft.applied_to(planner.plan)
-} else {
-  none
-}
+pub live sketch: Plan? = if @current is :line(draft) { draft.preview(planner.plan) } else { none }
 
 pub fn select(chosen: Focus) { @current = chosen }
 
@@ -90,6 +86,10 @@ pub fn tap_stop(chosen: Stop) {
 
 pub fn trace(edit drag: Drag, to: Stop) {
   if edit @current is :line(draft) { draft.trace(edit drag, to) }
+}
+
+pub fn follow_plan() {
+  if @current is :line(draft) { @current = :line(draft.following(planner.plan)) }
 }
 
 pub fn toggle_line(color: Color) {

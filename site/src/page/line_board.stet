@@ -1,10 +1,11 @@
 // The line that's being drawn, and what it would do.
 import icons { Icon }
+import widgets/dialog
 import ../map/paints
 import ../rules/draft { Draft }
 import ../rules/forecast { Forecast }
 import ../rules/guide { Guide }
-import ../rules/plan { Color, Plan }
+import ../rules/plan { Calls, Color, Plan }
 import ../rules/services
 import ./figures { minutes, signed }
 import ./focus
@@ -15,8 +16,17 @@ pub view LineBoard(draft: Draft, color: Color) {
   is_new = not planner.plan.lines.has(color)
   has_heir = not planner.plan.unlocked_others(color, planner.locked).is_empty()
 
-  fn save() {
-    planner.draw_line(draft)
+  // While the question is open, the line can change again, or go and leave the drawing a new one.
+  action save() {
+    skip if running
+
+    var agreed: Calls? = none
+    while draft.changed_calls(planner.plan) is some(calls) and calls != agreed {
+      if not await may_replace(color, calls) or focus.current != :line(draft) { return }
+      agreed = calls
+    }
+
+    planner.draw_line(draft, agreed)
     focus.select(:nothing)
   }
 
@@ -44,6 +54,11 @@ pub view LineBoard(draft: Draft, color: Color) {
     </div>
   </div>
   <div class="calls" style.--line={paints.css(color)}>
+    if draft.changed_calls(planner.plan) is not none {
+      <p class="crowded" role="alert">
+        "The {color.title()} line has changed since you began redrawing it."
+      </p>
+    }
     <p>
       "Click stops to add or drop them, or drag through them. A line that skips stops is an express."
     </p>
@@ -68,6 +83,15 @@ pub view LineBoard(draft: Draft, color: Color) {
       />
     </div>
   </div>
+}
+
+fn may_replace(color: Color, calls: Calls) -> Bool {
+  await dialog.confirm(
+    "Replace the {color.title()} line's calls?",
+    detail: "They've changed since you began. It now calls at {calls.map(stop => stop.title).join(", ")}.",
+    accept: "Replace",
+    is_destructive: true,
+  )
 }
 
 fn prospect(draft: Draft, proposal: Plan?, color: Color) -> Text {

@@ -159,6 +159,31 @@ test "Save asks before it replaces calls that another tab has changed" {
   expect red_calls(second) == eight and first.is_visible("Redrew the Red line.")
 }
 
+test "agreeing to lose some calls doesn't cover those that come while the question is open" {
+  (first, second) = (redrawing_red(), open_tab("/"))
+  add_to_red(second, "ferry")
+  first.click("Save")
+  add_to_red(second, "stadium")
+  first.click("Replace")
+  expect red_calls(second).size == 11 and first.has_text(css("dialog"), "Ferry, Stadium")
+
+  // A bus that's moved meanwhile stays moved.
+  second.click("Add a bus to Red")
+  first.click("Replace")
+  expect red_calls(second).size == 8 and shares(first) == "10 7 9 10 8 8 8"
+}
+
+test "if the line is removed while the question is open, the drawing stays as a new line" {
+  (first, second) = (redrawing_red(), open_tab("/"))
+  add_to_red(second, "ferry")
+  first.click("Save")
+  second.click(css(".name", showing: "Red"))
+  for button in ["Close the line", "Undo"] { second.click(button) }
+  first.click("Replace")
+  expect red_calls(second).size == 10 and second.count(css(".name")) == 7
+  expect first.is_visible("A new Pink line") and drawn(first).size == 8
+}
+
 test "Save asks nothing if another tab has only moved a bus" {
   (first, second) = (redrawing_red(), open_tab("/"))
   second.click("Add a bus to Red")

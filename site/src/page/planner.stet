@@ -6,8 +6,9 @@ import ../rules/forecast { Forecast }
 import ../rules/guide { Guide }
 import ../rules/inherited
 import ../rules/locks { Locks }
-import ../rules/plan { Color, Plan }
+import ../rules/plan { Calls, Color, Plan }
 import ../rules/shelf { Kept }
+import ./focus
 
 live saved = storage.slot("plan", inherited.plan(), on.outside_change: follow_other_tab())
 pub live plan = @saved.value
@@ -68,9 +69,9 @@ pub fn move_bus(from: Color?, to: Color?) {
   })
 }
 
-pub fn draw_line(draft: Draft) {
+pub fn draw_line(draft: Draft, agreed: Calls?) {
   (some(color), some(drawn)) =
-    (draft.color(@plan), draft.applied_to(@plan, locked: @locked)) else return
+    (draft.color(@plan), draft.applied_to(@plan, locked: @locked, agreed: agreed)) else return
   verb = if @plan.lines.has(color) { "Redrew" } else { "Opened" }
   change("{verb} the {color.title()} line.", (edit plan) => { plan = drawn })
 }
@@ -109,6 +110,7 @@ fn put_in_force(take changed: Plan, description: Str) {
   (@earlier_forecast, @last_change) = (@forecast, description)
   @cleared_locks = @locks.yield_to(changed)
   @saved.set(changed)
+  focus.follow_plan()
 }
 
 // Undo would erase another tab's work, so it starts afresh when one changes the plan. That tab may
@@ -118,4 +120,5 @@ fn follow_other_tab() {
   if not @last_change.is_empty() { @cleared_locks.clear() }
   @cleared_locks += @locks.yield_to(@plan)
   (@earlier_forecast, @last_change) = (none, "")
+  focus.follow_plan()
 }

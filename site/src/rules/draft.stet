@@ -3,18 +3,34 @@ import ./city { Stop }
 import ./plan { Calls, Color, Plan }
 import ./streets
 
+// A line as it was when its redrawing began.
+pub data Original { color: Color, calls: Calls }
+
 // `redraws` is the line that it will replace, and is none for a new one.
-pub data Draft { redraws: Color?, calls: List<Stop> }
+pub data Draft { redraws: Original?, calls: List<Stop> }
 
 // It starts from the line of that color, if there is one.
 pub fn Draft.new(plan: Plan, color: Color) -> Draft {
   line = plan.lines.get(color) else return Draft { redraws: none, calls: [] }
-  Draft { redraws: color, calls: line.calls }
+  Draft { redraws: Original { color, calls: line.calls }, calls: line.calls }
 }
 
 // The plan can change while a line is being drawn, so a new one takes whichever color is spare now.
 pub fn Draft.color(self, plan: Plan) -> Color? {
-  if @redraws is none { plan.spare_color() } else { @redraws }
+  if @redraws is some(original) { original.color } else { plan.spare_color() }
+}
+
+// Once its line has been removed it's a new line, even if that color comes back.
+pub fn Draft.following(self, plan: Plan) -> Draft {
+  is_removed = @redraws is some(original) and not plan.lines.has(original.color)
+  Draft { ..self, redraws: if is_removed { none } else { @redraws } }
+}
+
+// The calls that its line has now, if they differ from when the redrawing began.
+pub fn Draft.changed_calls(self, plan: Plan) -> Calls? {
+  original = try @redraws
+  line = try plan.lines.get(original.color)
+  if line.calls == original.calls { none } else { line.calls }
 }
 
 pub fn Draft.toggle(edit self, stop: Stop) {
@@ -112,38 +128,58 @@ fn detoured(calls: [Stop], from: Stop, through: [Stop], to: Stop) -> List<Stop>?
 }
 
 // The plan with this line in it, unless the line can't run yet, or there's no color or bus for it.
-pub fn Draft.applied_to(self, take plan: Plan, locked: [Color] = []) -> Plan? {
+// It replaces calls that have changed only if they're the ones that the planner has `agreed` to
+// lose.
+pub fn Draft.applied_to(
+  self,
+  take plan: Plan,
+  locked: [Color] = [],
+  agreed: Calls? = none,
+) -> Plan? {
+  if @changed_calls(plan) is some(calls) and calls != agreed { return none }
   if not plan.draw(try @color(plan), try Calls.of(copy @calls), locked: locked) { return none }
   plan
 }
 
-// What was begun as a new line replaces no other, however the plan has changed since.
+// What the plan would be, supposing that the planner agreed.
+pub fn Draft.preview(self, plan: Plan, locked: [Color] = []) -> Plan? {
+  @applied_to(plan, locked: locked, agreed: @changed_calls(plan))
+}
+
+// What was begun as a new line, or has seen its line removed, replaces no other, however the plan
+// has changed since.
 pub proof fn a_new_line_replaces_none(
   at_first: Plan,
   color: Color,
   calls: List<Stop>,
+  meanwhile: Plan,
   plan: Plan,
   locked: [Color],
+  agreed: Calls?,
 ) {
-  spec draft = Draft { ..Draft(at_first, color), calls }
-  claim if not at_first.lines.has(color) and draft.applied_to(plan, locked: locked) is some(after) {
+  spec draft = Draft { ..Draft(at_first, color), calls }.following(meanwhile)
+  spec is_new = not at_first.lines.has(color) or not meanwhile.lines.has(color)
+  claim if is_new and draft.applied_to(plan, locked: locked, agreed: agreed) is some(after) {
     every other, line in plan.lines { after.lines.get(other)?.calls == line.calls }
   }
 }
 
-// A drawing replaces no calls but those that it began from, however the plan has changed since.
+// A drawing replaces no calls but those that it began from, or that the planner has agreed to lose,
+// however the plan has changed since.
 pub proof fn no_change_is_lost(
   at_first: Plan,
   color: Color,
   calls: List<Stop>,
   plan: Plan,
   locked: [Color],
+  agreed: Calls?,
 ) {
   spec draft = Draft { ..Draft(at_first, color), calls }
-  claim if draft.applied_to(plan, locked: locked) is some(after) {
+  claim if draft.applied_to(plan, locked: locked, agreed: agreed) is some(after) {
     every other, line in plan.lines {
       after.lines.get(other)?.calls == line.calls
-        or (other == color and at_first.lines.get(color)?.calls == line.calls)
+        or (other == color
+          and (at_first.lines.get(color)?.calls == line.calls or agreed == line.calls))
     }
   }
 }
