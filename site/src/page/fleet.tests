@@ -3,6 +3,7 @@ import ../rules/forecast { Forecast }
 import ../rules/guide { Guide }
 import ../rules/inherited
 import ../rules/town { Town }
+import ./line_board { start_a_line }
 import ./world
 
 with test_tabs
@@ -26,6 +27,19 @@ test "a chosen partner gives up all but its last bus" {
   for _ in 0..6 { tab.click("Add a bus to Blue") }
   expect shares(tab) == "9 1 9 10 9 14 8"
   expect tab.is_disabled("Add a bus to Blue") and tab.is_disabled("Take a bus from Orange")
+}
+
+test "a closed partner isn't chosen again when its color comes back" {
+  (tab, picker) = (open_tab("/"), css(".fleet select"))
+  tab.type(picker, "orange")
+  tab.click(css(".name", showing: "Orange"))
+  tab.click("Close the line")
+  start_a_line(tab, ["dunes", "quarry", "market"])
+  tab.click("Open the line")
+  expect tab.is_visible("Opened the Orange line.") and tab.value(picker) == ""
+  for _ in 0..2 { tab.click("Undo") }
+  expect shares(tab) == "9 7 9 10 9 8 8" and tab.value(picker) == ""
+  expect tab.attribute("Add a bus to Blue", "data-tip") == "Take one from Teal"
 }
 
 test "each line shows how often it runs, and how a change has moved its riders" {

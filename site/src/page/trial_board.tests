@@ -2,6 +2,7 @@ import test_tabs { BrowserTab, becomes_true, css, open_tab, wait }
 import ../rules/inherited
 import ../rules/trial { tried }
 import ./figures { minutes }
+import ./kept_board { keep_as }
 
 with test_tabs
 
@@ -118,4 +119,17 @@ test "the town, the plan and Undo are as they would have been with no trial" {
   }
 
   expect tab.is_disabled("Undo")
+}
+
+test "a deleted rival isn't chosen again when its name is" {
+  tab = open_tab("/")
+  tab.click("Kept plans…")
+  keep_as(tab, "Mine")
+  tab.click("Try a day…")
+  tab.type("Against", "“Mine”")
+  expect tab.value("Against") == "“Mine”"
+  for button in ["Kept plans…", "Delete Mine", "Delete"] { tab.click(button) }
+  keep_as(tab, "Mine")
+  tab.click("Try a day…")
+  expect tab.value("Against") == ""
 }
