@@ -6,6 +6,8 @@ import ../rules/city { Stop }
 import ../rules/inherited
 import ../rules/plan { Color, Plan }
 import ../rules/samples
+import ../rules/shelf { Kept }
+import ./kept_board { keep_as }
 
 with test_tabs
 
@@ -83,4 +85,55 @@ test "whatever happens during a redrawing, Save replaces changed calls only by a
   }
 
   expect endings.size == Ending.all.size
+}
+
+test "a chosen partner stays until its line goes, by any means, and then there's none" {
+  set_time_limit(5m)
+  var rng = random.new(1), chosen: Color? = none, comebacks = 0
+  (tab, picker) = (open_tab("/"), css(".fleet select"))
+  for _ in 0..30 {
+    color = [Color.red, Color.pink][rng.below(2)]
+    if saved_plan(tab).lines.has(color) {
+      tab.type(picker, color.name)
+      chosen = color
+    }
+
+    for _ in 0..5 {
+      upset(tab, color, edit rng)
+      plan = saved_plan(tab)
+      if chosen is some(it) and not plan.lines.has(it) { chosen = none }
+      if chosen is none and plan.lines.has(color) { comebacks += 1 }
+      expect tab.value(picker) == (chosen?.name else "")
+    }
+  }
+
+  expect comebacks >= 5
+}
+
+test "a chosen rival stays until its plan goes, by any means, and then there's none" {
+  mine = Kept { name: "Mine", plan: inherited.plan() }
+  other = Kept { name: "Other", plan: samples.more_orange() }
+  tab = open_tab("/")
+  tab.click("Try a day…")
+
+  // Another tab may delete a plan and keep another under its name before this one hears of it.
+  for (meanwhile, is_still_there) in [
+    (shelf.to_text([other, mine]), true),
+    (shelf.to_text([other]), false),
+    (shelf.to_text([Kept { ..other, name: "Mine" }]), false),
+    ("damaged", false),
+  ] {
+    tab.store(:local, "kept", shelf.to_text([mine]))
+    tab.type("Against", "“Mine”")
+    for text in [meanwhile, shelf.to_text([mine])] {
+      tab.store(:local, "kept", text)
+      expect tab.value("Against") == if is_still_there { "“Mine”" } else { "" }
+    }
+  }
+
+  tab.type("Against", "“Mine”")
+  tab.click("Kept plans…")
+  keep_as(tab, "Other")
+  for button in ["Delete Other", "Delete", "Try a day…"] { tab.click(button) }
+  expect tab.value("Against") == "“Mine”"
 }

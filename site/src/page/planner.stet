@@ -34,6 +34,9 @@ pub var cleared_locks = List<Color>()
 // need.
 var chosen_partner: Color? = none
 
+// A choice that outlived its line would fall on the next line of that color.
+tested claim if @chosen_partner is some(color) { @plan.lines.has(color) }
+
 pub live partner = if @chosen_partner is some(color) and @plan.lines.has(color) {
   some(color)
 } else {

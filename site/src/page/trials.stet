@@ -47,6 +47,9 @@ pub live rivals: List<Entry> = keeping.plans.map(kept => entry_for(kept))
 
 pub live rival: Entry? = @rivals.first_where(it => it.title == @rival_title)
 
+// A choice that outlived its plan would fall on the next plan of that name.
+tested claim @rival_title.is_empty() or @rival is not none
+
 pub live shown: Tried? = if @shows_rival { @results?.rival } else { @results?.tried }
 
 pub live is_overtaken = try_a_day.running and @plan_on_trial != planner.plan
