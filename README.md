@@ -80,6 +80,11 @@ These are **only tested**:
 - **In a comparison,** a neighborhood's change is over the trips from it that arrived under both plans. Overall averages under 30 seconds apart are too close to tell.
 - **Up to six plans can be kept,** under different names of 1 to 24 characters, once trimmed. They outlast reloads and Start over, and tabs share them. Putting one in force is one change, which Undo reverses. A damaged one is left out, and the others stay.
 
+## "Trade with" and "against"
+
+- **Nothing is chosen there unless you chose it.** Once the chosen line or kept plan is gone, by any means, the choice stays at "any line" or "no other plan" until you choose again, even if Undo brings the line back.
+- A line is known by its color, so one change that only gives that color other calls, as a kept plan may, leaves it chosen. So does closing and reopening it elsewhere while the browser has this tab asleep.
+
 ## Locks
 
 - **A locked line keeps its number of buses.** Its − and + are disabled, and it can't be chosen in "Trade with". Locking the line that's chosen there puts the choice back to any line.

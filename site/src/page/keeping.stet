@@ -2,8 +2,16 @@
 import storage
 import ../rules/shelf { Kept, Refusal, Shelf }
 import ./planner
+import ./trials
 
-live saved = storage.slot("kept", List<Kept>(), from_text: shelf.from_text, to_text: shelf.to_text)
+live saved = storage.slot(
+  "kept",
+  List<Kept>(),
+  from_text: shelf.from_text,
+  to_text: shelf.to_text,
+  on.outside_change: trials.forget_deleted_rival(),
+)
+
 pub live plans = @saved.value
 
 // Keeps the plan in force, or says why it can't.
@@ -26,4 +34,6 @@ pub fn delete(unwanted: Kept) {
     changed.delete(unwanted)
     all = changed.plans
   })
+
+  trials.forget_deleted_rival()
 }

@@ -32,23 +32,17 @@ pub var cleared_locks = List<Color>()
 
 // The line that gives or takes a bus when another gains or loses one. With none, it's chosen by
 // need.
-var chosen_partner: Color? = none
+pub var partner: Color? = none
 
 // A choice that outlived its line would fall on the next line of that color.
-tested claim if @chosen_partner is some(color) { @plan.lines.has(color) }
+tested claim if @partner is some(color) { @plan.lines.has(color) }
 
-pub live partner = if @chosen_partner is some(color) and @plan.lines.has(color) {
-  some(color)
-} else {
-  none
-}
-
-pub fn choose_partner(color: Color?) { @chosen_partner = color }
+pub fn choose_partner(color: Color?) { @partner = color }
 
 pub fn toggle_lock(color: Color) {
   @locks.toggle(@plan, color)
   @cleared_locks.retain(other => other != color)
-  if @chosen_partner == color { @chosen_partner = none }
+  if @partner == color { @partner = none }
 }
 
 pub fn donor_for(color: Color) -> Color? {
@@ -113,7 +107,7 @@ fn put_in_force(take changed: Plan, description: Str) {
   (@earlier_forecast, @last_change) = (@forecast, description)
   @cleared_locks = @locks.yield_to(changed)
   @saved.set(changed)
-  focus.follow_plan()
+  forget_removed_lines()
 }
 
 // Undo would erase another tab's work, so it starts afresh when one changes the plan. That tab may
@@ -123,5 +117,11 @@ fn follow_other_tab() {
   if not @last_change.is_empty() { @cleared_locks.clear() }
   @cleared_locks += @locks.yield_to(@plan)
   (@earlier_forecast, @last_change) = (none, "")
+  forget_removed_lines()
+}
+
+// A line's color can come back, on another line.
+fn forget_removed_lines() {
+  if @partner is some(color) and not @plan.lines.has(color) { @partner = none }
   focus.follow_plan()
 }

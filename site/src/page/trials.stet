@@ -26,7 +26,7 @@ pub data Tried { title: Text, findings: Findings }
 pub data Results { outing: Outing, tried: Tried, rival: Tried? = none, changes: List<Change> = [] }
 
 pub var outing = Outing.football
-var rival_title = ""
+pub var rival: Entry? = none
 pub var results: Results? = none
 
 // The plan that's being tried, and how far it has got, from 0 to 1.
@@ -45,10 +45,8 @@ pub var picked: Place? = none
 pub live rivals: List<Entry> = keeping.plans.map(kept => entry_for(kept))
   + [Entry { title: "The first plan", plan: inherited.plan() }]
 
-pub live rival: Entry? = @rivals.first_where(it => it.title == @rival_title)
-
 // A choice that outlived its plan would fall on the next plan of that name.
-tested claim @rival_title.is_empty() or @rival is not none
+tested claim if @rival is some(chosen) { @rivals.has(chosen) }
 
 pub live shown: Tried? = if @shows_rival { @results?.rival } else { @results?.tried }
 
@@ -56,8 +54,12 @@ pub live is_overtaken = try_a_day.running and @plan_on_trial != planner.plan
 pub live is_out_of_date = @results is some(last) and last.tried.findings.plan != planner.plan
 
 pub fn choose_outing(chosen: Outing) { @outing = chosen }
-pub fn choose_rival(title: Str) { @rival_title = title }
+pub fn choose_rival(title: Str) { @rival = @rivals.first_where(it => it.title == title) }
 pub fn show_rival(is_shown: Bool) { @shows_rival = is_shown }
+
+pub fn forget_deleted_rival() {
+  if @rival is some(chosen) and not @rivals.has(chosen) { @rival = none }
+}
 
 pub fn chart(service: Service?) { (@charted, @picked) = (service, none) }
 pub fn pick(place: Place) { (@charted, @picked) = (place.service, place) }
