@@ -189,3 +189,36 @@ test "a plan is kept and tried by keyboard on a phone, and a place's worst hour 
   (cell, map) = (tab.bounding_box(css("#worst-hour")), tab.bounding_box(css("canvas")))
   expect map.y + map.height <= cell.y <= 700 - cell.height and 120 < cell.x <= 390 - cell.width
 }
+
+fn phone(width: Int, height: Int) -> BrowserTab {
+  tab = open_blank_tab()
+  tab.add_touch_screen()
+  tab.set_frame_rate(2)
+  tab.resize(width, height)
+  tab.visit("/")
+  tab
+}
+
+// The map is at the top of the window, and these are under it in order, each whole.
+fn check_in_view(tab: BrowserTab, height: Int, selectors: [Str]) {
+  var bottom = 0.0
+  for selector in ["canvas"] + selectors {
+    box = tab.bounding_box(css(selector))
+    expect box.y >= bottom and box.height > 0
+    bottom = box.y + box.height
+  }
+
+  expect bottom <= F64(height)
+}
+
+test "on a phone, the drawing board comes into view under the map" {
+  set_time_limit(5m)
+  for button in [css(".draw"), css(".name", showing: "Violet")] {
+    tab = phone(390, 844)
+    tab.scroll_by(css("aside"), 0, 2000)
+    expect tab.bounding_box(css(".board h2")).y < 0
+    tab.tap(button)
+    check_in_view(tab, 844, [".board h2", ".actions .primary", ".calls p"])
+    tab.close()
+  }
+}
