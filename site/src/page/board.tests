@@ -222,3 +222,29 @@ test "on a phone, the drawing board comes into view under the map" {
     tab.close()
   }
 }
+
+test "every button in the panel that opens a board shows it, on a phone held either way" {
+  set_time_limit(5m)
+  tab = phone(390, 844)
+  for (width, height) in [(390, 844), (360, 640), (844, 390)] {
+    tab.resize(width, height)
+    for button in [
+      ".boards button:first-child",
+      ".boards button:last-child",
+      ".draw",
+      "li:first-child .name",
+      "li:last-child .name",
+    ] {
+      // From the top of the page, a tap scrolls down only as far as its button.
+      for scroll in [2000.0, -2000.0] {
+        tab.scroll_by(css("aside"), 0, scroll)
+        tab.tap(css(".fleet {button}"))
+        check_in_view(tab, height, [".board h2"])
+        check_in_view(tab, height, [".board .primary"])
+
+        // The next tap finds another board open.
+        tab.tap(css("li:nth-child(2) .name"))
+      }
+    }
+  }
+}
