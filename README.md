@@ -64,6 +64,7 @@ These are **only tested**:
 
 ## Drawing a line
 
+- **"Draw a new line" and a line's name bring the board into view,** under the map, and move the keyboard's focus there.
 - **A drag from a middle call, through new stops, to a neighboring call** puts them between those two, in the order dragged. That may be one stretch of a longer drag. Until it gets there, they may show in other places.
 - **A drag from an end carries that end along,** as does one that comes to an end and goes on. A stop that the line already passes becomes a call on the way. Once the drag has crossed the line, new stops go on the nearer end.
 - **Any other added stop goes where it lengthens the run least,** in meters: between two calls, or at either end. If places tie, it follows the earliest call that it can.

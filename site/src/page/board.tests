@@ -242,8 +242,10 @@ test "every button in the panel that opens a board shows it, on a phone held eit
         check_in_view(tab, height, [".board h2"])
         check_in_view(tab, height, [".board .primary"])
 
-        // The next tap finds another board open.
+        // The next tap finds another board open. Quicker taps could count as a double press.
+        wait(1s)
         tab.tap(css("li:nth-child(2) .name"))
+        wait(1s)
       }
     }
   }

@@ -93,7 +93,7 @@ pub fn follow_plan() {
 }
 
 pub fn toggle_line(color: Color) {
-  @current = if @drawing == color { :nothing } else { :line(Draft(planner.plan, color)) }
+  if @drawing == color { @current = :nothing } else { open(:line(Draft(planner.plan, color))) }
 }
 
 // The destination with the most lines in its set, and of those the farthest.

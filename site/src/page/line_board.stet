@@ -36,7 +36,7 @@ pub view LineBoard(draft: Draft, color: Color) {
   }
 
   <div class="lead">
-    <h2>
+    <h2 id="board-title" tabindex="-1">
       if is_new { "A new {color.title()} line" } else { "The {color.title()} line" }
     </h2>
     <p class="prospect">{prospect(draft, focus.proposal, color)}</p>
