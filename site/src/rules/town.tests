@@ -268,6 +268,34 @@ test "a line that's drawn again from its other end carries its riders on as befo
   expect homeward.all(rider => ids(town.crowd.aboard[id]).has(rider))
 }
 
+// Opens a ring, waits for one of its buses to be on this street, and redraws it from its second
+// call. Returns that bus's next three calls.
+fn round_the_ring(from: Stop, to: Stop) -> List<Stop> {
+  ring = samples.edited([:draw(:pink, [:cathedral, :market, :fish_stairs, :clock_tower])])
+  var town = town_at(ring, 17)
+  loop {
+    town.step()
+    id = town.buses.find_where(
+      it => it.service.color == :pink and it.from == from and it.to == to and not it.is_standing
+    ) else continue
+    var draft = Draft(ring, :pink)
+    for _ in 0..2 { draft.toggle(:cathedral) }
+    expect draft.calls == [:market, :fish_stairs, :clock_tower, :cathedral]
+    town.adopt(Guide(draft.applied_to(ring) else panic("it has four calls")))
+    return List.filled_by(3, _ => {
+      while town.buses[id].is_standing { town.step() }
+      while not town.buses[id].is_standing { town.step() }
+      town.buses[id].to
+    })
+  }
+}
+
+test "a ring that's redrawn from its next call turns no bus back" {
+  expect round_the_ring(:clock_tower, :fish_stairs) == [:fish_stairs, :market, :fish_stairs]
+  expect round_the_ring(:market, :fish_stairs) == [:fish_stairs, :clock_tower, :cathedral]
+  expect round_the_ring(:fish_stairs, :clock_tower) == [:clock_tower, :cathedral, :clock_tower]
+}
+
 test "a town that's given its trips starts just those, and says which had nobody to make them" {
   var town = Town(Guide(inherited.plan()), 1, now: 14 * day.hour)
   for _ in 0..100 { town.step_with([]) }
