@@ -78,6 +78,16 @@ pub fn Bus.join(edit self, service: Service, plan: Plan, now: Int) {
 pub fn Bus.reroute(edit self, before: Plan, plan: Plan, now: Int) {
   claim @service.color == (old @service).color
 
+  // Its next two calls keep their order while they're neighbors, and it has yet to make the first.
+  claim if (old self).call_after(before) is some(second) {
+    route = @service.calls(plan)
+    every at in 0..route.size {
+      if route[at] == old @target {
+        (at == 0 or route[at - 1] != second) and route[..at + 1].has(@target)
+      }
+    }
+  }
+
   (old_calls, calls) = (@service.calls(before), @service.calls(plan))
   if not @is_in_service {
     if not calls.has(@target) { @join(@service, plan, now) }

@@ -101,6 +101,29 @@ test "buses go on with their runs, whichever stops are added and dropped" (
   watch.run(80)
 }
 
+// Each change cuts the line in two, may turn either piece round, and joins them the other way. It
+// also sends the line a bus, which is still on its way at the next change.
+test "buses keep the order of their next two calls, however a line is rearranged" (
+  line: u8,
+  changes: List<(u8, Bool, Bool, u8)>,
+) {
+  set_time_limit(2m)
+  var plan = inherited.plan(), watch = Watch(town_at(plan, 17))
+  color = plan.colors()[Int(line) % plan.lines.size]
+  for (cut, turns_front, turns_back, steps) in changes[..min(changes.size, 6)] {
+    calls = plan.lines[color].calls
+    var front = calls[..Int(cut) % calls.size].list(), back = calls[Int(cut) % calls.size..].list()
+    if turns_front { front.reverse() }
+    if turns_back { back.reverse() }
+    samples.apply(edit plan, :draw(color, back + front))
+    plan.move_bus(if color == :green { :red } else { :green }, color)
+    watch.adopt(plan)
+    watch.run(Int(steps) % 21)
+  }
+
+  watch.run(20)
+}
+
 test "two lines with the same calls share riders by their buses" {
   calls: List<Stop> = [:cider_press, :market, :exchange, :larkrise]
   var town = town_at(samples.plan_of([(:red, 45, calls), (:blue, 15, calls)]), 17)

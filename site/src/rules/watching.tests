@@ -176,6 +176,7 @@ pub fn Watch.adopt(edit self, plan: Plan) {
 
   for id, before in @buses {
     (after, color) = (@town.buses[id], before.service.color)
+    if after.service.color == color { @check_next_calls(id, earlier) }
     if after.service.color != color {
       expect not after.is_in_service and not after.is_standing
       distances = plan.lines[after.service.color].calls.map(stop => streets.meters(after.to, stop))
@@ -189,6 +190,17 @@ pub fn Watch.adopt(edit self, plan: Plan) {
   }
 
   @look(gone: [])
+}
+
+// A bus's next two calls keep their order while they're neighbors, even if it's yet to join the
+// line. If it's making for the last call of its run, that and the one before keep theirs.
+fn Watch.check_next_calls(self, id: Int, earlier: Plan) {
+  (before, after, plan) = (@buses[id], @town.buses[id], @town.guide.plan)
+  old_hops = streets.along(before.service.calls(earlier))
+  hop = old_hops.first_where(it => it.from == before.target) else old_hops[old_hops.size - 1]
+  hops = streets.along(after.service.calls(plan))
+  expect not hops.has(hop.reversed())
+  if hops.has(hop) { expect calls_ahead(after, plan).has(before.target) }
 }
 
 // A bus on a redrawn line goes on with its run, so long as any of the run is left.
