@@ -30,6 +30,7 @@ A rider's *set* is the lines that they're willing to board at a stop.
 - **Changing one line leaves the other lines' calls alone.** Moving a bus changes just two lines' numbers, by one each, and never takes a line's last bus. Redrawing a line moves no bus, opening one gives no other line a bus, and closing one takes none from another. Which lines give or take the buses is only tested (`rules/plan.stet`).
 - **A stop that's added by a click goes where the run is shortest,** and the other calls keep their order. The distances between stops, ties and drags are only tested (`rules/draft.stet`).
 - **Saving a drawing never replaces calls that have changed since it began, unless you agree to lose just those calls.** A line begun with "Draw a new line" replaces no other, even if the plan changes while it's being drawn, and nor does a drawing whose line has been removed. That the page notices each removal, asks when it should, and otherwise saves, is only tested (`rules/draft.stet`).
+- **When a bus is put on its redrawn line, its next two calls keep their order if they're still neighbors,** and it has yet to make the first. That the town does this for each bus, and that the bus then makes those calls, is only tested (`rules/bus.stet`).
 - **A locked line keeps its number of buses** when you move a bus, open or redraw a line, or close another one. Locks refuse a move only if one of its two lines is locked. They refuse an opening only if no unlocked line can spare a bus, and a closing only if no other line is unlocked. A whole plan, as from Undo, clears just the locks of the lines that it removes or gives another number (`rules/plan.stet`, `rules/locks.stet`).
 - **Riders left by a full bus keep their place.** Newcomers join the back of a queue. A bus takes its riders from the front, and the rest stay in order. Riders who have to step back off a bus get their old places. That the right riders step back when the plan changes, and that only those who'd rather walk leave a queue on foot, is only tested (`rules/crowd.stet`).
 - **Nobody appears, vanishes or changes destination.** Those indoors, waiting, riding and walking always add up to 17,200, and people go indoors only at their destination. No bus holds more than 30 (`rules/crowd.stet`).
@@ -70,6 +71,7 @@ These are **only tested**:
 - **Any other added stop goes where it lengthens the run least,** in meters: between two calls, or at either end. If places tie, it follows the earliest call that it can.
 - **If a line's calls differ from when its redrawing began,** for whatever reason, the board says so and keeps the drawing, and Save asks before replacing them. Declining changes nothing. If they change again before you agree, it asks again. A change of buses alone asks nothing.
 - **If the line is removed,** the drawing is from then on a new line, even if that color comes back. If Save was asking at the time, neither answer saves it.
+- **If a bus's next two calls are still neighbors on its redrawn line,** it makes them in the same order, even if it's on its way to join the line. A bus standing at a call counts that as the first. One that's making for the last call of its run keeps its direction, so it goes on if the line now does.
 
 ## Trials and kept plans
 

@@ -67,6 +67,8 @@ pub fn Bus.drive_on(edit self, now: Int, traffic: Int) {
 
 // Goes out of service, and heads for the nearest call of this line.
 pub fn Bus.join(edit self, service: Service, plan: Plan, now: Int) {
+  claim @service == service
+
   @target = service.calls(plan).min_by(stop => streets.meters(@to, stop))
     else panic("the line is in the plan")
   (@service, @is_in_service) = (service, false)
@@ -89,25 +91,53 @@ pub fn Bus.reroute(edit self, before: Plan, plan: Plan, now: Int) {
   }
 
   (old_calls, calls) = (@service.calls(before), @service.calls(plan))
-  if not @is_in_service {
-    if not calls.has(@target) { @join(@service, plan, now) }
-    return
-  }
-
   rest_of_run = old_calls[place_of(@target, old_calls)..]
   next = rest_of_run.first_where(stop => calls.has(stop)) else return @join(@service, plan, now)
+  if not @is_in_service and next != @target { return @join(@service, plan, now) }
 
-  // The same line may have been drawn from its other end.
-  places = old_calls.filter_map(stop => calls.find(stop))
-  if places[0] > places[places.size - 1] { @service = @service.reversed() }
+  if is_turned_at(next, calls, old_calls) { @service = @service.reversed() }
+  if not @is_in_service { return }
 
   if next != @target { @is_diverted = true }
   @target = first_call_toward(next, from: @to, @service.calls(plan), old_calls)
   @look_again(now)
 }
 
+// Whether the line is now listed the other way round at this call. Some of it may be and some not,
+// so it goes by the call after, or else the one before, or else the line's ends.
+fn is_turned_at(call: Stop, calls: [Stop], old_calls: [Stop]) -> Bool {
+  claim if calls.find(call) is some(i)
+      and old_calls.find(call) is some(was)
+      and old_calls.get(was + 1) is some(second)
+      and calls.find(second) is some(j) {
+    (j != i + 1 or not result) and (j != i - 1 or result)
+  }
+
+  at = place_of(call, old_calls)
+  if old_calls[at + 1..].first_where(stop => calls.has(stop)) is some(after)
+      and are_beside(call, after, calls, old_calls) {
+    return place_of(after, calls) < place_of(call, calls)
+  }
+
+  if old_calls[..at].last_where(stop => calls.has(stop)) is some(before)
+      and are_beside(before, call, calls, old_calls) {
+    return place_of(call, calls) < place_of(before, calls)
+  }
+
+  places = old_calls.filter_map(stop => calls.find(stop))
+  places[0] > places[places.size - 1]
+}
+
+// Whether two calls have only new ones between them.
+fn are_beside(a: Stop, b: Stop, calls: [Stop], old_calls: [Stop]) -> Bool {
+  (i, j) = (place_of(a, calls), place_of(b, calls))
+  not calls[min(i, j) + 1..max(i, j)].any(stop => old_calls.has(stop))
+}
+
 // This is `next`, unless calls have been added just before it that lie on the way there.
 fn first_call_toward(next: Stop, from: Stop, calls: [Stop], old_calls: [Stop]) -> Stop {
+  claim if calls.find(next) is some(at) { calls[..at + 1].has(result) }
+
   way = streets.path_through([from, next])
   var first = next
   for stop in reverse calls[..place_of(next, calls)] {

@@ -1,7 +1,7 @@
 // How long a line takes, and so how often its buses come.
 import ./choice
 import ./city { Stop }
-import ./plan { Color, Line, Plan }
+import ./plan { Color, Line, Plan, no_call_repeats }
 import ./streets
 
 // What each call adds to a run, which is what an express saves. A bus also rests at each end.
@@ -16,7 +16,10 @@ pub fn Service.reversed(self) -> Service {
 }
 
 pub fn Service.calls(self, plan: Plan) -> List<Stop> {
+  claim every at in 0..result.size { result.find(result[at]) == at }
+
   line = plan.lines.get(@color) else return []
+  proof no_call_repeats(line.calls)
   if @is_outbound { line.calls } else { line.calls.reversed() }
 }
 

@@ -382,10 +382,11 @@ pub fn Town.adopt(edit self, take guide: Guide) {
       bus.count_on(@buses, staffed) >= @guide.plan.buses(staffed)
     }
 
-    staff(edit @buses, color, @guide.plan, @crowd, @now)
     if before.plan.lines.get(color)?.calls != @guide.plan.lines[color].calls {
       reroute(edit @buses, color, before.plan, @guide.plan, @now)
     }
+
+    staff(edit @buses, color, @guide.plan, @crowd, @now)
   }
 
   proof none_is_spare(@buses, @guide.plan)

@@ -1,4 +1,4 @@
-// Lemmas about adding up the lines' shares of the fleet.
+// Lemmas about the lines' calls, and about adding up their shares of the fleet.
 part of plan
 
 // There are more buses than colors.
@@ -34,4 +34,16 @@ proof fn shares_add_up(lines: Map<Color, Line>, count: Int) {
   }
 
   if count > 0 { shares_add_up(lines, count - 1) }
+}
+
+pub proof fn no_call_repeats(calls: Calls) {
+  claim every at in 0..calls.size { not calls[..at].has(calls[at]) }
+
+  prove every at in 0..calls.size { not calls[..at].has(calls[at]) } by {
+    count_join(calls[..at], calls[at..], stop => stop == calls[at])
+    count_range(calls[..at], stop => stop == calls[at])
+    count_range(calls[at..], stop => stop == calls[at])
+    prove calls[at..][0] == calls[at]
+    prove calls.count(stop => stop == calls[at]) <= 1
+  }
 }
