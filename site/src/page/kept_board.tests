@@ -98,3 +98,26 @@ test "the board takes the focus, and typing a name works no shortcut" {
   tab.press_in("Name", "p")
   expect tab.attribute("Pause", "aria-pressed") == "false"
 }
+
+test "a name can't differ from a kept one only in its spaces" {
+  tab = open_board()
+  for name in ["a b", "a  b"] { keep_as(tab, name) }
+  expect tab.texts(css(".board [role=alert]")) == ["A kept plan already has that name."]
+  keep_as(tab, "ab")
+  expect listed(tab) == ["a b", "ab"]
+}
+
+test "plans that were kept when their names could differ only in spaces are all still there" {
+  tab = open_board()
+  twins = ["a b", "a  b"].map(name => json.encode(Kept { name, plan: samples.more_orange() }))
+  tab.store(:local, "kept", twins.join("\n"))
+  tab.reload()
+  tab.click("Kept plans…")
+  expect listed(tab) == ["a b", "a b"]
+  for name in ["c", "d"] { keep_as(tab, name) }
+  for button in ["Delete d", "Delete"] { tab.click(button) }
+  tab.reload()
+  tab.click("Kept plans…")
+  expect listed(tab) == ["a b", "a b", "c"]
+  expect tab.stored(:local, "kept")?.starts_with(twins.join("\n")) == true
+}
