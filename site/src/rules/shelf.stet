@@ -25,8 +25,24 @@ fn is_a_name(name: Str) -> Bool { not name.is_empty() and unicode.grapheme_count
 // Names that differ only in case count as the same.
 fn are_alike(a: Str, b: Str) -> Bool { unicode.name_key(a) == unicode.name_key(b) }
 
+// A page shows any run of spaces as one, so a name is known by its words.
+fn words_of(name: Str) -> List<Text> {
+  unicode.words(unicode.name_key(name)).map(word => Text(word))
+}
+
 // It leaves out any of these that couldn't be kept after the ones before it.
 pub fn Shelf.new(plans: [Kept]) -> Shelf {
+  // No plan is lost that any version of the page could have kept.
+  claim if plans.size <= 6
+      and every kept in plans {
+        is_a_name(kept.name) and unicode.trim(kept.name) == kept.name
+      }
+      and every later in 0..plans.size {
+        every earlier in 0..later { not are_alike(plans[earlier].name, plans[later].name) }
+      } {
+    result.plans == plans
+  }
+
   var shelf = Shelf {}
   for kept in plans {
     shelf.keep(kept.name, kept.plan) catch _ { continue }
@@ -40,7 +56,7 @@ pub fn Shelf.keep(edit self, typed: Str, plan: Plan) {
   claim succeeds
     == (old @plans.size < 6
       and is_a_name(trimmed)
-      and every kept in old @plans { not are_alike(kept.name, trimmed) })
+      and every kept in old @plans { words_of(kept.name) != words_of(trimmed) })
   claim if fails {
     identical(self, old self)
   } else {

@@ -22,6 +22,30 @@ test "a name can't be used twice" {
   for again in ["Mine", "Mine  ", "MINE"] {
     expect shelf_of([" Mine ", again]) fails Refusal.name_used
   }
+
+  expect shelf_of(["a b", "a{" ".repeat(30)}b"]) fails Refusal.name_used
+}
+
+// Each word is a letter or two, and each gap is one to three spaces of some kind.
+fn spelled(words: [(Bool, u8)]) -> Text {
+  words
+    .map(((is_long, gap)) => {
+      word = if is_long { "ab" } else { "a" }
+      word + [" ", "\u{a0}", "\t"][Int(gap) / 3 % 3].repeat(Int(gap) % 3 + 1)
+    })
+    .join("")
+}
+
+test "a name is refused just when it has a kept one's words, however they're spaced" (
+  first: [(Bool, u8); 3],
+  second: [(Bool, u8); 3],
+) {
+  names = [spelled(first), spelled(second).upper_ascii()]
+  if first.map(it => it.0) == second.map(it => it.0) {
+    expect shelf_of([names[0], names[1]]) fails Refusal.name_used
+  } else {
+    expect shelf_of([names[0], names[1]]).plans.size == 2
+  }
 }
 
 test "a seventh plan is refused until one is deleted" {
