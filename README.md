@@ -38,7 +38,7 @@ A rider's *set* is the lines that they're willing to board at a stop.
 - **"95% end within" is the shortest time that covers at least 95% of the journeys' times.** The longest time is right too, as are the total and the count behind the average (`rules/outcomes.stet`).
 - **Only a full bus passes anyone, and it passes just those who are waiting for it.** A journey counts as left behind once, however often it's passed. Up to five places with most passes are listed, worst first, each with its worst hour, the earliest if tied. That no departure or place is missed, each place's total, and the order of tied places are only tested (`rules/town.stet`, `rules/crowding.stet`).
 - **Two averages are too close to tell exactly when they're under 30 seconds apart.** Which plan the page otherwise calls better, and by how much, is only tested. So is each neighborhood's change (`rules/comparison.stet`).
-- **A plan can be kept unless there are six already, or its trimmed name is empty, too long or used.** Keeping or deleting one leaves the others as they were (`rules/shelf.stet`).
+- **A plan can be kept unless there are six already, or its trimmed name is empty, too long or used.** Keeping or deleting one leaves the others as they were. Which names count as the same is only tested (`rules/shelf.stet`).
 - **A trial saves nothing,** and runs on its own copy of the plan and the outing (`page/trials.stet`).
 
 These are **checked as it runs**:
@@ -122,7 +122,7 @@ These are **only tested**:
 - A chart runs from 16:00 to the end of the trial, and has no row for a line's last call, which no bus leaves in that direction. It shows 0 only if every bus was empty, and 100 only if all were full.
 - Trips and traffic come from two fixed seeds. Other seeds move the first plan's average by up to about half a minute.
 - The last results stay until another trial finishes, so canceling loses nothing. Their places are marked on the map while the trial's board is open. They keep the name that the plan had when the trial began.
-- Names that differ only in case count as the same, and a character is what a reader would take for one, such as an emoji.
+- Names that differ only in case, or in the spaces between their words, count as the same. Plans that an older version kept under names that differ only in spaces all stay. A character is what a reader would take for one, such as an emoji.
 - Deleting a kept plan asks first, since Undo doesn't bring it back. A damaged one is gone for good once the list is next saved.
 - Buses at a stop line up back along the street, and then in rows beside it. One that's driving by passes under them.
 

@@ -30,25 +30,33 @@ fn words_of(name: Str) -> List<Text> {
   unicode.words(unicode.name_key(name)).map(word => Text(word))
 }
 
-// It leaves out any of these that couldn't be kept after the ones before it.
+// It leaves out any of these that don't fit after the ones before it. Names that differ only in
+// their spaces stay, since older versions of the page kept them.
 pub fn Shelf.new(plans: [Kept]) -> Shelf {
-  // No plan is lost that any version of the page could have kept.
-  claim if plans.size <= 6
-      and every kept in plans {
-        is_a_name(kept.name) and unicode.trim(kept.name) == kept.name
-      }
-      and every later in 0..plans.size {
-        every earlier in 0..later { not are_alike(plans[earlier].name, plans[later].name) }
-      } {
-    result.plans == plans
-  }
+  claim if could_all_be_kept(plans) { identical(result.plans, plans) }
 
   var shelf = Shelf {}
-  for kept in plans {
-    shelf.keep(kept.name, kept.plan) catch _ { continue }
+  for done, kept in plans {
+    invariant if could_all_be_kept(plans) { identical(shelf.plans, plans[..done]) }
+
+    name = unicode.trim(kept.name)
+    is_used = shelf.plans.any(other => are_alike(other.name, name))
+    if shelf.plans.size < most_plans and is_a_name(name) and not is_used {
+      shelf.plans.push(Kept { name, plan: kept.plan })
+    }
   }
 
   shelf
+}
+
+spec fn could_all_be_kept(plans: [Kept]) -> Bool {
+  plans.size <= 6
+    and every kept in plans {
+      is_a_name(kept.name) and unicode.trim(kept.name) == kept.name
+    }
+    and every later in 0..plans.size {
+      every earlier in 0..later { not are_alike(plans[earlier].name, plans[later].name) }
+    }
 }
 
 pub fn Shelf.keep(edit self, typed: Str, plan: Plan) {
@@ -66,8 +74,8 @@ pub fn Shelf.keep(edit self, typed: Str, plan: Plan) {
   name = unicode.trim(typed)
   if @plans.size >= most_plans { fail Refusal.full }
   if name.is_empty() { fail Refusal.no_name }
+  if @plans.any(kept => words_of(kept.name) == words_of(name)) { fail Refusal.name_used }
   if unicode.grapheme_count(name) > longest_name { fail Refusal.name_too_long }
-  if @plans.any(kept => are_alike(kept.name, name)) { fail Refusal.name_used }
 
   @plans.push(Kept { name, plan })
 }
