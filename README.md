@@ -49,11 +49,12 @@ These are **checked as it runs**:
 These are **only tested**:
 
 - The frequencies and onward times that the choice is given. Each offer, and each stop's time, is compared with a search of every place to get off, every set of lines and every walk, on generated plans.
-- The town as a whole, by a watch that checks every step and change of plan (`rules/watching.tests`). It covers each queue's order across a change of plan, who's marked as left behind, where and how fast people walk and buses drive, that a moved bus goes out of service and a redrawn one goes on with its run, who gets off between calls, and the tally of journeys. It also checks that buses start a run four fifths of a headway apart, of which only the booking is proved. A change to a line starts its spacing afresh.
+- The town as a whole, by a watch that checks every step and change of plan (`rules/watching.tests`). It covers each queue's order across a change of plan, who's marked as left behind, where and how fast people walk and buses drive, that a moved bus goes out of service and a redrawn one goes on with its run, who gets off between calls, and the tally of journeys. It also checks that buses start a run four fifths of a headway apart, of which only the booking is proved. A change to a line starts its spacing afresh, for the buses that aren't already held.
 - Whole trials. On generated plans, the fates are checked against where everyone is at the end. Other tests compare the loads with what can be seen in the trial's town, repeat a trial after a reload, and compare the town, the plan and Undo with those of a page that ran none.
 - That with no line locked, opening or closing a line gives the plan that it gave before there were locks, on generated plans. With locks, both are compared with a plain model. After each event of a page test, every locked line is checked to have its number, and one test has two tabs make changes at random (`page/locking.tests`).
+- That nothing is chosen in "Trade with" or "against" unless you chose it. After each event of a page test, whatever is chosen is checked to exist. Other tests change the plan at random under a choice, and under a drawing (`page/meanwhile.tests`).
 - That standing buses are clear of each other, on generated plans and in the picture.
-- The forecast, the delta, and the page's figures, and that the page gives the town each new plan. Tests with a GPU look in the picture for water, roofs, lines, buses and their loads, queues, walkers, deltas and nightfall. They don't look for the boats or the pier. Others check that the town goes on when the GPU is lost, that the boards fit windows from 360 to 1,440 pixels wide, and that the first plan's seven lines show without scrolling in one of 1,280 by 720.
+- The forecast, the delta, and the page's figures, and that the page gives the town each new plan. Tests with a GPU look in the picture for water, roofs, lines, buses and their loads, queues, walkers, deltas and nightfall. They don't look for the boats or the pier. Others check that the town goes on when the GPU is lost, that the boards fit windows from 360 to 1,440 pixels wide, that the panel's buttons bring their boards into view on a phone, and that the first plan's seven lines show without scrolling in one of 1,280 by 720.
 
 ## Rules that the owner has settled
 
@@ -125,6 +126,15 @@ These are **only tested**:
 - Names that differ only in case, or in the spaces between their words, count as the same. Plans that an older version kept under names that differ only in spaces all stay. A character is what a reader would take for one, such as an emoji.
 - Deleting a kept plan asks first, since Undo doesn't bring it back. A damaged one is gone for good once the list is next saved.
 - Buses at a stop line up back along the street, and then in rows beside it. One that's driving by passes under them.
+
+## Limits
+
+- Chance alone occasionally puts two trials over 30 seconds apart.
+- Leaving the drawing board discards the drawing.
+- A bus that's already held keeps its leaving time when its line's number of buses changes.
+- By keyboard, open "Add a stop" before typing.
+- On a phone, names cover some stops until you zoom in.
+- A browser has no lock on what it saves, so if two tabs change the plan within a few milliseconds, one change may be lost.
 
 ## The code
 
