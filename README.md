@@ -28,7 +28,7 @@ A rider's *set* is the lines that they're willing to board at a stop.
 - **When a bus pulls in, those who do best to stay aboard stay, and the rest get off.** A bus that's out of service leaves each stop empty. Which buses go out of service, and who gets off at the end of a line or between calls, is only tested (`rules/town.stet`).
 - **The lines' buses always add up to 60,** and each line has as many in the town as the plan gives it. A line that's short is sent the emptiest bus that can be spared. That no other bus changes lines is only tested (`rules/plan.stet`, `rules/town.stet`).
 - **Changing one line leaves the other lines' calls alone.** Moving a bus changes just two lines' numbers, by one each, and never takes a line's last bus. Redrawing a line moves no bus, opening one gives no other line a bus, and closing one takes none from another. Which lines give or take the buses is only tested (`rules/plan.stet`).
-- **A stop that's added by a click goes where the run is shortest,** and the other calls keep their order. The distances between stops, ties and drags are only tested (`rules/draft.stet`).
+- **A stop that's added by a click goes where the run is shortest,** and the other calls keep their order. Measuring a run, settling ties and all drags are only tested (`rules/draft.stet`).
 - **Saving a drawing never replaces calls that have changed since it began, unless you agree to lose just those calls.** A line begun with "Draw a new line" replaces no other, even if the plan changes while it's being drawn, and nor does a drawing whose line has been removed. That the page notices each removal, asks when it should, and otherwise saves, is only tested (`rules/draft.stet`).
 - **When a bus is put on its redrawn line, its next two calls keep their order if they're still neighbors,** and it has yet to make the first. That the town does this for each bus, and that the bus then makes those calls, is only tested (`rules/bus.stet`).
 - **A locked line keeps its number of buses** when you move a bus, open or redraw a line, or close another one. Locks refuse a move only if one of its two lines is locked. They refuse an opening only if no unlocked line can spare a bus, and a closing only if no other line is unlocked. A whole plan, as from Undo, clears just the locks of the lines that it removes or gives another number (`rules/plan.stet`, `rules/locks.stet`).
