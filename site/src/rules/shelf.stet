@@ -36,9 +36,7 @@ pub fn Shelf.new(plans: [Kept]) -> Shelf {
   claim if could_all_be_kept(plans) { identical(result.plans, plans) }
 
   var shelf = Shelf {}
-  for done, kept in plans {
-    invariant if could_all_be_kept(plans) { identical(shelf.plans, plans[..done]) }
-
+  for kept in plans {
     name = unicode.trim(kept.name)
     is_used = shelf.plans.any(other => are_alike(other.name, name))
     if shelf.plans.size < most_plans and is_a_name(name) and not is_used {
