@@ -134,6 +134,8 @@ These are **only tested**:
 - A bus that's already held keeps its leaving time when its line's number of buses changes.
 - By keyboard, open "Add a stop" before typing.
 - On a phone, names cover some stops until you zoom in.
+- On a phone, tapping the map doesn't scroll to the board that it opens.
+- If a line is closed and its color reopened while a tab is asleep, that tab's drawing stays a redrawing.
 - A browser has no lock on what it saves, so if two tabs change the plan within a few milliseconds, one change may be lost.
 
 ## The code
