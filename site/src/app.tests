@@ -10,13 +10,10 @@ import ./map/lanes { Lanes }
 import ./map/paints
 import ./map/people { People }
 import ./map/vehicles
-import ./page/world
+import ./page/helpers { drawn_calls, pick, tip, twin_after }
 import ./rules/city { Stop }
-import ./rules/guide { Guide }
-import ./rules/inherited
-import ./rules/plan { Color, Plan }
+import ./rules/plan { Color }
 import ./rules/samples
-import ./rules/town { Town }
 
 with test_tabs
 
@@ -30,13 +27,6 @@ test "the map has water, fields, and each line on its own streets" {
   expect viewer.shows_line(:yellow, between(:library, :toll_house))
   expect viewer.shows_line(:green, between(:stadium, :ferry))
   expect not viewer.shows_line(:green, between(:saltings, :stadium))
-}
-
-// The page's town always has the same seed, so this twin of it says where to look.
-fn twin_after(seconds: Int, plan: Plan? = none) -> Town {
-  var twin = Town(Guide(plan else inherited.plan()), 1)
-  twin.run_until(world.opening_time + seconds)
-  twin
 }
 
 fn is_patient(seen: TestColor) -> Bool { is_near(seen, 0xfff7e4, slack: 12) }
@@ -222,24 +212,24 @@ test "a line is drawn by tapping and dragging, and then its buses come to run on
   viewer.tap(Stop.quarry.at())
   drag_through(viewer, [:pear_lane, :beehives, :dunes])
   viewer.look_after(0s)
-  expect viewer.tab.texts(css(".chips button")) == ["Quarry", "Pear Lane", "Beehives", "Dunes"]
+  expect drawn_calls(viewer.tab) == ["Quarry", "Pear Lane", "Beehives", "Dunes"]
   expect viewer.shows_line(:pink, between(:beehives, :dunes))
   expect not viewer.shows_line(:yellow, between(:library, :toll_house))
 
   viewer.tab.click("Open the line")
   viewer.tab.click("Fastest")
   viewer.look_after(5s)
-  expect viewer.tab.attribute(css("li:last-child .gauge"), "data-tip")?.starts_with("0%") == false
+  expect tip(viewer.tab, css("li:last-child .gauge"))?.starts_with("0%") == false
 }
 
 test "a drag from one call to the next sends the line that way" {
   set_time_limit(10m)
   viewer = Viewer()
-  viewer.tab.click(css(".name", showing: "Red"))
+  pick(viewer.tab, "Red")
   for stop in [Stop.bridgefoot, Stop.exchange] { viewer.tap(stop.at()) }
   drag_through(viewer, [:market, :fish_stairs, :eel_point, :customs_house, :mint])
   drag_through(viewer, [:orchard_green, :pavilion, :dunes, :beehives])
-  expect viewer.tab.texts(css(".chips button")) == [
+  expect drawn_calls(viewer.tab) == [
     "Beehives", "Dunes", "Pavilion", "Orchard Green", "Cider Press", "Cathedral", "Market",
     "Fish Stairs", "Eel Point", "Customs House", "Mint", "Gasworks",
   ]

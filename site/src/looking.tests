@@ -1,9 +1,9 @@
 // Helpers for the tests that open the page and look at its picture.
-import json
 import shading { Vec2, vec2 }
 import test_tabs { BrowserTab, TestColor, css, open_blank_tab, wait }
 import ./map/camera { Camera }
 import ./map/paints
+import ./page/helpers { store_plan }
 import ./rules/plan { Color, Plan }
 
 // A page that's been drawn once, and that sees the whole city.
@@ -14,7 +14,7 @@ pub fn Viewer.new(plan: Plan? = none) -> Viewer {
   tab.add_gpu()
   tab.resize(1400, 1060)
   tab.set_frame_rate(10)
-  if plan is some(saved) { tab.store(:local, "plan", json.encode(saved)) }
+  if plan is some(saved) { store_plan(tab, saved) }
   tab.visit("/")
   wait(250ms)
   tab.set_gpu_drawing(false)

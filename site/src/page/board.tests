@@ -1,10 +1,11 @@
-import json
 import test_tabs { BrowserTab, css, open_blank_tab, open_tab, wait }
 import ../rules/city { Stop }
 import ../rules/plan { Color }
 import ../rules/samples
-import ./kept_board { keep_as }
-import ./trial_board { finish, try_with }
+import ./helpers {
+  enter, finish_trial, fleet_status, keep_as, line_name, open_on_a_phone, pick, store_plan, tab_to,
+  trade_with, try_with,
+}
 
 with test_tabs
 
@@ -43,7 +44,7 @@ test "every board fits, at any width from a phone's to a desktop's" {
     tab.click("Market")
     check_fit(tab)
     expect tab.bounding_box(css(".offers li:first-child .bar")).width >= 60
-    tab.click(css(".name", showing: "Green"))
+    pick(tab, "Green")
     check_fit(tab)
     tab.click("Put away")
   }
@@ -53,7 +54,7 @@ test "a verdict that names nine lines stays on the board" {
   calls: List<Stop> = [:cathedral, :market, :bridgefoot]
   plan = samples.plan_of(Color.all.map(color => (color, if color == :red { 12 } else { 6 }, calls)))
   tab = window_of(1280)
-  tab.store(:local, "plan", json.encode(plan))
+  store_plan(tab, plan)
   tab.click("Old Town")
   tab.click("Market")
   expect tab.count(css(".offers li")) == 9
@@ -63,7 +64,7 @@ test "a verdict that names nine lines stays on the board" {
 test "a comparison and six kept plans fit at any width, with the longest names and figures" {
   set_time_limit(5m)
   tab = window_of(360)
-  tab.store(:local, "plan", json.encode(samples.bottleneck()))
+  store_plan(tab, samples.bottleneck())
   tab.click("Kept plans…")
   for k in 0..6 { keep_as(tab, "{"W".repeat(23)}{k}") }
   tab.click("Start over")
@@ -108,16 +109,13 @@ fn check_seven_lines_show(tab: BrowserTab) {
   tab.click("Kept plans…")
   keep_as(tab, name)
   for from in ["Red", "Orange", "Yellow", "Green", "Teal", "Blue"] {
-    tab.type(css(".fleet select"), "violet")
+    trade_with(tab, "violet")
     tab.click("Take a bus from {from}")
     tab.click("Lock {from}")
   }
 
   for button in ["Lock Violet", "Put in force: {name}"] { tab.click(button) }
-  expect tab.has_text(
-    css(".fleet [role=status]"),
-    "Red, Orange, Yellow, Green, Teal, Blue and Violet",
-  )
+  expect fleet_status(tab).contains("Red, Orange, Yellow, Green, Teal, Blue and Violet")
   for height in [720, 900, 901] {
     tab.resize(1280, height)
     check_rows(tab)
@@ -140,10 +138,7 @@ test "they show there on a touch screen too" {
 
 test "a lock is set by touch on a phone, and cleared by keyboard" {
   set_time_limit(5m)
-  tab = open_blank_tab()
-  tab.add_touch_screen()
-  tab.resize(360, 700)
-  tab.visit("/")
+  tab = open_on_a_phone(360, 700)
   tab.tap("Lock Teal")
   expect tab.is_disabled("Add a bus to Teal")
   check_rows(tab)
@@ -152,20 +147,6 @@ test "a lock is set by touch on a phone, and cleared by keyboard" {
   tab.press("space")
   expect tab.is_disabled("Add a bus to Green") and not tab.is_disabled("Add a bus to Teal")
   expect tab.is_focused("Lock Teal")
-}
-
-fn tab_to(tab: BrowserTab, target: Str) {
-  for _ in 0..100 {
-    if tab.is_focused(target) { return }
-    tab.press("tab")
-  }
-
-  panic("Tab never reaches {target}")
-}
-
-fn enter(tab: BrowserTab, target: Str) {
-  tab_to(tab, target)
-  tab.press("enter")
 }
 
 test "a plan is kept and tried by keyboard on a phone, and a place's worst hour comes into view" {
@@ -183,20 +164,11 @@ test "a plan is kept and tried by keyboard on a phone, and a place's worst hour 
   tab_to(tab, "Outing")
   tab.type("Outing", "fair")
   enter(tab, "Try a day")
-  finish(tab)
+  finish_trial(tab)
   enter(tab, "1: Blue toward Dunes at Market")
   wait(1s)
   (cell, map) = (tab.bounding_box(css("#worst-hour")), tab.bounding_box(css("canvas")))
   expect map.y + map.height <= cell.y <= 700 - cell.height and 120 < cell.x <= 390 - cell.width
-}
-
-fn phone(width: Int, height: Int) -> BrowserTab {
-  tab = open_blank_tab()
-  tab.add_touch_screen()
-  tab.set_frame_rate(2)
-  tab.resize(width, height)
-  tab.visit("/")
-  tab
 }
 
 // The map is at the top of the window, and these are under it in order, each whole.
@@ -213,8 +185,8 @@ fn check_in_view(tab: BrowserTab, height: Int, selectors: [Str]) {
 
 test "on a phone, the drawing board comes into view under the map" {
   set_time_limit(5m)
-  for button in [css(".draw"), css(".name", showing: "Violet")] {
-    tab = phone(390, 844)
+  for button in [css(".draw"), line_name("Violet")] {
+    tab = open_on_a_phone(390, 844)
     tab.scroll_by(css("aside"), 0, 2000)
     expect tab.bounding_box(css(".board h2")).y < 0
     tab.tap(button)
@@ -225,7 +197,7 @@ test "on a phone, the drawing board comes into view under the map" {
 
 test "every button in the panel that opens a board shows it, on a phone held either way" {
   set_time_limit(5m)
-  tab = phone(390, 844)
+  tab = open_on_a_phone(390, 844)
   for (width, height) in [(390, 844), (360, 640), (844, 390)] {
     tab.resize(width, height)
     for button in [

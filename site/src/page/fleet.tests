@@ -1,20 +1,18 @@
-import test_tabs { BrowserTab, css, open_tab }
+import test_tabs { css, open_tab }
 import ../rules/forecast { Forecast }
 import ../rules/guide { Guide }
 import ../rules/inherited
-import ../rules/town { Town }
-import ./line_board { start_a_line }
-import ./world
+import ./helpers {
+  fleet_status, pick, shares, start_a_line, tip, trade_with, trading_with, twin_after,
+}
 
 with test_tabs
-
-fn shares(tab: BrowserTab) -> Text { tab.texts(css(".stepper b")).join(" ") }
 
 test "a bus comes from the line that needs it least, and goes to the one that needs it most" {
   tab = open_tab("/")
   expect shares(tab) == "9 7 9 10 9 8 8"
   tab.click("Add a bus to Red")
-  expect tab.texts(css(".fleet [role=status]")) == ["Moved a bus from Teal to Red."]
+  expect fleet_status(tab) == "Moved a bus from Teal to Red."
   expect shares(tab) == "10 7 9 10 8 8 8"
   tab.click("Take a bus from Yellow")
   expect shares(tab) == "10 7 8 10 8 9 8"
@@ -23,23 +21,23 @@ test "a bus comes from the line that needs it least, and goes to the one that ne
 
 test "a chosen partner gives up all but its last bus" {
   tab = open_tab("/")
-  tab.type(css(".fleet select"), "orange")
+  trade_with(tab, "orange")
   for _ in 0..6 { tab.click("Add a bus to Blue") }
   expect shares(tab) == "9 1 9 10 9 14 8"
   expect tab.is_disabled("Add a bus to Blue") and tab.is_disabled("Take a bus from Orange")
 }
 
 test "a closed partner isn't chosen again when its color comes back" {
-  (tab, picker) = (open_tab("/"), css(".fleet select"))
-  tab.type(picker, "orange")
-  tab.click(css(".name", showing: "Orange"))
+  tab = open_tab("/")
+  trade_with(tab, "orange")
+  pick(tab, "Orange")
   tab.click("Close the line")
   start_a_line(tab, ["dunes", "quarry", "market"])
   tab.click("Open the line")
-  expect tab.is_visible("Opened the Orange line.") and tab.value(picker) == ""
+  expect tab.is_visible("Opened the Orange line.") and trading_with(tab) == ""
   for _ in 0..2 { tab.click("Undo") }
-  expect shares(tab) == "9 7 9 10 9 8 8" and tab.value(picker) == ""
-  expect tab.attribute("Add a bus to Blue", "data-tip") == "Take one from Teal"
+  expect shares(tab) == "9 7 9 10 9 8 8" and trading_with(tab) == ""
+  expect tip(tab, "Add a bus to Blue") == "Take one from Teal"
 }
 
 test "each line shows how often it runs, and how a change has moved its riders" {
@@ -72,8 +70,7 @@ test "a change can be undone and redone" {
 }
 
 test "each line's load and full buses are written out" {
-  var twin = Town(Guide(inherited.plan()), 1)
-  twin.run_until(world.opening_time)
+  twin = twin_after(0)
   loads = inherited.plan().colors().map(color => Report(twin).load(color))
   shown = open_tab("/").texts(css(".load"))
   expect loads.any(load => load.full_buses == 0) and loads.any(load => load.full_buses > 0)

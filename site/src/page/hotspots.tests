@@ -1,17 +1,16 @@
-import json
 import shading { vec2 }
 import test_tabs { BrowserTab, css, wait }
 import ../map/camera { Camera }
 import ../rules/inherited
 import ../rules/samples
 import ../rules/trial { tried }
-import ./trial_board { open_board, try_with }
+import ./helpers { open_trial_board, store_plan, try_with }
 
 with test_tabs
 
-pub fn after_trying(plan: Plan) -> BrowserTab {
-  tab = open_board()
-  tab.store(:local, "plan", json.encode(plan))
+fn after_trying(plan: Plan) -> BrowserTab {
+  tab = open_trial_board()
+  store_plan(tab, plan)
   try_with(tab, :fair)
   tab
 }
@@ -37,7 +36,7 @@ test "the worst places are listed and marked, and picking one shows its chart" {
   ]
 
   // The results are still of the plan that was tried.
-  tab.store(:local, "plan", json.encode(samples.beach_shuttle()))
+  store_plan(tab, samples.beach_shuttle())
   tab.click("1: Blue toward Dunes at Market")
   expect tab.value("Line and direction") == "blue-out"
   expect row(tab, ".chart thead")[..4] == ["From", "16", "17", "18"]

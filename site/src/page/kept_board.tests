@@ -1,26 +1,15 @@
 import json
-import test_tabs { BrowserTab, css, open_tab, wait }
+import test_tabs { BrowserTab, css, wait }
 import ../rules/samples
+import ./helpers { keep_as, open_kept_board, shares, tip, trade_with }
 
 with test_tabs
 
-fn shares(tab: BrowserTab) -> Text { tab.texts(css(".stepper b")).join(" ") }
 fn listed(tab: BrowserTab) -> List<Text> { tab.texts(css(".kept .title")) }
 
-fn open_board() -> BrowserTab {
-  tab = open_tab("/")
-  tab.click("Kept plans…")
-  tab
-}
-
-pub fn keep_as(tab: BrowserTab, name: Str) {
-  tab.type("Name", name)
-  tab.press("enter")
-}
-
 test "a kept plan outlasts Start over and a reload, and putting it in force is one change" {
-  tab = open_board()
-  tab.type(css(".fleet select"), "red")
+  tab = open_kept_board()
+  trade_with(tab, "red")
   tab.click("Add a bus to Blue")
   keep_as(tab, " Mine ")
   expect listed(tab) == ["Mine"] and tab.is_visible("Mine is in force")
@@ -46,7 +35,7 @@ test "a kept plan outlasts Start over and a reload, and putting it in force is o
 }
 
 test "the town's buses move to the lines of a plan that's put in force" {
-  tab = open_board()
+  tab = open_kept_board()
   tab.set_frame_rate(4)
   tab.store(:local, "kept", json.encode(Kept {
     name: "Beach",
@@ -56,11 +45,11 @@ test "the town's buses move to the lines of a plan that's put in force" {
   tab.click("Put in force: Beach")
   tab.click("Fastest")
   wait(5s)
-  expect tab.attribute(css(".fleet li:last-child .gauge"), "data-tip")?.starts_with("0%") == false
+  expect tip(tab, css(".fleet li:last-child .gauge"))?.starts_with("0%") == false
 }
 
 test "two tabs share six places, and neither loses the other's plans" {
-  (first, second) = (open_board(), open_board())
+  (first, second) = (open_kept_board(), open_kept_board())
   for k in 0..3 {
     first.type("Name", "a{k}")
     second.type("Name", "b{k}")
@@ -80,7 +69,7 @@ test "two tabs share six places, and neither loses the other's plans" {
 }
 
 test "a damaged plan is left out, and the others outlast the next save" {
-  tab = open_board()
+  tab = open_kept_board()
   for name in ["a", "b", "c"] { keep_as(tab, name) }
   text = tab.stored(:local, "kept") else panic("they were saved")
   tab.store(:local, "kept", text.replace(`"name":"b",`, `"name":"b`))
@@ -93,14 +82,14 @@ test "a damaged plan is left out, and the others outlast the next save" {
 }
 
 test "the board takes the focus, and typing a name works no shortcut" {
-  tab = open_board()
+  tab = open_kept_board()
   expect tab.is_focused(css("#board-title"))
   tab.press_in("Name", "p")
   expect tab.attribute("Pause", "aria-pressed") == "false"
 }
 
 test "a name can't differ from a kept one only in its spaces" {
-  tab = open_board()
+  tab = open_kept_board()
   for name in ["a b", "a  b"] { keep_as(tab, name) }
   expect tab.texts(css(".board [role=alert]")) == ["A kept plan already has that name."]
   keep_as(tab, "ab")
@@ -108,7 +97,7 @@ test "a name can't differ from a kept one only in its spaces" {
 }
 
 test "plans that were kept when their names could differ only in spaces are all still there" {
-  tab = open_board()
+  tab = open_kept_board()
   twins = ["a b", "a  b"].map(name => json.encode(Kept { name, plan: samples.more_orange() }))
   tab.store(:local, "kept", twins.join("\n"))
   tab.reload()

@@ -1,8 +1,7 @@
 import test_tabs { BrowserTab, css, open_tab }
+import ./helpers { calls_of, drawn_calls, pick, shares, start_a_line, trade_with }
 
 with test_tabs
-
-fn shares(tab: BrowserTab) -> Text { tab.texts(css(".stepper b")).join(" ") }
 
 test "a new line needs two stops, and takes its buses from the others" {
   tab = open_tab("/")
@@ -21,7 +20,7 @@ test "a new line needs two stops, and takes its buses from the others" {
 
 test "a line that skips a stop comes more often, but only once that's saved" {
   tab = open_tab("/")
-  tab.click(css(".name", showing: "Red"))
+  pick(tab, "Red")
   expect tab.is_disabled("Save")
   tab.click("Drop Cathedral")
   expect tab.count(css(".donors")) == 0
@@ -32,33 +31,23 @@ test "a line that skips a stop comes more often, but only once that's saved" {
 
 test "a stop that's dropped and added again leaves nothing to save" {
   tab = open_tab("/")
-  tab.click(css(".name", showing: "Teal"))
+  pick(tab, "Teal")
   tab.click("Drop Stadium")
   tab.type("Add a stop", "stadium")
-  expect tab.texts(css(".chips button"))[4..7] == ["Eel Point", "Stadium", "Saltings"]
+  expect drawn_calls(tab)[4..7] == ["Eel Point", "Stadium", "Saltings"]
   expect tab.has_text(css(".prospect"), "one every 7.2 min") and tab.is_disabled("Save")
 }
 
 test "every line but the last can be closed" {
   tab = open_tab("/")
   for name in ["Red", "Orange", "Yellow", "Green", "Teal", "Blue"] {
-    tab.click(css(".name", showing: name))
+    pick(tab, name)
     tab.click("Close the line")
   }
 
-  tab.click(css(".name", showing: "Violet"))
+  pick(tab, "Violet")
   expect shares(tab) == "60" and tab.is_disabled("Close the line")
   expect tab.is_disabled("Add a bus to Violet") and tab.is_disabled("Take a bus from Violet")
-}
-
-pub fn start_a_line(tab: BrowserTab, stops: [Text]) {
-  tab.click("Draw a new line")
-  for stop in stops { tab.type("Add a stop", stop) }
-}
-
-fn calls_of(tab: BrowserTab, line: Str) -> List<Text> {
-  tab.click(css(".name", showing: line))
-  tab.texts(css(".chips button"))
 }
 
 test "two tabs that each draw a new line end up with both" {
@@ -109,24 +98,22 @@ test "a new line moves to an earlier color that Undo has freed" {
 test "the lines that would give up buses follow the plan while a line is drawn" {
   tab = open_tab("/")
   start_a_line(tab, ["dunes", "pier", "lido"])
-  tab.type(css(".fleet select"), "orange")
+  trade_with(tab, "orange")
   for _ in 0..5 { tab.click("Add a bus to Blue") }
   expect tab.texts(css(".donors")) == ["Its buses: 3 from Blue."]
 }
 
 const red_has_changed = "The Red line has changed since you began redrawing it."
 
-fn drawn(tab: BrowserTab) -> List<Text> { tab.texts(css(".chips button")) }
-
 fn redrawing_red() -> BrowserTab {
   tab = open_tab("/")
-  tab.click(css(".name", showing: "Red"))
+  pick(tab, "Red")
   tab.click("Drop Beehives")
   tab
 }
 
 fn add_to_red(tab: BrowserTab, stop: Str) {
-  tab.click(css(".name", showing: "Red"))
+  pick(tab, "Red")
   tab.type("Add a stop", stop)
   tab.click("Save")
 }
@@ -139,12 +126,12 @@ fn red_calls(tab: BrowserTab) -> List<Text> {
 
 test "Save asks before it replaces calls that another tab has changed" {
   (first, second) = (redrawing_red(), open_tab("/"))
-  eight = drawn(first)
+  eight = drawn_calls(first)
   expect eight.size == 8 and not first.is_visible(red_has_changed)
   add_to_red(second, "ferry")
   ten = red_calls(second)
   expect ten == ["Beehives"] + eight + ["Ferry"]
-  expect first.is_visible(red_has_changed) and drawn(first) == eight
+  expect first.is_visible(red_has_changed) and drawn_calls(first) == eight
 
   first.click("Save")
   expect first.has_text(css("dialog"), ten.join(", "))
@@ -152,7 +139,7 @@ test "Save asks before it replaces calls that another tab has changed" {
   first.click("Save")
   first.press("escape")
   expect red_calls(second) == ten and first.texts(css(".name")) == second.texts(css(".name"))
-  expect drawn(first) == eight and first.is_disabled("Undo")
+  expect drawn_calls(first) == eight and first.is_disabled("Undo")
 
   first.click("Save")
   first.click("Replace")
@@ -177,11 +164,11 @@ test "if the line is removed while the question is open, the drawing stays as a 
   (first, second) = (redrawing_red(), open_tab("/"))
   add_to_red(second, "ferry")
   first.click("Save")
-  second.click(css(".name", showing: "Red"))
+  pick(second, "Red")
   for button in ["Close the line", "Undo"] { second.click(button) }
   first.click("Replace")
   expect red_calls(second).size == 10 and second.count(css(".name")) == 7
-  expect first.is_visible("A new Pink line") and drawn(first).size == 8
+  expect first.is_visible("A new Pink line") and drawn_calls(first).size == 8
 }
 
 test "Save asks nothing if another tab has only moved a bus" {
@@ -196,7 +183,7 @@ test "a drawing whose line is removed is a new line from then on" {
   (first, second) = (open_tab("/"), open_tab("/"))
   start_a_line(first, ["dunes", "pier"])
   first.click("Open the line")
-  first.click(css(".name", showing: "Pink"))
+  pick(first, "Pink")
   first.click("Undo")
   expect first.is_visible("A new Pink line")
   start_a_line(second, ["heath", "mint", "ferry"])

@@ -1,19 +1,15 @@
 // Locks, as the planner meets them all over the page.
-import json
 import random
-import test_tabs { BrowserTab, css, open_tab, wait }
+import test_tabs { BrowserTab, css, open_tab }
 import ../rules/samples
-import ./kept_board { keep_as }
-import ./line_board { start_a_line }
-import ./trial_board { open_board, try_with }
+import ./helpers {
+  fleet_status, keep_as, open_trial_board, pick, shares, start_a_line, store_plan, tip, trade_with,
+  trading_with, try_with,
+}
 
 with test_tabs
 
 const names: List<Text> = ["Red", "Orange", "Yellow", "Green", "Teal", "Blue", "Violet"]
-
-fn shares(tab: BrowserTab) -> Text { tab.texts(css(".stepper b")).join(" ") }
-fn status(tab: BrowserTab) -> Text { tab.texts(css(".fleet [role=status]")).join("") }
-fn tip(tab: BrowserTab, button: Str) -> Text? { tab.attribute(button, "data-tip") }
 
 fn locked(tab: BrowserTab) -> List<Text> {
   tab.texts(css(`li:has(.lock[aria-pressed="true"]) .name b`))
@@ -56,18 +52,18 @@ test "the only unlocked line has nobody to trade with" {
 
 test "a locked line can't be chosen to trade with" {
   tab = open_tab("/")
-  (picker, green) = (css(".fleet select"), css(`.fleet option[value="green"]`))
-  tab.type(picker, "green")
+  green = css(`.fleet option[value="green"]`)
+  trade_with(tab, "green")
   tab.click("Lock Red")
-  expect tab.value(picker) == "green"
+  expect trading_with(tab) == "green"
   tab.click("Lock Green")
-  expect tab.value(picker) == "" and tab.is_disabled(green)
+  expect trading_with(tab) == "" and tab.is_disabled(green)
   tab.click("Lock Red")
   tab.click("Add a bus to Blue")
   expect shares(tab) == "9 7 9 10 8 9 8"
   tab.click("Lock Green")
-  expect tab.value(picker) == "" and not tab.is_disabled(green)
-  tab.type(picker, "green")
+  expect trading_with(tab) == "" and not tab.is_disabled(green)
+  trade_with(tab, "green")
   expect tip(tab, "Add a bus to Blue") == "Take one from Green"
 }
 
@@ -75,33 +71,33 @@ test "Undo and Redo clear just the locks that they break" {
   tab = open_tab("/")
   for button in ["Add a bus to Blue", "Lock Blue", "Lock Red", "Undo"] { tab.click(button) }
   expect shares(tab) == "9 7 9 10 9 8 8" and locked(tab) == ["Red"]
-  expect status(tab) == "Undid a change. Blue's lock was cleared."
+  expect fleet_status(tab) == "Undid a change. Blue's lock was cleared."
   tab.click("Redo")
   expect shares(tab) == "9 7 9 10 8 9 8" and locked(tab) == ["Red"]
-  expect status(tab) == "Redid a change."
+  expect fleet_status(tab) == "Redid a change."
   for button in ["Undo", "Lock Teal", "Redo"] { tab.click(button) }
-  expect status(tab) == "Redid a change. Teal's lock was cleared." and locked(tab) == ["Red"]
+  expect fleet_status(tab) == "Redid a change. Teal's lock was cleared." and locked(tab) == ["Red"]
 }
 
 test "Start over and a kept plan clear the locks of lines that they change or remove" {
   tab = open_tab("/")
-  tab.store(:local, "plan", json.encode(samples.edited([:draw(:pink, [:dunes, :pier])])))
+  store_plan(tab, samples.edited([:draw(:pink, [:dunes, :pier])]))
   tab.click("Kept plans…")
   keep_as(tab, "Mine")
   for line in ["Pink", "Teal", "Green", "Red"] { tab.click("Lock {line}") }
   tab.click("Start over")
   expect shares(tab) == "9 7 9 10 9 8 8" and locked(tab) == ["Teal"]
-  expect status(tab)
+  expect fleet_status(tab)
     == "Went back to the first plan. The locks on Red, Green and Pink were cleared."
   tab.click("Lock Green")
   tab.click("Put in force: Mine")
   expect shares(tab) == "8 7 9 9 9 8 8 2" and locked(tab) == ["Teal"]
-  expect status(tab) == "Put “Mine” in force. Green's lock was cleared."
+  expect fleet_status(tab) == "Put “Mine” in force. Green's lock was cleared."
 }
 
 test "a lock isn't part of the plan, and belongs to one tab until it's reloaded" {
   set_time_limit(5m)
-  first = open_board()
+  first = open_trial_board()
   try_with(first, :fair)
   first.click("Lock Red")
   expect not first.has_text(css(".board"), "Out of date") and first.is_disabled("Undo")
@@ -111,11 +107,11 @@ test "a lock isn't part of the plan, and belongs to one tab until it's reloaded"
   expect locked(first) == ["Red"] and locked(second) == []
   second.click("Take a bus from Red")
   expect shares(first) == "8 7 9 10 9 9 8" and locked(first) == []
-  expect status(first) == "Another tab changed the plan. Red's lock was cleared."
+  expect fleet_status(first) == "Another tab changed the plan. Red's lock was cleared."
   expect first.has_text(css(".board"), "Out of date")
 
   first.click("Lock Red")
-  expect locked(first) == ["Red"] and status(first) == ""
+  expect locked(first) == ["Red"] and fleet_status(first) == ""
   first.reload()
   expect shares(first) == "8 7 9 10 9 9 8" and locked(first) == []
 }
@@ -124,15 +120,14 @@ test "the status names every lock that another tab has cleared, however much mor
   (first, second) = (open_tab("/"), open_tab("/"))
   for button in ["Add a bus to Blue", "Lock Blue", "Undo"] { first.click(button) }
   for line in ["Red", "Orange", "Green"] { first.click("Lock {line}") }
-  second.type(css(".fleet select"), "yellow")
+  trade_with(second, "yellow")
   for button in ["Add a bus to Red", "Add a bus to Green", "Undo", "Undo"] { second.click(button) }
   expect shares(first) == "9 7 9 10 9 8 8" and locked(first) == ["Orange"]
-  expect status(first) == "Another tab changed the plan. The locks on Red and Green were cleared."
+  expect fleet_status(first)
+    == "Another tab changed the plan. The locks on Red and Green were cleared."
   first.click("Add a bus to Red")
-  expect status(first) == "Moved a bus from Teal to Red."
+  expect fleet_status(first) == "Moved a bus from Teal to Red."
 }
-
-fn pick(tab: BrowserTab, line: Str) { tab.click(css(".name", showing: line)) }
 
 test "a new line's preview follows the locks, and it opens as the preview says" {
   tab = open_tab("/")
@@ -155,14 +150,14 @@ test "a locked line stays locked when it's redrawn, and its lock goes when it's 
   tab = with_locks(["Violet"])
   pick(tab, "Violet")
   for button in ["Drop Ropewalk", "Save"] { tab.click(button) }
-  expect status(tab) == "Redrew the Violet line."
+  expect fleet_status(tab) == "Redrew the Violet line."
   expect shares(tab) == "9 7 9 10 9 8 8" and locked(tab) == ["Violet"]
   pick(tab, "Violet")
   tab.click("Close the line")
   expect shares(tab) == "11 9 10 11 10 9"
   start_a_line(tab, ["dunes", "pier"])
   tab.click("Open the line")
-  expect status(tab) == "Opened the Violet line." and locked(tab) == []
+  expect fleet_status(tab) == "Opened the Violet line." and locked(tab) == []
 }
 
 test "a new line waits, with its calls, until an unlocked line can spare a bus" {
@@ -180,7 +175,7 @@ test "while all the others are locked, a line can be redrawn but not closed" {
   why = "It can't be closed until another line is unlocked, to take its buses."
   pick(tab, "Violet")
   for button in ["Drop Ropewalk", "Save"] { tab.click(button) }
-  expect status(tab) == "Redrew the Violet line."
+  expect fleet_status(tab) == "Redrew the Violet line."
   pick(tab, "Violet")
   expect tab.is_disabled("Close the line") and tab.is_visible(why)
   tab.click("Lock Teal")
@@ -238,7 +233,7 @@ test "whatever two tabs do, a lock keeps its line's buses or is cleared with a w
       expect still_locked.has(name) == (after.get(name) == before.get(name))
       if not still_locked.has(name) {
         expect not is_mine or move is :undo | :redo | :start_over
-        expect status(mine).contains(name) and status(mine).ends_with("cleared.")
+        expect fleet_status(mine).contains(name) and fleet_status(mine).ends_with("cleared.")
       }
     }
 

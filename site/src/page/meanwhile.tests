@@ -7,7 +7,7 @@ import ../rules/inherited
 import ../rules/plan { Color, Plan }
 import ../rules/samples
 import ../rules/shelf { Kept }
-import ./kept_board { keep_as }
+import ./helpers { drawn_calls, keep_as, pick, store_plan, trade_with, trading_with }
 
 with test_tabs
 
@@ -32,7 +32,7 @@ fn upset(tab: BrowserTab, color: Color, edit rng: Rng) {
     :start_over => return tab.click("Start over")
   }
 
-  tab.store(:local, "plan", json.encode(plan))
+  store_plan(tab, plan)
 }
 
 type Ending = saved | declined | agreed | opened
@@ -45,10 +45,10 @@ test "whatever happens during a redrawing, Save replaces changed calls only by a
     if saved_plan(tab).lines.size > 7 { tab.click("Start over") }
     at_first = saved_plan(tab)
     color = at_first.colors()[rng.below(at_first.lines.size)]
-    tab.click(css(".name", showing: color.title()))
+    pick(tab, color.title())
     fresh = Stop.all.filter(stop => not at_first.lines[color].calls.has(stop))
     tab.type("Add a stop", fresh[rng.below(fresh.size)].name)
-    drawing = tab.texts(css(".chips button"))
+    drawing = drawn_calls(tab)
     var was_removed = false
     for _ in 0..rng.below(4) {
       upset(tab, color, edit rng)
@@ -69,7 +69,7 @@ test "whatever happens during a redrawing, Save replaces changed calls only by a
     endings.add(ending)
     after = saved_plan(tab)
     if ending == :declined {
-      expect after == before and tab.texts(css(".chips button")) == drawing
+      expect after == before and drawn_calls(tab) == drawing
       tab.click("Put away")
       continue
     }
@@ -90,11 +90,11 @@ test "whatever happens during a redrawing, Save replaces changed calls only by a
 test "a chosen partner stays until its line goes, by any means, and then there's none" {
   set_time_limit(5m)
   var rng = random.new(1), chosen: Color? = none, comebacks = 0
-  (tab, picker) = (open_tab("/"), css(".fleet select"))
+  tab = open_tab("/")
   for _ in 0..30 {
     color = [Color.red, Color.pink][rng.below(2)]
     if saved_plan(tab).lines.has(color) {
-      tab.type(picker, color.name)
+      trade_with(tab, color.name)
       chosen = color
     }
 
@@ -103,7 +103,7 @@ test "a chosen partner stays until its line goes, by any means, and then there's
       plan = saved_plan(tab)
       if chosen is some(it) and not plan.lines.has(it) { chosen = none }
       if chosen is none and plan.lines.has(color) { comebacks += 1 }
-      expect tab.value(picker) == (chosen?.name else "")
+      expect trading_with(tab) == (chosen?.name else "")
     }
   }
 

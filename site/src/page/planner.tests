@@ -1,8 +1,7 @@
-import test_tabs { BrowserTab, css, open_tab }
+import test_tabs { open_tab }
+import ./helpers { shares }
 
 with test_tabs
-
-fn shares(tab: BrowserTab) -> Text { tab.texts(css(".stepper b")).join(" ") }
 
 test "the plan outlasts a reload, until the planner starts over" {
   tab = open_tab("/")

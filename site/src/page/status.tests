@@ -1,7 +1,5 @@
 import test_tabs { css, open_tab, wait }
-import ../rules/guide { Guide }
-import ../rules/inherited
-import ../rules/town { Town }
+import ./helpers { twin_after }
 
 with test_tabs
 
@@ -20,8 +18,7 @@ test "the clock runs at the chosen speed" {
 }
 
 test "the counts are the town's" {
-  var twin = Town(Guide(inherited.plan()), 1)
-  twin.run_until(world.opening_time)
+  twin = twin_after(0)
   waiting = twin.crowd.queues.flat_map(queue => queue)
   tab = open_tab("/")
   expect tab.texts(css(".counts div")) == [

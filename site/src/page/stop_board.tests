@@ -1,6 +1,7 @@
 import test_tabs { BrowserTab, css, open_tab }
 import ../rules/guide { Guide }
 import ../rules/samples { Edit }
+import ./helpers { tip }
 
 with test_tabs
 
@@ -19,7 +20,7 @@ test "the local is worth boarding until the express comes often enough" {
   expect tab.texts(css(".offers .service")) == ["Orange to Heath", "Red to Gasworks"]
   expect tab.texts(css(".offers .onward")) == ["13.0 min", "15.0 min"]
   expect tab.texts(css(".offers .share")) == ["46% board", "54% board"]
-  expect tab.attribute(css(".bar i"), "data-tip") == "Waiting for the better lines: 21.0 min"
+  expect tip(tab, css(".bar i")) == "Waiting for the better lines: 21.0 min"
   expect tab.texts(css(".tick")).join("|") == "|tick 21.0 min"
   expect tab.texts(css(".verdict"))
     == ["Take Orange or Red, whichever comes first. Expect 17.8 min in all."]
@@ -70,6 +71,6 @@ test "lines that tie for best have no better ones to wait for" {
   tab = board_at("Old Town", "Market", :bridgefoot)
   expect tab.texts(css(".offers .onward")) == ["4.4 min", "4.4 min", "4.4 min", "17.3 min"]
   expect tab.count(css(".bar i")) == 1
-  expect tab.attribute(css(".bar i"), "data-tip") == "Waiting for the better lines: 6.9 min"
+  expect tip(tab, css(".bar i")) == "Waiting for the better lines: 6.9 min"
   expect tab.texts(css(".tick")).join("|") == "|||tick 6.9 min"
 }

@@ -2,31 +2,16 @@ import test_tabs { BrowserTab, becomes_true, css, open_tab, wait }
 import ../rules/inherited
 import ../rules/trial { tried }
 import ./figures { minutes }
-import ./kept_board { keep_as }
+import ./helpers { finish_trial, keep_as, open_kept_board, open_trial_board, shares, try_with }
 
 with test_tabs
-
-pub fn open_board() -> BrowserTab {
-  tab = open_tab("/")
-  tab.set_frame_rate(4)
-  tab.click("Try a day…")
-  tab
-}
-
-pub fn finish(tab: BrowserTab) { expect becomes_true(10s, () => tab.is_visible("Done.")) }
-
-pub fn try_with(tab: BrowserTab, outing: Outing) {
-  tab.type("Outing", outing.name)
-  tab.click("Try a day")
-  finish(tab)
-}
 
 fn results(tab: BrowserTab) -> List<Text> { tab.texts(css(".results")) }
 fn is_marked(tab: BrowserTab) -> Bool { tab.is_visible("Out of date: the plan in force differs") }
 
 test "the results say which plan and outing they describe, and have the trial's figures" {
   set_time_limit(5m)
-  tab = open_board()
+  tab = open_trial_board()
   try_with(tab, :night_market)
   tab.type("Outing", "fair")
   expect tab.texts(css("h3"))[0] == "The first plan, with the night market"
@@ -50,7 +35,7 @@ test "the results say which plan and outing they describe, and have the trial's 
 
 test "a plan's results are the same on any day of the town, and after a reload" {
   set_time_limit(10m)
-  tab = open_board()
+  tab = open_trial_board()
   try_with(tab, :fair)
   first = results(tab)
   tab.click("Fastest")
@@ -72,13 +57,13 @@ test "a plan's results are the same on any day of the town, and after a reload" 
 
 test "a change during a trial, even in another tab, puts it out of date" {
   set_time_limit(5m)
-  (tab, other) = (open_board(), open_tab("/"))
+  (tab, other) = (open_trial_board(), open_tab("/"))
   tab.click("Try a day")
   wait(100ms)
   expect tab.is_visible("Trying…")
   other.click("Add a bus to Red")
   expect tab.is_visible("Out of date: the plan has changed since this trial began.")
-  finish(tab)
+  finish_trial(tab)
   expect is_marked(tab) and tab.texts(css("h3"))[0] == "The first plan, with the match"
 }
 
@@ -86,7 +71,7 @@ fn progress(tab: BrowserTab) -> F64 { tab.value(css("progress")).to_float() else
 
 test "a trial shows its progress, and canceling it leaves the last results" {
   set_time_limit(5m)
-  tab = open_board()
+  tab = open_trial_board()
   try_with(tab, :fair)
   before = results(tab)
   tab.type("Outing", "football")
@@ -115,15 +100,14 @@ test "the town, the plan and Undo are as they would have been with no trial" {
   expect tab.stored(:local, "plan") == twin.stored(:local, "plan")
   for label in ["Redo", "Undo", "Undo"] {
     for it in [tab, twin] { it.click(label) }
-    expect tab.texts(css(".stepper b")) == twin.texts(css(".stepper b"))
+    expect shares(tab) == shares(twin)
   }
 
   expect tab.is_disabled("Undo")
 }
 
 test "a deleted rival isn't chosen again when its name is" {
-  tab = open_tab("/")
-  tab.click("Kept plans…")
+  tab = open_kept_board()
   keep_as(tab, "Mine")
   tab.click("Try a day…")
   tab.type("Against", "“Mine”")

@@ -1,11 +1,9 @@
-import json
 import test_tabs { BrowserTab, css }
 import ../rules/city { Neighborhood }
 import ../rules/inherited
 import ../rules/samples
 import ../rules/trial { tried }
-import ./kept_board { keep_as }
-import ./trial_board { open_board, try_with }
+import ./helpers { keep_as, open_trial_board, store_plan, trade_with, try_with }
 
 with test_tabs
 
@@ -15,7 +13,7 @@ fn column(tab: BrowserTab, within: Str, number: Int) -> List<Text> {
 
 test "against itself, every difference is zero and it's too close to tell" {
   set_time_limit(5m)
-  tab = open_board()
+  tab = open_trial_board()
   tab.type("Against", "The first plan")
   try_with(tab, :fair)
   expect column(tab, ".figures", 2) == column(tab, ".figures", 3)
@@ -32,8 +30,8 @@ test "a comparison has both plans' figures, their differences, and either's plac
     (ours.findings().figures.times, theirs.findings().figures.times) else panic("some arrived")
   left = [ours, theirs].map(it => it.findings().crowding.left_behind.size)
 
-  tab = open_board()
-  tab.type(css(".fleet select"), "green")
+  tab = open_trial_board()
+  trade_with(tab, "green")
   for _ in 0..6 { tab.click("Add a bus to Orange") }
   tab.type("Against", "The first plan")
   try_with(tab, :fair)
@@ -64,8 +62,8 @@ test "a comparison has both plans' figures, their differences, and either's plac
 
 test "a kept plan can be the rival, and its results outlast it" {
   set_time_limit(5m)
-  tab = open_board()
-  tab.store(:local, "plan", json.encode(samples.bottleneck()))
+  tab = open_trial_board()
+  store_plan(tab, samples.bottleneck())
   tab.click("Kept plans…")
   keep_as(tab, "The first plan")
   tab.click("Start over")
