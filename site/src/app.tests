@@ -1,7 +1,6 @@
 import shading { Vec2, vec2 }
 import test_tabs { TestColor, css, open_tab, wait }
-import ./looking { Viewer, is_near }
-import ./map/berths { berthed }
+import ./looking { Viewer, berthed, is_near }
 import ./map/blocks
 import ./map/camera { Camera }
 import ./map/forecourts

@@ -1,10 +1,14 @@
-// Helpers for the tests that open the page and look at its picture.
+// Helpers for the tests that look at the map's picture.
 import shading { Vec2, vec2 }
 import test_tabs { BrowserTab, TestColor, css, open_blank_tab, wait }
+import ./map/berths
 import ./map/camera { Camera }
+import ./map/lanes { Lanes }
 import ./map/paints
+import ./map/vehicles { Vehicle }
 import ./page/helpers { store_plan }
 import ./rules/plan { Color, Plan }
+import ./rules/town { Town }
 
 // A page that's been drawn once, and that sees the whole city.
 pub data Viewer { tab: BrowserTab, camera: Camera }
@@ -53,4 +57,12 @@ pub fn is_near(seen: TestColor, hex: u32, slack: Int = 30) -> Bool {
 
 pub fn Viewer.shows_line(self, color: Color, at: Vec2) -> Bool {
   is_near(@color_at(at), paints.hex(color))
+}
+
+// Where the map draws each bus, once those that are standing have moved to their berths.
+pub fn berthed(town: Town) -> List<Vehicle> {
+  layout = Lanes(town.guide.plan)
+  on_road = vehicles.all(town, layout, F64(town.now), _ => 1)
+  moved = berths.shifts(town.buses, on_road, layout)
+  List.filled_by(on_road.size, id => Vehicle { ..on_road[id], at: on_road[id].at + moved[id] })
 }

@@ -1,16 +1,10 @@
 import shading { vec2 }
+import ../looking { berthed }
 import ../rules/guide { Guide }
 import ../rules/inherited
 import ../rules/plan { Plan }
 import ../rules/samples { Edit }
 import ../rules/town { Town }
-
-pub fn berthed(town: Town) -> List<Vehicle> {
-  layout = Lanes(town.guide.plan)
-  on_road = vehicles.all(town, layout, F64(town.now), _ => 1)
-  moved = shifts(town.buses, on_road, layout)
-  List.filled_by(on_road.size, id => Vehicle { ..on_road[id], at: on_road[id].at + moved[id] })
-}
 
 // Whether the middle, a side or a corner of one bus is within the other's outline.
 fn covers(top: Vehicle, below: Vehicle) -> Bool {

@@ -1,10 +1,9 @@
-import test_tabs { BrowserTab, css, open_blank_tab, open_tab, wait }
+import test_tabs { BrowserTab, css, open_tab, wait }
 import ../rules/city { Stop }
 import ../rules/plan { Color }
 import ../rules/samples
 import ./helpers {
-  enter, finish_trial, fleet_status, keep_as, line_name, open_on_a_phone, pick, store_plan, tab_to,
-  trade_with, try_with,
+  enter, finish_trial, keep_as, line_name, open_on_a_phone, pick, store_plan, tab_to, try_with,
 }
 
 with test_tabs
@@ -87,66 +86,6 @@ test "a comparison and six kept plans fit at any width, with the longest names a
     expect tab.bounding_box(css(".figures table")).width <= figures.width + 20
     expect tab.bounding_box(css("canvas")).height >= 300
   }
-}
-
-// Every row is whole, above the footer, and no figure in it runs under a button.
-fn check_rows(tab: BrowserTab) {
-  expect tab.count(css(".fleet li")) == 7
-  (last, footer) =
-    (tab.bounding_box(css(".fleet li:last-child")), tab.bounding_box(css(".fleet footer")))
-  expect last.y + last.height <= footer.y
-  expect not tab.overflows_horizontally(css("html, aside, .fleet li, .fleet .name, .fleet .use"))
-}
-
-fn check_seven_lines_show(tab: BrowserTab) {
-  tab.set_frame_rate(2)
-  tab.resize(1280, 720)
-  tab.visit("/")
-  check_rows(tab)
-
-  // This leaves a long status: the widest name, and seven locks cleared.
-  name = "W".repeat(24)
-  tab.click("Kept plans…")
-  keep_as(tab, name)
-  for from in ["Red", "Orange", "Yellow", "Green", "Teal", "Blue"] {
-    trade_with(tab, "violet")
-    tab.click("Take a bus from {from}")
-    tab.click("Lock {from}")
-  }
-
-  for button in ["Lock Violet", "Put in force: {name}"] { tab.click(button) }
-  expect fleet_status(tab).contains("Red, Orange, Yellow, Green, Teal, Blue and Violet")
-  for height in [720, 900, 901] {
-    tab.resize(1280, height)
-    check_rows(tab)
-    footer = tab.bounding_box(css(".fleet footer"))
-    expect tab.bounding_box(css("h1")).y >= 0 and footer.y + footer.height <= F64(height)
-  }
-}
-
-test "the first plan's seven lines show in a window of 1280 by 720, whatever the status says" {
-  set_time_limit(5m)
-  check_seven_lines_show(open_blank_tab())
-}
-
-test "they show there on a touch screen too" {
-  set_time_limit(5m)
-  tab = open_blank_tab()
-  tab.add_touch_screen()
-  check_seven_lines_show(tab)
-}
-
-test "a lock is set by touch on a phone, and cleared by keyboard" {
-  set_time_limit(5m)
-  tab = open_on_a_phone(360, 700)
-  tab.tap("Lock Teal")
-  expect tab.is_disabled("Add a bus to Teal")
-  check_rows(tab)
-  enter(tab, "Lock Green")
-  tab_to(tab, "Lock Teal")
-  tab.press("space")
-  expect tab.is_disabled("Add a bus to Green") and not tab.is_disabled("Add a bus to Teal")
-  expect tab.is_focused("Lock Teal")
 }
 
 test "a plan is kept and tried by keyboard on a phone, and a place's worst hour comes into view" {

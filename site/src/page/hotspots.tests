@@ -2,8 +2,7 @@ import shading { vec2 }
 import test_tabs { BrowserTab, css, wait }
 import ../map/camera { Camera }
 import ../rules/inherited
-import ../rules/samples
-import ../rules/trial { tried }
+import ../rules/samples { tried }
 import ./helpers { open_trial_board, store_plan, try_with }
 
 with test_tabs

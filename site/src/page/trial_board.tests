@@ -1,6 +1,6 @@
 import test_tabs { BrowserTab, becomes_true, css, open_tab, wait }
 import ../rules/inherited
-import ../rules/trial { tried }
+import ../rules/samples { tried }
 import ./figures { minutes }
 import ./helpers { finish_trial, keep_as, open_kept_board, open_trial_board, shares, try_with }
 

@@ -1,8 +1,7 @@
 import test_tabs { BrowserTab, css }
 import ../rules/city { Neighborhood }
 import ../rules/inherited
-import ../rules/samples
-import ../rules/trial { tried }
+import ../rules/samples { tried }
 import ./helpers { keep_as, open_trial_board, store_plan, trade_with, try_with }
 
 with test_tabs

@@ -2,8 +2,7 @@ import ./city { Stop }
 import ./day { Trip }
 import ./inherited
 import ./outcomes { Fate, Start }
-import ./samples
-import ./trial { tried }
+import ./samples { tried }
 
 fn outcome(from: Stop, fate: Fate) -> Outcome {
   Outcome { start: Start { trip: Trip { from, to: :pier }, time: 0 }, fate }

@@ -1,7 +1,9 @@
-// Plans for tests.
+// Plans for tests, and a way to try them.
 import ./city { Stop }
+import ./day { Outing, hour }
 import ./inherited
 import ./plan { Calls, Color, Line, Plan }
+import ./trial { Trial }
 
 pub fn plan_of(lines: [(Color, Int, List<Stop>)]) -> Plan {
   Plan.of(Map.of(lines, ((color, buses, calls)) => (color, Line { calls, buses })))
@@ -56,4 +58,11 @@ pub fn bottleneck() -> Plan {
     (:green, 15, [:bridgefoot, :exchange, :larkrise, :heath]),
     (:teal, 15, [:bridgefoot, :customs_house, :ropewalk, :shipyard]),
   ])
+}
+
+// A trial that has run to its end.
+pub fn tried(plan: Plan, outing: Outing) -> Trial {
+  var trial = Trial(plan, outing)
+  while not trial.is_over() { trial.run(hour) }
+  trial
 }

@@ -2,15 +2,9 @@ import ./city { Neighborhood, Stop }
 import ./crowd { Crowd }
 import ./crowding { Count, Place }
 import ./inherited
+import ./samples { Edit, tried }
 import ./services
-import ./samples { Edit }
 import ./watching
-
-pub fn tried(plan: Plan, outing: Outing) -> Trial {
-  var trial = Trial(plan, outing)
-  while not trial.is_over() { trial.run(hour) }
-  trial
-}
 
 fn minutes(figures: Figures) -> F64 { (figures.times else panic("no journeys")).average() / 60.0 }
 
