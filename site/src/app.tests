@@ -232,6 +232,17 @@ test "a drag from one call to the next sends the line that way" {
     "Beehives", "Dunes", "Pavilion", "Orchard Green", "Cider Press", "Cathedral", "Market",
     "Fish Stairs", "Eel Point", "Customs House", "Mint", "Gasworks",
   ]
+
+  // One drag can do that twice.
+  viewer.tab.click("Put away")
+  pick(viewer.tab, "Red")
+  drag_through(viewer, [
+    :cider_press, :highfield, :college_gate, :cathedral, :clock_tower, :fish_stairs, :market,
+  ])
+  expect drawn_calls(viewer.tab) == [
+    "Beehives", "Orchard Green", "Cider Press", "Highfield Cross", "College Gate", "Cathedral",
+    "Clock Tower", "Fish Stairs", "Market", "Bridgefoot", "Exchange Square", "Mint", "Gasworks",
+  ]
 }
 
 test "a new line is drawn on the map even while the locks leave no bus for it" {

@@ -3,8 +3,8 @@ import ../rules/forecast { Forecast }
 import ../rules/guide { Guide }
 import ../rules/inherited
 import ./helpers {
-  enter, fleet_status, keep_as, open_on_a_phone, pick, shares, start_a_line, tab_to, tip,
-  trade_with, trading_with, twin_after,
+  calls_of, enter, fleet_status, keep_as, open_kept_board, open_on_a_phone, pick, shares,
+  start_a_line, tab_to, tip, trade_with, trading_with, twin_after,
 }
 
 with test_tabs
@@ -26,6 +26,26 @@ test "a chosen partner gives up all but its last bus" {
   for _ in 0..6 { tab.click("Add a bus to Blue") }
   expect shares(tab) == "9 1 9 10 9 14 8"
   expect tab.is_disabled("Add a bus to Blue") and tab.is_disabled("Take a bus from Orange")
+}
+
+test "the chosen partner's own buttons trade with the other lines by need" {
+  tab = open_tab("/")
+  trade_with(tab, "orange")
+  tab.click("Add a bus to Orange")
+  expect fleet_status(tab) == "Moved a bus from Teal to Orange."
+  tab.click("Take a bus from Orange")
+  expect fleet_status(tab) == "Moved a bus from Orange to Blue."
+}
+
+test "a partner stays chosen when a kept plan gives it other calls" {
+  tab = open_kept_board()
+  keep_as(tab, "Mine")
+  pick(tab, "Orange")
+  for button in ["Drop Heath", "Save"] { tab.click(button) }
+  expect not calls_of(tab, "Orange").has("Heath")
+  trade_with(tab, "orange")
+  for button in ["Kept plans…", "Put in force: Mine"] { tab.click(button) }
+  expect calls_of(tab, "Orange").has("Heath") and trading_with(tab) == "orange"
 }
 
 test "a closed partner isn't chosen again when its color comes back" {

@@ -1,5 +1,5 @@
 import json
-import test_tabs { BrowserTab, css, wait }
+import test_tabs { BrowserTab, css, open_tab, wait }
 import ../rules/samples
 import ./helpers { keep_as, open_kept_board, shares, tip, trade_with }
 
@@ -109,4 +109,19 @@ test "plans that were kept when their names could differ only in spaces are all 
   tab.click("Kept plans…")
   expect listed(tab) == ["a b", "a b", "c"]
   expect tab.stored(:local, "kept")?.starts_with(twins.join("\n")) == true
+}
+
+test "a saved name may differ from another only in spaces but not in case, and a new one in neither" {
+  tab = open_tab("/")
+  saved =
+    ["a b", "a  b", "A B"].map(name => json.encode(Kept { name, plan: samples.more_orange() }))
+  tab.store(:local, "kept", saved.join("\n"))
+  tab.reload()
+  tab.click("Kept plans…")
+  expect listed(tab) == ["a b", "a b"]
+  tab.click(css(".kept li:first-child .icon"))
+  tab.click("Delete")
+  expect listed(tab) == ["a b"] and tab.stored(:local, "kept") == saved[1]
+  keep_as(tab, "a b")
+  expect tab.texts(css(".board [role=alert]")) == ["A kept plan already has that name."]
 }

@@ -1,5 +1,5 @@
 import test_tabs { BrowserTab, css, open_tab }
-import ./helpers { calls_of, drawn_calls, pick, shares, start_a_line, trade_with }
+import ./helpers { calls_of, drawn_calls, fleet_status, pick, shares, start_a_line, trade_with }
 
 with test_tabs
 
@@ -78,6 +78,9 @@ test "a tenth line waits, with its calls, until there's room for it" {
   }
 
   expect first.has_text(css(".board"), "There are nine lines now")
+
+  // The map hides the neighborhoods' names during a drawing, even one that has no color.
+  expect not first.is_visible("Old Town") and second.is_visible("Old Town")
   second.click("Undo")
   first.click("Open the line")
   expect calls_of(second, "White") == ["Heath", "Mint"]
@@ -177,6 +180,16 @@ test "Save asks nothing if another tab has only moved a bus" {
   expect not first.is_visible(red_has_changed)
   first.click("Save")
   expect red_calls(second).size == 8 and shares(first) == "10 7 9 10 8 8 8"
+}
+
+test "the warning goes, and Save asks nothing, once another tab has undone its change" {
+  (first, second) = (redrawing_red(), open_tab("/"))
+  add_to_red(second, "ferry")
+  expect first.is_visible(red_has_changed)
+  second.click("Undo")
+  expect not first.is_visible(red_has_changed)
+  first.click("Save")
+  expect not first.is_visible("Replace") and fleet_status(first) == "Redrew the Red line."
 }
 
 test "a drawing whose line is removed is a new line from then on" {

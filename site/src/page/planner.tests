@@ -1,5 +1,5 @@
-import test_tabs { open_tab }
-import ./helpers { shares }
+import test_tabs { css, open_tab }
+import ./helpers { fleet_status, shares }
 
 with test_tabs
 
@@ -48,4 +48,15 @@ test "the plan can still be changed when it can't be saved" {
   tab.set_storage_full(true)
   tab.click("Add a bus to Red")
   expect shares(tab) == "10 7 9 10 8 8 8"
+}
+
+test "the status and the change in riders are of the last change, if it was made in this tab" {
+  first = open_tab("/")
+  first.click("Start over")
+  expect fleet_status(first) == "" and first.is_disabled("Undo")
+  first.click("Add a bus to Red")
+  expect fleet_status(first) == "Moved a bus from Teal to Red."
+  expect first.texts(css(".use small"))[0] == "9,353 +354"
+  open_tab("/").click("Take a bus from Yellow")
+  expect fleet_status(first) == "" and first.texts(css(".use small"))[0] == "9,321 a day"
 }

@@ -33,6 +33,27 @@ test "the results say which plan and outing they describe, and have the trial's 
     == "Orange, 7 buses: Pear Lane, Cider Press, Market, Exchange Square, Larkrise Parade, Heath"
 }
 
+test "the first plan's day with the fair has the figures that it's known to have" {
+  set_time_limit(5m)
+  tab = open_trial_board()
+  try_with(tab, :fair)
+  expect tab.texts(css(".figures td:last-child"))[3..]
+    == ["26.9 min", "48.1 min", "168.4 min", "5,811"]
+  expect tab.texts(css(".places li"))[0]
+    == "1 Blue toward Dunes at Market 3,384 passes, worst from 21:00"
+}
+
+test "a kept plan's name keeps its capital in the heading, even if it begins with The" {
+  set_time_limit(5m)
+  tab = open_trial_board()
+  for button in ["Add a bus to Red", "Kept plans…"] { tab.click(button) }
+  keep_as(tab, "The best")
+  tab.click("Try a day…")
+  tab.type("Against", "“The best”")
+  try_with(tab, :football)
+  expect tab.texts(css("h3")) == ["“The best” against “The best”, with the match"]
+}
+
 test "a plan's results are the same on any day of the town, and after a reload" {
   set_time_limit(10m)
   tab = open_trial_board()

@@ -62,6 +62,16 @@ test "a drag may run along the line first, waver, and go on past an end" {
   expect draft.calls[6..] == [:exchange, :customs_house, :mint, :gasworks]
 }
 
+test "one drag may make a detour between each of two pairs of calls" {
+  var draft = redrawn(:red, [])
+  dragged: List<Stop> = [
+    :cider_press, :highfield, :college_gate, :cathedral, :clock_tower, :fish_stairs, :market,
+  ]
+  drag(edit draft, dragged)
+  expect draft.calls
+    == [Stop.beehives, :orchard_green] + dragged + [Stop.bridgefoot, :exchange, :mint, :gasworks]
+}
+
 test "a drag from a middle call that comes to no neighbor adds its stops as taps would" (
   through: List<Stop>,
 ) {
