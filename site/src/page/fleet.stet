@@ -6,7 +6,7 @@ import ../rules/report { Load, Report }
 import ../rules/services
 import ./figures { minutes, signed }
 import ./focus
-import ./planner
+import ./planner { LastChange }
 import ./trials
 
 pub view Fleet(report: Report) {
@@ -79,13 +79,21 @@ pub view Fleet(report: Report) {
   </section>
 }
 
-// A change that has no description was made in another tab.
-fn status(change: Str, cleared_locks: [Color]) -> Text {
-  names = cleared_locks.map(color => color.title())
-  last = names.last() else return change
-  cause = if change.is_empty() { "Another tab changed the plan." } else { change }
-  if names.size == 1 { return "{cause} {last}'s lock was cleared." }
-  "{cause} The locks on {names[..names.size - 1].join(", ")} and {last} were cleared."
+// Another tab's change is only mentioned if it cleared a lock.
+fn status(change: LastChange, cleared_locks: [Color]) -> Text {
+  match (change, locks_notice(cleared_locks)) {
+    (:here(description, _), none) => description
+    (:here(description, _), some(notice)) => "{description} {notice}"
+    (:in_another_tab, some(notice)) => "Another tab changed the plan. {notice}"
+    (:in_another_tab, none) | (:none_yet, _) => ""
+  }
+}
+
+fn locks_notice(cleared: [Color]) -> Text? {
+  names = cleared.map(color => color.title())
+  last = try names.last()
+  if names.size == 1 { return "{last}'s lock was cleared." }
+  "The locks on {names[..names.size - 1].join(", ")} and {last} were cleared."
 }
 
 view PartnerPicker() {

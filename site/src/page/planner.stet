@@ -15,9 +15,16 @@ pub live plan = @saved.value
 pub live guide = Guide(@plan)
 pub live forecast = Forecast(@guide)
 
-// The forecast from before the last change, and what that change was.
-pub var earlier_forecast: Forecast? = none
-pub var last_change = ""
+// A change that was made here has a description, and the forecast from before it.
+pub type LastChange = none_yet | here(description: Text, earlier: Forecast) | in_another_tab
+
+pub var last_change = LastChange.none_yet
+
+pub live earlier_forecast: Forecast? = if @last_change is :here(_, earlier) {
+  earlier
+} else {
+  none
+}
 
 pub var history = undo.History<Plan>.new()
 
@@ -27,7 +34,8 @@ pub live locked = @locks.colors()
 // While a line is locked, its number of buses never changes.
 tested claim @locks.hold_in(@plan)
 
-// The lines whose locks the last change cleared.
+// The lines whose locks the last change cleared. Another tab may make several changes before anyone
+// looks here, so the locks that those clear add up.
 pub var cleared_locks = List<Color>()
 
 // The line that gives or takes a bus when another gains or loses one. With none, it's chosen by
@@ -104,24 +112,24 @@ pub fn redo_change() {
 }
 
 fn put_in_force(take changed: Plan, description: Str) {
-  (@earlier_forecast, @last_change) = (@forecast, description)
-  @cleared_locks = @locks.yield_to(changed)
+  latest = LastChange.here(description, @forecast)
   @saved.set(changed)
-  forget_removed_lines()
+  follow_change(latest)
 }
 
-// Undo would erase another tab's work, so it starts afresh when one changes the plan. That tab may
-// make several changes before anyone looks here, so the locks that they clear add up.
+// Undo would erase another tab's work, so it starts afresh when one changes the plan.
 fn follow_other_tab() {
   @history.clear()
-  if not @last_change.is_empty() { @cleared_locks.clear() }
-  @cleared_locks += @locks.yield_to(@plan)
-  (@earlier_forecast, @last_change) = (none, "")
-  forget_removed_lines()
+  follow_change(:in_another_tab)
 }
 
-// A line's color can come back, on another line.
-fn forget_removed_lines() {
+// Brings the status, the locks, the partner and the drawing up to date with a new plan, whichever
+// tab made it.
+fn follow_change(take latest: LastChange) {
+  adds_up = latest is :in_another_tab and @last_change is :in_another_tab
+  if not adds_up { @cleared_locks.clear() }
+  @last_change = latest
+  @cleared_locks += @locks.yield_to(@plan)
   if @partner is some(color) and not @plan.lines.has(color) { @partner = none }
   focus.follow_plan()
 }
