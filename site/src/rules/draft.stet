@@ -52,6 +52,8 @@ pub fn Draft.add(edit self, stop: Stop) {
   }
 
   if @calls.has(stop) { return }
+
+  // min_by takes the first of any places that tie. Place 0 follows no call, so it's listed last.
   places = List.filled_by(@calls.size, call => call + 1) + [0]
   prove every place in 0..=@calls.size {
     places[if place == 0 { @calls.size } else { place - 1 }] == place
@@ -70,36 +72,54 @@ fn run_meters(calls: [Stop]) -> Int {
   streets.along(calls).sum(hop => streets.meters(hop.from, hop.to))
 }
 
-// A drag that's under way, and is `at` a stop. It has `added` stops since it left the call `from`.
-pub type Drag {
-  pub readonly at: Stop,
-  from: Stop,
-  added: List<Stop> = [],
-  has_left_an_end: Bool = false,
-}
+// A drag that's under way, and is `at` a stop. Once it has left an end of the line, it
+// `carries_an_end` for as long as it lasts.
+pub type Drag { pub readonly at: Stop, stretch: Stretch, carries_an_end: Bool = false }
 
-pub fn Drag.new(start: Stop) -> Drag { Drag { at: start, from: start } }
+pub fn Drag.new(start: Stop) -> Drag { Drag { at: start, stretch: Stretch { from: start } } }
 
-// Takes a drag on to another stop. Until it comes to a call, there's no telling which way it's
-// going, so the stops that it has added may then have to move.
+// The part of a drag since it left the call `from`, and the stops that it has `added` on the way.
+data Stretch { from: Stop, added: List<Stop> = [] }
+
+fn Stretch.has(self, stop: Stop) -> Bool { stop == @from or @added.has(stop) }
+
+// Takes a drag on to another stop. Until a stretch comes to a call, there's no telling which way
+// it's going, so the stops that it has added may then have to move.
 pub fn Draft.trace(edit self, edit drag: Drag, to: Stop) {
   @add(drag.at)
-  others = @calls.filter(stop => not drag.added.has(stop))
-  is_from_an_end = others.first() == drag.from or others.last() == drag.from
-  if is_from_an_end { drag.has_left_an_end = true }
+  if @leaves_an_end(drag.stretch) { drag.carries_an_end = true }
 
   if not @calls.has(to) {
-    if drag.has_left_an_end { @carry_end(drag.at, to) } else { @add(to) }
-    drag.added.push(to)
-  } else if others.has(to) and to != drag.from {
-    if not is_from_an_end and detoured(others, drag.from, drag.added, to) is some(calls) {
-      @calls = calls
-    }
-
-    (drag.from, drag.added) = (to, [])
+    if drag.carries_an_end { @carry_end(drag.at, to) } else { @add(to) }
+    drag.stretch.added.push(to)
+  } else if not drag.stretch.has(to) {
+    @make_detour(drag.stretch, to)
+    drag.stretch = Stretch { from: to }
   }
 
   drag.at = to
+}
+
+fn Draft.calls_before(self, stretch: Stretch) -> List<Stop> {
+  @calls.filter(stop => not stretch.added.has(stop))
+}
+
+fn Draft.leaves_an_end(self, stretch: Stretch) -> Bool {
+  calls = @calls_before(stretch)
+  calls.first() == stretch.from or calls.last() == stretch.from
+}
+
+// A stretch from a middle call to a neighboring call puts its stops between the two, in the order
+// dragged. Any other leaves them where they are.
+fn Draft.make_detour(edit self, stretch: Stretch, to: Stop) {
+  if @leaves_an_end(stretch) { return }
+  calls = @calls_before(stretch)
+  (some(start), some(end)) = (calls.find(stretch.from), calls.find(to)) else return
+  if end == start + 1 {
+    @calls = inserted(calls, end, stretch.added)
+  } else if start == end + 1 {
+    @calls = inserted(calls, start, stretch.added.reversed())
+  }
 }
 
 // A drag from one end of the line carries that end along, even past the other. A stop that the line
@@ -117,14 +137,6 @@ fn Draft.carry_end(edit self, from: Stop, to: Stop) {
   } else {
     @calls.push(to)
   }
-}
-
-// The calls with these stops on the way from one to another, unless those two aren't neighbors.
-fn detoured(calls: [Stop], from: Stop, through: [Stop], to: Stop) -> List<Stop>? {
-  (start, end) = (try calls.find(from), try calls.find(to))
-  if end == start + 1 { return inserted(calls, end, through) }
-  if start == end + 1 { return inserted(calls, start, through.reversed()) }
-  none
 }
 
 // The plan with this line in it, unless the line can't run yet, or there's no color or bus for it.
