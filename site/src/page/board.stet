@@ -13,7 +13,7 @@ pub view Board() {
       :nothing => <Welcome/>
       :neighborhood(from, to) => <NeighborhoodBoard from={from} to={to}/>
       :stop(at, to) => <StopBoard at={at} to={to}/>
-      :line(draft) => if focus.drawing is some(color) {
+      :line(draft) => if focus.drawing_color is some(color) {
         <LineBoard draft={draft} color={color}/>
       } else {
         <p>"There are nine lines now, which leaves no room for the one that you're drawing."</p>

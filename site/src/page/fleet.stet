@@ -10,8 +10,6 @@ import ./planner { LastChange }
 import ./trials
 
 pub view Fleet(report: Report) {
-  spare = planner.plan.spare_color()
-
   <section class="fleet" aria-label="The fleet">
     <header>
       <h2>"{fleet_size} buses"</h2>
@@ -42,8 +40,8 @@ pub view Fleet(report: Report) {
       </div>
       <button
         class="draw"
-        disabled={spare is none or focus.drawing == spare}
-        on.click={if spare is some(color) { focus.toggle_line(color) }}
+        disabled={planner.plan.spare_color() is none or focus.is_drawing_a_new_line}
+        on.click={focus.begin_new_line()}
       >
         <Icon name={icons.pencil}/>"Draw a new line"
       </button>
@@ -119,7 +117,7 @@ view LineRow(color: Color, load: Load) {
     <button
       class="plain name"
       data-tip="Redraw or close this line"
-      aria-pressed={focus.drawing == color}
+      aria-pressed={focus.drawing_color == color}
       on.click={focus.toggle_line(color)}
     >
       <b>{color.title()}</b>

@@ -43,18 +43,35 @@ pub live stops: List<Stop> = match @current {
   else => []
 }
 
-pub live is_drawing = @current is :line(_)
-pub live drawing: Color? = if @current is :line(draft) { draft.color(planner.plan) } else { none }
+live drawing: Draft? = if @current is :line(draft) { draft } else { none }
+pub live is_drawing = @drawing is not none
+pub live is_drawing_a_new_line = @drawing is some(draft) and draft.is_new()
 
-// The plan as it would be with the line that's being drawn.
-pub live proposal: Plan? = if @current is :line(draft) {
+// A new line has no color while all nine are in use, though it's still being drawn.
+pub live drawing_color: Color? = if @drawing is some(draft) {
+  draft.color(planner.plan)
+} else {
+  none
+}
+
+// The board trusts the draft to know whether it's new, so that has to keep up with the plan.
+tested claim if @drawing is some(draft) and @drawing_color is some(color) {
+  draft.is_new() == not planner.plan.lines.has(color)
+}
+
+// The plan that saving the drawing would put in force. It's none if the drawing can't be saved.
+pub live plan_if_saved: Plan? = if @drawing is some(draft) {
   draft.preview(planner.plan, locked: planner.locked)
 } else {
   none
 }
 
-// The map shows the line that's being drawn even while the locks leave no bus for it.
-pub live sketch: Plan? = if @current is :line(draft) { draft.preview(planner.plan) } else { none }
+// The map shows the drawing even while the locks leave no bus for it, so this ignores them.
+pub live plan_on_map: Plan = if @drawing is some(draft) {
+  draft.preview(planner.plan) else planner.plan
+} else {
+  planner.plan
+}
 
 pub fn select(chosen: Focus) { @current = chosen }
 
@@ -89,11 +106,18 @@ pub fn trace(edit drag: Drag, to: Stop) {
 }
 
 pub fn follow_plan() {
-  if @current is :line(draft) { @current = :line(draft.following(planner.plan)) }
+  if @drawing is some(draft) { @current = :line(draft.following(planner.plan)) }
 }
 
+pub fn begin_new_line() { open(:line(Draft.blank())) }
+
+// Selecting the same line again puts its drawing away.
 pub fn toggle_line(color: Color) {
-  if @drawing == color { @current = :nothing } else { open(:line(Draft(planner.plan, color))) }
+  if @drawing_color == color {
+    @current = :nothing
+  } else {
+    open(:line(Draft.redrawing(planner.plan, color)))
+  }
 }
 
 // The destination with the most lines in its set, and of those the farthest.

@@ -13,7 +13,7 @@ import ./planner
 import ./stop_board { StopPicker }
 
 pub view LineBoard(draft: Draft, color: Color) {
-  is_new = not planner.plan.lines.has(color)
+  is_new = draft.is_new()
   has_heir = not planner.plan.unlocked_others(color, planner.locked).is_empty()
 
   // While the question is open, the line can change again, or go and leave the drawing a new one.
@@ -39,11 +39,11 @@ pub view LineBoard(draft: Draft, color: Color) {
     <h2 id="board-title" tabindex="-1">
       if is_new { "A new {color.title()} line" } else { "The {color.title()} line" }
     </h2>
-    <p class="prospect">{prospect(draft, focus.proposal, color)}</p>
+    <p class="prospect">{prospect(draft, focus.plan_if_saved, color)}</p>
     <div class="actions">
       <button
         class="primary"
-        disabled={focus.proposal is none or focus.proposal == planner.plan}
+        disabled={focus.plan_if_saved is none or focus.plan_if_saved == planner.plan}
         on.click={save()}
       >
         if is_new { "Open the line" } else { "Save" }
@@ -62,7 +62,7 @@ pub view LineBoard(draft: Draft, color: Color) {
     <p>
       "Click stops to add or drop them, or drag through them. A line that skips stops is an express."
     </p>
-    if is_new and focus.proposal is some(plan) {
+    if is_new and focus.plan_if_saved is some(plan) {
       <p class="donors">{donors(planner.plan, plan)}</p>
     }
     if not is_new and not has_heir and planner.plan.lines.size > 1 {
@@ -94,9 +94,10 @@ fn may_replace(color: Color, calls: Calls) -> Bool {
   )
 }
 
-fn prospect(draft: Draft, proposal: Plan?, color: Color) -> Text {
+fn prospect(draft: Draft, plan_if_saved: Plan?, color: Color) -> Text {
   if draft.calls.size < 2 { return "It needs at least two stops." }
-  plan = proposal else return "No unlocked line has a bus to spare. Clear a lock to open this one."
+  plan =
+    plan_if_saved else return "No unlocked line has a bus to spare. Clear a lock to open this one."
   line = plan.lines[color]
   service = "{line.buses.with_noun("bus", "buses")}, one every {minutes(F64(services.headway_seconds(line)))}"
   forecast = Forecast(Guide(plan))

@@ -29,8 +29,8 @@ pub fn Painter.paint(edit self, town: Town, now: F64, seconds: F64) {
     now,
     seconds: F32(seconds),
     haste: F32(max(world.speed.pace / Speed.normal.pace, 1.0).sqrt()),
-    plan: focus.sketch else planner.plan,
-    featured: focus.drawing,
+    plan: focus.plan_on_map,
+    featured: focus.drawing_color,
     lit: focus.neighborhoods,
     pinned: Stop.all.filter(stop => stop == map_view.hovered or focus.stops.has(stop)),
   })

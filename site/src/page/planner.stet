@@ -77,7 +77,7 @@ pub fn move_bus(from: Color?, to: Color?) {
 pub fn draw_line(draft: Draft, agreed: Calls?) {
   (some(color), some(drawn)) =
     (draft.color(@plan), draft.applied_to(@plan, locked: @locked, agreed: agreed)) else return
-  verb = if @plan.lines.has(color) { "Redrew" } else { "Opened" }
+  verb = if draft.is_new() { "Opened" } else { "Redrew" }
   change("{verb} the {color.title()} line.", (edit plan) => { plan = drawn })
 }
 

@@ -9,11 +9,16 @@ pub data Original { color: Color, calls: Calls }
 // `redraws` is the line that it will replace, and is none for a new one.
 pub data Draft { redraws: Original?, calls: List<Stop> }
 
-// It starts from the line of that color, if there is one.
-pub fn Draft.new(plan: Plan, color: Color) -> Draft {
-  line = plan.lines.get(color) else return Draft { redraws: none, calls: [] }
-  Draft { redraws: Original { color, calls: line.calls }, calls: line.calls }
+pub fn Draft.blank() -> Draft { Draft { redraws: none, calls: [] } }
+
+pub fn Draft.redrawing(plan: Plan, color: Color) -> Draft {
+  require plan.lines.has(color)
+
+  calls = plan.lines[color].calls
+  Draft { redraws: Original { color, calls }, calls }
 }
+
+pub fn Draft.is_new(self) -> Bool { @redraws is none }
 
 // The plan can change while a line is being drawn, so a new one takes whichever color is spare now.
 pub fn Draft.color(self, plan: Plan) -> Color? {
@@ -158,6 +163,13 @@ pub fn Draft.preview(self, plan: Plan, locked: [Color] = []) -> Plan? {
   @applied_to(plan, locked: locked, agreed: @changed_calls(plan))
 }
 
+// A drawing that has come to have these calls. It began from the line of this color, or as a new
+// line if there was none.
+spec fn drawn_from(plan: Plan, color: Color, calls: List<Stop>) -> Draft {
+  begun = if plan.lines.has(color) { Draft.redrawing(plan, color) } else { Draft.blank() }
+  Draft { ..begun, calls }
+}
+
 // What was begun as a new line, or has seen its line removed, replaces no other, however the plan
 // has changed since.
 pub proof fn a_new_line_replaces_none(
@@ -169,7 +181,7 @@ pub proof fn a_new_line_replaces_none(
   locked: [Color],
   agreed: Calls?,
 ) {
-  spec draft = Draft { ..Draft(at_first, color), calls }.following(meanwhile)
+  spec draft = drawn_from(at_first, color, calls).following(meanwhile)
   spec is_new = not at_first.lines.has(color) or not meanwhile.lines.has(color)
   claim if is_new and draft.applied_to(plan, locked: locked, agreed: agreed) is some(after) {
     every other, line in plan.lines { after.lines.get(other)?.calls == line.calls }
@@ -186,7 +198,7 @@ pub proof fn no_change_is_lost(
   locked: [Color],
   agreed: Calls?,
 ) {
-  spec draft = Draft { ..Draft(at_first, color), calls }
+  spec draft = drawn_from(at_first, color, calls)
   claim if draft.applied_to(plan, locked: locked, agreed: agreed) is some(after) {
     every other, line in plan.lines {
       after.lines.get(other)?.calls == line.calls

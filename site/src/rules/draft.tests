@@ -1,7 +1,7 @@
 import ./inherited
 
 fn tapped(stops: [Stop]) -> Draft {
-  var draft = Draft(inherited.plan(), :pink)
+  var draft = Draft.blank()
   for stop in stops { draft.toggle(stop) }
   draft
 }
@@ -12,7 +12,7 @@ fn drag(edit draft: Draft, stops: [Stop]) {
 }
 
 fn redrawn(color: Color, taps: [Stop]) -> Draft {
-  var draft = Draft(inherited.plan(), color)
+  var draft = Draft.redrawing(inherited.plan(), color)
   for stop in taps { draft.toggle(stop) }
   draft
 }
@@ -25,7 +25,7 @@ test "taps extend an end, fill in a stop that's passed, and take one out" {
 }
 
 test "a drag round a block keeps its order" {
-  var draft = tapped([])
+  var draft = Draft.blank()
   round: List<Stop> = [:college_gate, :cathedral, :market, :boathouse]
   drag(edit draft, round)
   expect draft.calls == round
@@ -82,14 +82,14 @@ test "a drag from a middle call that comes to no neighbor adds its stops as taps
 }
 
 test "a drag from an end that crosses its own line goes on from the nearer end" {
-  var draft = tapped([])
+  var draft = Draft.blank()
   drag(edit draft, [:pear_lane, :cider_press, :cathedral, :market, :cathedral, :college_gate])
   expect draft.calls == [:pear_lane, :cider_press, :cathedral, :market, :college_gate]
 }
 
 // By way of Cathedral, it's just as far from Clock Tower to Cider Press.
 test "a drag from an end makes a stop a call where the line passes it" {
-  var draft = Draft { ..tapped([]), calls: [:market, :clock_tower, :cider_press] }
+  var draft = Draft { ..Draft.blank(), calls: [:market, :clock_tower, :cider_press] }
   drag(edit draft, [:cider_press, :heath, :cathedral])
   expect draft.calls == [:market, :clock_tower, :cider_press, :cathedral, :heath]
 }
@@ -114,7 +114,7 @@ test "a tapped stop goes where the run is shortest, after the earliest call if p
 ) {
   calls = distinct(stops)
   for stop in Stop.all.filter(stop => not calls.has(stop)) {
-    var draft = Draft { ..tapped([]), calls }
+    var draft = Draft { ..Draft.blank(), calls }
     draft.toggle(stop)
     var best = [stop] + calls
     for place in reverse 1..=calls.size {
@@ -133,7 +133,7 @@ test "any drag from a middle call to its neighbor puts the new stops between the
   calls = distinct(stops)
   detour = distinct(through).filter(stop => not calls.has(stop))
   for k in 1..calls.size - 1 {
-    var onward = Draft { ..tapped([]), calls }, backward = Draft { ..tapped([]), calls }
+    var onward = Draft { ..Draft.blank(), calls }, backward = Draft { ..Draft.blank(), calls }
     drag(edit onward, [calls[k]] + detour + [calls[k + 1]])
     drag(edit backward, [calls[k]] + detour + [calls[k - 1]])
     expect onward.calls == calls[..k + 1] + detour + calls[k + 1..]
@@ -152,7 +152,7 @@ test "any drag from an end carries that end along, even back to its neighbor" (
     if not streets.path_through(backward).has(stop) { backward.insert(0, stop) }
   }
 
-  var draft = Draft { ..tapped([]), calls }
+  var draft = Draft { ..Draft.blank(), calls }
   drag(edit draft, onward[calls.size - 1..] + [calls[calls.size - 2]])
   expect draft.calls == onward
   draft.calls = calls
@@ -161,7 +161,7 @@ test "any drag from an end carries that end along, even back to its neighbor" (
 }
 
 test "any draft of two calls or more can run" (strokes: List<(Stop, List<Stop>)>) {
-  var draft = tapped([])
+  var draft = Draft.blank()
   for (stop, onward) in strokes {
     if onward.is_empty() { draft.toggle(stop) } else { drag(edit draft, [stop] + onward) }
   }

@@ -90,7 +90,7 @@ test "buses go on with their runs, whichever stops are added and dropped" (
   color = plan.colors()[Int(line) % plan.lines.size]
   route = streets.path_through(plan.lines[color].calls)
   for (taps, is_turned, steps) in changes[..min(changes.size, 6)] {
-    var draft = Draft(plan, color)
+    var draft = Draft.redrawing(plan, color)
     for tap in taps[..min(taps.size, 4)] { draft.toggle(route[Int(tap) % route.size]) }
     if is_turned { draft.calls.reverse() }
     plan = draft.applied_to(plan) else plan
@@ -301,7 +301,7 @@ fn round_the_ring(from: Stop, to: Stop) -> List<Stop> {
     id = town.buses.find_where(
       it => it.service.color == :pink and it.from == from and it.to == to and not it.is_standing
     ) else continue
-    var draft = Draft(ring, :pink)
+    var draft = Draft.redrawing(ring, :pink)
     for _ in 0..2 { draft.toggle(:cathedral) }
     expect draft.calls == [:market, :fish_stairs, :clock_tower, :cathedral]
     town.adopt(Guide(draft.applied_to(ring) else panic("it has four calls")))
