@@ -18,7 +18,7 @@ pub live plans = @saved.value
 pub fn keep(name: Str) -> Refusal? {
   plan = planner.plan
   @saved.change((edit all) => {
-    var changed = Shelf(all)
+    var changed = Shelf.from_saved(all)
     changed.keep(name, plan)
     all = changed.plans
   }) catch refusal {
@@ -30,7 +30,7 @@ pub fn keep(name: Str) -> Refusal? {
 
 pub fn delete(unwanted: Kept) {
   @saved.change((edit all) => {
-    var changed = Shelf(all)
+    var changed = Shelf.from_saved(all)
     changed.delete(unwanted)
     all = changed.plans
   })

@@ -17,29 +17,43 @@ pub type Shelf { pub readonly plans: List<Kept> = [] }
   claim @plans.size <= 6
   claim every kept in @plans { is_a_name(kept.name) }
   claim every later in 0..@plans.size {
-    every earlier in 0..later { not are_alike(@plans[earlier].name, @plans[later].name) }
+    every earlier in 0..later {
+      not same_when_reading(@plans[earlier].name, @plans[later].name)
+    }
   }
 
-fn is_a_name(name: Str) -> Bool { not name.is_empty() and unicode.grapheme_count(name) <= 24 }
+// The claims write out their limits, so that they check the constants too.
+spec fn is_a_name(name: Str) -> Bool { not name.is_empty() and unicode.grapheme_count(name) <= 24 }
 
-// Names that differ only in case count as the same.
-fn are_alike(a: Str, b: Str) -> Bool { unicode.name_key(a) == unicode.name_key(b) }
+// The rule for keeping a plan. Names are the same if they have the same words, whatever their case,
+// since a page shows any run of spaces as one.
+fn same_when_keeping(a: Str, b: Str) -> Bool { words_of(a) == words_of(b) }
 
-// A page shows any run of spaces as one, so a name is known by its words.
 fn words_of(name: Str) -> List<Text> {
   unicode.words(unicode.name_key(name)).map(word => Text(word))
 }
 
-// It leaves out any of these that don't fit after the ones before it. Names that differ only in
-// their spaces stay, since older versions of the page kept them.
-pub fn Shelf.new(plans: [Kept]) -> Shelf {
-  claim if could_all_be_kept(plans) { identical(result.plans, plans) }
+// The rule for reading a saved list, which ignores case but not spaces. Older versions of the page
+// kept plans whose names differ only in their spaces, and none of those may be lost.
+fn same_when_reading(a: Str, b: Str) -> Bool { unicode.name_key(a) == unicode.name_key(b) }
+
+// Why no plan can be added under this trimmed name, if there's any reason.
+fn Shelf.refusal(self, name: Str, are_same: fn(Str, Str) -> Bool) -> Refusal? {
+  if @plans.size >= most_plans { return :full }
+  if name.is_empty() { return :no_name }
+  if @plans.any(kept => are_same(kept.name, name)) { return :name_used }
+  if unicode.grapheme_count(name) > longest_name { return :name_too_long }
+  none
+}
+
+// It leaves out any of these that don't fit after the ones before it.
+pub fn Shelf.from_saved(plans: [Kept]) -> Shelf {
+  claim if could_all_be_read(plans) { identical(result.plans, plans) }
 
   var shelf = Shelf {}
   for kept in plans {
     name = unicode.trim(kept.name)
-    is_used = shelf.plans.any(other => are_alike(other.name, name))
-    if shelf.plans.size < most_plans and is_a_name(name) and not is_used {
+    if shelf.refusal(name, same_when_reading) is none {
       shelf.plans.push(Kept { name, plan: kept.plan })
     }
   }
@@ -47,13 +61,15 @@ pub fn Shelf.new(plans: [Kept]) -> Shelf {
   shelf
 }
 
-spec fn could_all_be_kept(plans: [Kept]) -> Bool {
+spec fn could_all_be_read(plans: [Kept]) -> Bool {
   plans.size <= 6
     and every kept in plans {
       is_a_name(kept.name) and unicode.trim(kept.name) == kept.name
     }
     and every later in 0..plans.size {
-      every earlier in 0..later { not are_alike(plans[earlier].name, plans[later].name) }
+      every earlier in 0..later {
+        not same_when_reading(plans[earlier].name, plans[later].name)
+      }
     }
 }
 
@@ -62,7 +78,7 @@ pub fn Shelf.keep(edit self, typed: Str, plan: Plan) {
   claim succeeds
     == (old @plans.size < 6
       and is_a_name(trimmed)
-      and every kept in old @plans { words_of(kept.name) != words_of(trimmed) })
+      and every kept in old @plans { not same_when_keeping(kept.name, trimmed) })
   claim if fails {
     identical(self, old self)
   } else {
@@ -70,11 +86,7 @@ pub fn Shelf.keep(edit self, typed: Str, plan: Plan) {
   }
 
   name = unicode.trim(typed)
-  if @plans.size >= most_plans { fail Refusal.full }
-  if name.is_empty() { fail Refusal.no_name }
-  if @plans.any(kept => words_of(kept.name) == words_of(name)) { fail Refusal.name_used }
-  if unicode.grapheme_count(name) > longest_name { fail Refusal.name_too_long }
-
+  if @refusal(name, same_when_keeping) is some(refusal) { fail refusal }
   @plans.push(Kept { name, plan })
 }
 
@@ -88,5 +100,6 @@ pub fn Shelf.delete(edit self, unwanted: Kept) {
 pub fn to_text(plans: List<Kept>) -> Text { plans.map(kept => json.encode(kept)).join("\n") }
 
 pub fn from_text(text: Str) -> List<Kept>? {
-  Shelf(text.split('\n').list().filter_map(line => json.try_decode<Kept>(line))).plans
+  readable = text.split('\n').list().filter_map(line => json.try_decode<Kept>(line))
+  Shelf.from_saved(readable).plans
 }

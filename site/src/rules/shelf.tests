@@ -2,7 +2,7 @@ import ./inherited
 import ./samples { Edit }
 
 fn shelf_of(names: [Str]) -> Shelf {
-  var shelf = Shelf([])
+  var shelf = Shelf {}
   for k, name in names { shelf.keep(name, samples.corridor(k + 1, 2)) }
   shelf
 }
