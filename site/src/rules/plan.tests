@@ -77,103 +77,72 @@ test "a line isn't opened if no unlocked line can spare a bus, or closed if none
   expect plan == before
 }
 
-// The buses of each color, after a line is opened. This follows the README, a bus at a time.
-fn model_opening(plan: Plan, opened: Color, call_count: Int, locked: [Color]) -> List<Int> {
-  var buses = Color.all.map(color => plan.buses(color))
-  for _ in 0..min(call_count, 60 / (plan.lines.size + 1)) {
+// The lines after one is opened, which is listed last. This follows the README, a bus at a time.
+fn model_opening(plan: Plan, opened: Color, calls: Calls, locked: [Color]) -> Map<Color, Line> {
+  var lines = copy plan.lines, share = 0
+  for _ in 0..min(calls.size, 60 / (lines.size + 1)) {
     var donor: Color? = none, most = 1
     for color in Color.all {
-      if color != opened and not locked.has(color) and buses[Int(color)] > most {
-        (donor, most) = (color, buses[Int(color)])
+      if not locked.has(color) and lines.get(color) is some(line) and line.buses > most {
+        (donor, most) = (color, line.buses)
       }
     }
 
     giver = donor else break
-    buses[Int(giver)] -= 1
-    buses[Int(opened)] += 1
+    lines[giver].buses -= 1
+    share += 1
   }
 
-  buses
+  if share > 0 { lines[opened] = Line { calls, buses: share } }
+  lines
 }
 
-// The same, after one is closed. Its buses go round the others in the order of the rainbow, from
+// The lines after one is closed. Its buses go round the others in the order of the rainbow, from
 // the second, and the first of them gets the last bus.
-fn model_closing(plan: Plan, closed: Color, locked: [Color]) -> List<Int> {
-  var buses = Color.all.map(color => plan.buses(color))
-  heirs =
-    Color.all.filter(color => color != closed and plan.lines.has(color) and not locked.has(color))
-  if heirs.is_empty() { return buses }
+fn model_closing(plan: Plan, closed: Color, locked: [Color]) -> Map<Color, Line> {
+  var lines = copy plan.lines
+  heirs = Color.all.filter(color => color != closed and lines.has(color) and not locked.has(color))
+  if heirs.is_empty() { return lines }
   var next = 1
-  while buses[Int(closed)] > 0 {
-    if next == heirs.size or buses[Int(closed)] == 1 { next = 0 }
-    buses[Int(heirs[next])] += 1
-    buses[Int(closed)] -= 1
+  for buses_left in reverse 1..=plan.lines[closed].buses {
+    if next == heirs.size or buses_left == 1 { next = 0 }
+    lines[heirs[next]].buses += 1
     next += 1
   }
 
-  buses
+  _ = lines.swap_remove(closed)
+  lines
 }
+
+// The plans are compared as they'd be saved, so that even the order of their lines counts.
+fn check_against_model(before: Plan, calls: Calls, locked: [Color]) {
+  for color in Color.all {
+    var after = copy before
+    expected = if before.lines.has(color) {
+      after.close(color, locked: locked)
+      model_closing(before, color, locked)
+    } else {
+      after.draw(color, calls, locked: locked)
+      model_opening(before, color, calls, locked)
+    }
+
+    expect json.encode(after) == json.encode(Plan.of(expected))
+  }
+}
+
+type CallCount = Int where 2 <= it <= 39
 
 test "opening and closing a line match a plain model, whichever lines are locked" (
   earlier: List<Edit>,
   picked: List<Color>,
+  length: CallCount,
 ) {
-  before = samples.edited(earlier)
-  for locked in [picked, all_but(picked)] {
-    for color in Color.all {
-      var after = copy before
-      expected = if before.lines.has(color) {
-        after.close(color, locked: locked)
-        model_closing(before, color, locked)
-      } else {
-        after.draw(color, long_way, locked: locked)
-        model_opening(before, color, long_way.size, locked)
-      }
-
-      expect Color.all.map(other => after.buses(other)) == expected
-    }
-  }
-}
-
-// Opening and closing a line, just as they were before there were locks.
-fn Plan.open_as_before(edit self, color: Color, calls: Calls) {
-  donor = @largest_line()
-  @lines[donor].buses -= 1
-  @lines[color] = Line { calls, buses: 1 }
-  for _ in 1..min(calls.size, fleet_size / @lines.size) { @move_bus(@largest_line(), color) }
-}
-
-fn Plan.close_as_before(edit self, color: Color) {
-  others = @colors().filter(other => other != color)
-  if others.is_empty() { return }
-  for turn in 1..@buses(color) { @move_bus(color, others[turn % others.size]) }
-  if @lines.swap_remove(color) is some(closed) { @lines[others[0]].buses += closed.buses }
-}
-
-fn Plan.largest_line(self) -> Color {
-  @colors().max_by(color => @buses(color)) else panic("the fleet is on some line")
-}
-
-test "with no line locked, a line is opened or closed as it was before there were locks" (
-  earlier: List<Edit>,
-  length: u8,
-) {
-  calls =
-    Calls.of(Stop.all.filter(stop => Int(stop) < 2 + Int(length) % 38)) else panic("they differ")
+  first_stops = Calls.of(Stop.all.filter(stop => Int(stop) < length)) else panic("they differ")
   for start in [inherited.plan(), samples.beach_shuttle(), samples.bottleneck()] {
     var before = copy start
     for change in earlier { samples.apply(edit before, change) }
-    for color in Color.all {
-      var now = copy before, then = copy before
-      if before.lines.has(color) {
-        now.close(color)
-        then.close_as_before(color)
-      } else {
-        now.draw(color, calls)
-        then.open_as_before(color, calls)
-      }
-
-      expect json.encode(now) == json.encode(then)
+    for locked in [List<Color>(), picked, all_but(picked)] {
+      for calls in [first_stops, long_way] { check_against_model(before, calls, locked) }
     }
   }
 }
