@@ -55,8 +55,9 @@ pub type Crowd {
   }
   // Between setting out and going indoors, nobody is lost, copied or sent somewhere else.
   claim every method except [set_out, go_indoors] {
-    @indoors == old @indoors
-      and every trip: Trip { travelers_on(self, trip) == travelers_on(old self, trip) }
+    @indoors == old @indoors and every who: Identity {
+      copies_traveling(self, who) == copies_traveling(old self, who)
+    }
   }
   claim every method except [board, step_back, alight] { @aboard == old @aboard }
   claim every method except [set_out] { @journeys == old @journeys }
@@ -64,20 +65,20 @@ pub type Crowd {
   claim every method except [walk, end_walks] { @walkers == old @walkers }
 
 // What stays the same about a rider, from door to door.
-data Trip { id: Int, destination: Stop, set_out: Int }
+data Identity { id: Int, destination: Stop, set_out: Int }
 
-spec fn Rider.trip(self) -> Trip {
-  Trip { id: @id, destination: @destination, set_out: @set_out }
+spec fn Rider.identity(self) -> Identity {
+  Identity { id: @id, destination: @destination, set_out: @set_out }
 }
 
-spec fn riders_on(riders: [Rider], trip: Trip) -> Int {
-  riders.count(rider => rider.trip() == trip)
+spec fn copies_in(riders: [Rider], who: Identity) -> Int {
+  riders.count(rider => rider.identity() == who)
 }
 
-spec fn travelers_on(crowd: Crowd, trip: Trip) -> Int {
-  crowd.queues.sum(riders => riders_on(riders, trip))
-    + crowd.aboard.sum(riders => riders_on(riders, trip))
-    + crowd.walkers.count(walker => walker.rider.trip() == trip)
+spec fn copies_traveling(crowd: Crowd, who: Identity) -> Int {
+  crowd.queues.sum(riders => copies_in(riders, who))
+    + crowd.aboard.sum(riders => copies_in(riders, who))
+    + crowd.walkers.count(walker => walker.rider.identity() == who)
 }
 
 spec fn is_in_turn(queue: [Rider]) -> Bool {
@@ -132,7 +133,8 @@ spec fn have_joined(before: [Rider], after: [Rider], riders: [Rider]) -> Bool {
   after.starts_with(before)
     and after.size == before.size + riders.size
     and every k, rider in riders {
-      after[before.size + k].trip() == rider.trip() and not after[before.size + k].was_left_behind
+      after[before.size + k].identity() == rider.identity()
+        and not after[before.size + k].was_left_behind
     }
 }
 
@@ -142,8 +144,8 @@ fn join(edit queue: List<Rider>, edit next_turn: Int, riders: [Rider]) {
     is_in_turn(queue) and are_ahead_of(queue, next_turn)
   }
 
-  claim every trip: Trip {
-    riders_on(queue, trip) == riders_on(old queue, trip) + riders_on(riders, trip)
+  claim every who: Identity {
+    copies_in(queue, who) == copies_in(old queue, who) + copies_in(riders, who)
   }
 
   claim every turn: Int {
@@ -216,9 +218,9 @@ pub fn Crowd.board(edit self, stop: Stop, bus: BusId, destinations: Set<Stop>) -
   }
 
   // Everyone who was in the queue is now in just one of the two places.
-  prove every trip: Trip {
-    riders_on(riders, trip) + riders_on(staying + queue[reached..], trip)
-      == riders_on(seated, trip) + riders_on(queue, trip)
+  prove every who: Identity {
+    copies_in(riders, who) + copies_in(staying + queue[reached..], who)
+      == copies_in(seated, who) + copies_in(queue, who)
   }
 
   @queues[Int(stop)] = staying + queue[reached..]
@@ -280,7 +282,7 @@ pub fn Crowd.alight(edit self, stop: Stop, bus: BusId, staying: Set<Stop>) {
   @carried_in[bus] = kept.size
   @aboard[bus] = kept.map(rider => rider.moved_on())
   join(edit @queues[Int(stop)], edit @next_turn, leaving)
-  proof same_trips(@aboard[bus], kept)
+  proof same_riders(@aboard[bus], kept)
 }
 
 // Those who have reached their destination go indoors, and are returned.
@@ -329,13 +331,13 @@ pub fn Crowd.walk(
     ends: now + seconds,
   }))
 
-  prove every trip: Trip {
-    @walkers.count(walker => walker.rider.trip() == trip)
-      == (old @walkers).count(walker => walker.rider.trip() == trip) + riders_on(leaving, trip)
+  prove every who: Identity {
+    @walkers.count(walker => walker.rider.identity() == who)
+      == (old @walkers).count(walker => walker.rider.identity() == who) + copies_in(leaving, who)
   }
 
-  prove every trip: Trip {
-    riders_on(@queue(from), trip) + riders_on(leaving, trip) == riders_on(old @queue(from), trip)
+  prove every who: Identity {
+    copies_in(@queue(from), who) + copies_in(leaving, who) == copies_in(old @queue(from), who)
   }
 }
 
@@ -347,20 +349,23 @@ pub fn Crowd.end_walks(edit self, now: Int) {
   }
 
   claim every stop: Stop {
-    every trip: Trip {
-      riders_on(@queue(stop), trip) == expected_at(old self, stop, trip, now)
+    every who: Identity {
+      copies_in(@queue(stop), who) == expected_at(old self, stop, who, now)
     }
   }
 
   while @walkers.find_where(walker => walker.ends <= now) is some(index) {
-    invariant every trip: Trip { travelers_on(self, trip) == travelers_on(old self, trip) }
+    invariant every who: Identity {
+      copies_traveling(self, who) == copies_traveling(old self, who)
+    }
+
     invariant every it: Walker {
       it.ends <= now or @walkers.count_of(it) == (old @walkers).count_of(it)
     }
 
     invariant every stop: Stop {
-      every trip: Trip {
-        expected_at(self, stop, trip, now) == expected_at(old self, stop, trip, now)
+      every who: Identity {
+        expected_at(self, stop, who, now) == expected_at(old self, stop, who, now)
       }
     }
 
@@ -369,8 +374,8 @@ pub fn Crowd.end_walks(edit self, now: Int) {
   }
 }
 
-// How many on this trip are in a stop's queue, or have walked there by now.
-spec fn expected_at(crowd: Crowd, stop: Stop, trip: Trip, now: Int) -> Int {
-  riders_on(crowd.queue(stop), trip)
-    + crowd.walkers.count(it => it.ends <= now and it.to == stop and it.rider.trip() == trip)
+// How many copies of this rider are in a stop's queue, or have walked there by now.
+spec fn expected_at(crowd: Crowd, stop: Stop, who: Identity, now: Int) -> Int {
+  copies_in(crowd.queue(stop), who)
+    + crowd.walkers.count(it => it.ends <= now and it.to == stop and it.rider.identity() == who)
 }

@@ -87,15 +87,15 @@ pub fn Period.weight(self, from: Stop, to: Stop) -> Int {
   if from.neighborhood == to.neighborhood { 0 } else { @push(from) * @pull(to) }
 }
 
-pub fn Period.random_trip(self, edit rng: Rng) -> (Stop, Stop) {
+pub data Trip { from: Stop, to: Stop }
+
+pub fn Period.random_trip(self, edit rng: Rng) -> Trip {
   loop {
-    (from, to) =
-      (random_stop(edit rng, stop => @push(stop)), random_stop(edit rng, stop => @pull(stop)))
-    if @weight(from, to) > 0 { return (from, to) }
+    from = random_stop(edit rng, stop => @push(stop))
+    to = random_stop(edit rng, stop => @pull(stop))
+    if @weight(from, to) > 0 { return Trip { from, to } }
   }
 }
-
-pub data Trip { from: Stop, to: Stop }
 
 // The trips that begin in these few seconds. `due` carries the part of a trip that's left over.
 pub fn Period.draw_trips(self, seconds: Int, edit due: Int, edit rng: Rng) -> List<Trip> {
@@ -103,8 +103,7 @@ pub fn Period.draw_trips(self, seconds: Int, edit due: Int, edit rng: Rng) -> Li
   due += @tide.trips_per_hour * seconds
   while due >= hour {
     due -= hour
-    (from, to) = @random_trip(edit rng)
-    trips.push(Trip { from, to })
+    trips.push(@random_trip(edit rng))
   }
 
   trips

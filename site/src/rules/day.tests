@@ -25,6 +25,6 @@ test "every trip is made in reverse as often, later in the day" (outing: Outing,
 test "about half of those who go out are going to the venue" {
   var rng = random.new(1)
   trips = List.filled_by(1000, _ => period_at(19 * hour).random_trip(edit rng))
-  expect 400 < trips.count(((_, to)) => to.neighborhood == :eel_island) < 550
-  expect trips.all(((from, to)) => from.neighborhood != to.neighborhood)
+  expect 400 < trips.count(trip => trip.to.neighborhood == :eel_island) < 550
+  expect trips.all(trip => trip.from.neighborhood != trip.to.neighborhood)
 }

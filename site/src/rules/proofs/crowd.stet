@@ -10,10 +10,12 @@ proof fn numbered_from(riders: [Rider], first: Int) {
   if riders.size > 0 { numbered_from(riders[..riders.size - 1], first) }
 }
 
-proof fn same_trips(these: [Rider], those: [Rider]) {
+proof fn same_riders(these: [Rider], those: [Rider]) {
   require these.size == those.size
-    and every k in 0..these.size { these[k].trip() == those[k].trip() }
-  claim every trip: Trip { riders_on(these, trip) == riders_on(those, trip) }
+    and every k in 0..these.size { these[k].identity() == those[k].identity() }
+  claim every who: Identity { copies_in(these, who) == copies_in(those, who) }
 
-  if these.size > 0 { same_trips(these[..these.size - 1], those[..these.size - 1]) }
+  if these.size > 0 {
+    same_riders(these[..these.size - 1], those[..these.size - 1])
+  }
 }
