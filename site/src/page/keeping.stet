@@ -9,7 +9,7 @@ live saved = storage.slot(
   List<Kept>(),
   from_text: shelf.from_text,
   to_text: shelf.to_text,
-  on.outside_change: trials.forget_deleted_rival(),
+  on.outside_change: trials.forget_deleted_entry(),
 )
 
 pub live plans = @saved.value
@@ -35,5 +35,5 @@ pub fn delete(unwanted: Kept) {
     all = changed.plans
   })
 
-  trials.forget_deleted_rival()
+  trials.forget_deleted_entry()
 }

@@ -110,7 +110,7 @@ test "a chosen partner stays until its line goes, by any means, and then there's
   expect comebacks >= 5
 }
 
-test "a chosen rival stays until its plan goes, by any means, and then there's none" {
+test "a plan that's chosen to try against stays until it goes, by any means, and then there's none" {
   mine = Kept { name: "Mine", plan: inherited.plan() }
   other = Kept { name: "Other", plan: samples.more_orange() }
   tab = open_tab("/")

@@ -16,7 +16,7 @@ pub view TrialBoard() {
       <select
         aria-label="Outing"
         disabled={trials.try_a_day.running}
-        value={trials.outing}
+        value={trials.chosen_outing}
         on.change={trials.choose_outing(value)}
       >
         for outing in Outing.all { <option value={outing.name}>{outing.title}</option> }
@@ -27,11 +27,11 @@ pub view TrialBoard() {
       <select
         aria-label="Against"
         disabled={trials.try_a_day.running}
-        value={trials.rival?.title else ""}
-        on.change={trials.choose_rival(value)}
+        value={trials.chosen_entry?.title else ""}
+        on.change={trials.choose_entry(value)}
       >
         <option value="">"no other plan"</option>
-        for it in trials.rivals key it.title { <option value={it.title}>{it.title}</option> }
+        for it in trials.entries key it.title { <option value={it.title}>{it.title}</option> }
       </select>
     </label>
 

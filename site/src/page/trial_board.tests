@@ -127,7 +127,7 @@ test "the town, the plan and Undo are as they would have been with no trial" {
   expect tab.is_disabled("Undo")
 }
 
-test "a deleted rival isn't chosen again when its name is" {
+test "a deleted plan isn't chosen to try against when its name is used again" {
   tab = open_kept_board()
   keep_as(tab, "Mine")
   tab.click("Try a day…")

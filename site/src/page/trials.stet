@@ -17,6 +17,7 @@ import ./planner
 // How much of a trial's time goes by between one report of its progress and the next.
 const seconds_between_reports = 1800
 
+// A plan, and what the page calls it.
 pub data Entry { title: Text, plan: Plan }
 
 // A plan's `title` is what it was called when the trial began.
@@ -25,8 +26,10 @@ pub data Tried { title: Text, findings: Findings }
 // `tried` was the plan in force. A comparison also has a `rival`, and each neighborhood's change.
 pub data Results { outing: Outing, tried: Tried, rival: Tried? = none, changes: List<Change> = [] }
 
-pub var outing = Outing.football
-pub var rival: Entry? = none
+// What's chosen for the next trial: its outing, and any entry to try the plan in force against.
+pub var chosen_outing = Outing.football
+pub var chosen_entry: Entry? = none
+
 pub var results: Results? = none
 
 // The plan that's being tried, and how far it has got, from 0 to 1.
@@ -42,23 +45,23 @@ pub var charted: Service? = none
 pub var picked: Place? = none
 
 // The plans that the one in force can be tried against.
-pub live rivals: List<Entry> = keeping.plans.map(kept => entry_for(kept))
+pub live entries: List<Entry> = keeping.plans.map(kept => entry_for(kept))
   + [Entry { title: "The first plan", plan: inherited.plan() }]
 
 // A choice that outlived its plan would fall on the next plan of that name.
-tested claim if @rival is some(chosen) { @rivals.has(chosen) }
+tested claim if @chosen_entry is some(chosen) { @entries.has(chosen) }
 
 pub live shown: Tried? = if @shows_rival { @results?.rival } else { @results?.tried }
 
 pub live is_overtaken = try_a_day.running and @plan_on_trial != planner.plan
 pub live is_out_of_date = @results is some(last) and last.tried.findings.plan != planner.plan
 
-pub fn choose_outing(chosen: Outing) { @outing = chosen }
-pub fn choose_rival(title: Str) { @rival = @rivals.first_where(it => it.title == title) }
+pub fn choose_outing(chosen: Outing) { @chosen_outing = chosen }
+pub fn choose_entry(title: Str) { @chosen_entry = @entries.first_where(it => it.title == title) }
 pub fn show_rival(is_shown: Bool) { @shows_rival = is_shown }
 
-pub fn forget_deleted_rival() {
-  if @rival is some(chosen) and not @rivals.has(chosen) { @rival = none }
+pub fn forget_deleted_entry() {
+  if @chosen_entry is some(chosen) and not @entries.has(chosen) { @chosen_entry = none }
 }
 
 pub fn chart(service: Service?) { (@charted, @picked) = (service, none) }
@@ -70,10 +73,10 @@ pub action try_a_day() {
   // Every change of plan is saved, so a trial makes none.
   claim never uses Storage.set
 
-  (evening, other) = (@outing, @rival)
+  (outing, other) = (@chosen_outing, @chosen_entry)
   ours = Entry { title: title_of(planner.plan), plan: planner.plan }
   (@plan_on_trial, @progress, @setback) = (ours.plan, 0.0, "")
-  if await run_all(ours, other, evening) is some(found) {
+  if await run_all(ours, other, outing) is some(found) {
     (@results, @shows_rival) = (found, false)
     chart(none)
   } else {
@@ -87,18 +90,18 @@ pub fn cancel() {
 }
 
 // It's none if the worker's script couldn't be loaded.
-fn run_all(ours: Entry, other: Entry?, evening: Outing) -> Results? {
-  (tried, outcomes) = try await run(ours, evening, share: if other is none { 1.0 } else { 0.5 })
-  theirs = other else return Results { outing: evening, tried }
-  (compared, rival_outcomes) = try await run(theirs, evening, share: 0.5)
+fn run_all(ours: Entry, other: Entry?, outing: Outing) -> Results? {
+  (tried, outcomes) = try await run(ours, outing, share: if other is none { 1.0 } else { 0.5 })
+  theirs = other else return Results { outing, tried }
+  (rival, rival_outcomes) = try await run(theirs, outing, share: 0.5)
   changes = Neighborhood.all.map(from => Change(from, outcomes, rival_outcomes))
-  Results { outing: evening, tried, rival: compared, changes }
+  Results { outing, tried, rival, changes }
 }
 
 // This trial is `share` of the whole job.
-fn run(entry: Entry, evening: Outing, share: F64) -> (Tried, List<Outcome>)? {
+fn run(entry: Entry, outing: Outing, share: F64) -> (Tried, List<Outcome>)? {
   (plan, done_before) = (entry.plan, @progress)
-  var elsewhere = try await worker.keep(() => Trial(plan, evening))
+  var elsewhere = try await worker.keep(() => Trial(plan, outing))
   loop {
     (done, is_over) = await elsewhere.run((edit it) => {
       it.run(seconds_between_reports)
@@ -117,5 +120,5 @@ fn run(entry: Entry, evening: Outing, share: F64) -> (Tried, List<Outcome>)? {
 fn entry_for(kept: Kept) -> Entry { Entry { title: "“{kept.name}”", plan: kept.plan } }
 
 fn title_of(plan: Plan) -> Text {
-  @rivals.first_where(it => it.plan == plan)?.title else "Your plan"
+  @entries.first_where(it => it.plan == plan)?.title else "Your plan"
 }
