@@ -27,11 +27,13 @@ pub view TrialBoard() {
       <select
         aria-label="Against"
         disabled={trials.try_a_day.running}
-        value={trials.chosen_entry?.title else ""}
+        value={trials.chosen_entry?.name.title() else ""}
         on.change={trials.choose_entry(value)}
       >
         <option value="">"no other plan"</option>
-        for it in trials.entries key it.title { <option value={it.title}>{it.title}</option> }
+        for title in trials.entries.map(it => it.name.title()) {
+          <option value={title}>{title}</option>
+        }
       </select>
     </label>
 
@@ -60,7 +62,7 @@ pub view TrialBoard() {
       if results.rival is not none { <ChangeTable changes={results.changes}/> }
       if trials.shown is some(shown) {
         <HotspotList findings={shown.findings}><Sides results={results}/></HotspotList>
-        <LoadChart findings={shown.findings} plan_title={shown.title}/>
+        <LoadChart findings={shown.findings} plan_title={shown.name.title()}/>
       }
     </div>
   } else {
@@ -79,15 +81,11 @@ fn state() -> Text {
   if trials.setback.is_empty() and trials.results is not none { "Done." } else { trials.setback }
 }
 
-fn in_a_sentence(title: Str) -> Text {
-  title.strip_prefix("The ").map(rest => "the {rest}") else title
-}
-
 view Heading(results: Results) {
-  against = results.rival.map(it => " against {in_a_sentence(it.title)}") else ""
+  against = results.rival.map(it => " against {it.name.in_a_sentence()}") else ""
 
   <header>
-    <h3>"{results.tried.title}{against}, with {results.outing.title}"</h3>
+    <h3>"{results.tried.name.title()}{against}, with {results.outing.title}"</h3>
     <Lines tried={results.tried}/>
     if results.rival is some(rival) {
       <Lines tried={rival}/>
@@ -103,7 +101,7 @@ fn verdict(tried: Tried, rival: Tried) -> Text {
     return "Too close to tell: the averages are under {comparison.telling_seconds} seconds apart."
   }
 
-  "{tried.title} is {better_or_worse(ours.average() - theirs.average())} on the average journey."
+  "{tried.name.title()} is {better_or_worse(ours.average() - theirs.average())} on the average journey."
 }
 
 view Sides(results: Results) {
@@ -111,10 +109,10 @@ view Sides(results: Results) {
 
   <div class="segmented" role="group" aria-label="Whose places and charts">
     <button aria-pressed={not trials.shows_rival} on.click={trials.show_rival(false)}>
-      {results.tried.title}
+      {results.tried.name.title()}
     </button>
     <button aria-pressed={trials.shows_rival} on.click={trials.show_rival(true)}>
-      {rival.title}
+      {rival.name.title()}
     </button>
   </div>
 }
@@ -124,7 +122,7 @@ view Lines(tried: Tried) {
   plan = tried.findings.plan
 
   <details>
-    <summary>{tried.title}<Shares plan={plan}/></summary>
+    <summary>{tried.name.title()}<Shares plan={plan}/></summary>
     for color in plan.colors() {
       <p>
         <b>"{color.title()}, {plan.buses(color).with_noun("bus", "buses")}: "</b>

@@ -67,10 +67,10 @@ pub view FigureTable(results: Results) {
   live rows = Measure.all.map(measure => measure.row(results))
   live columns = [
     data_table.column("label", "The whole day", sortable: false),
-    data_table.column("tried", results.tried.title, sortable: false, numeric: true),
+    data_table.column("tried", results.tried.name.title(), sortable: false, numeric: true),
     data_table.column(
       "rival",
-      results.rival?.title else "",
+      results.rival?.name.title() else "",
       sortable: false,
       hidden: @is_alone,
       numeric: true,

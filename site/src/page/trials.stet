@@ -9,7 +9,6 @@ import ../rules/inherited
 import ../rules/outcomes { Outcome }
 import ../rules/plan { Plan }
 import ../rules/services { Service }
-import ../rules/shelf { Kept }
 import ../rules/trial { Findings, Trial }
 import ./keeping
 import ./planner
@@ -17,11 +16,29 @@ import ./planner
 // How much of a trial's time goes by between one report of its progress and the next.
 const seconds_between_reports = 1800
 
-// A plan, and what the page calls it.
-pub data Entry { title: Text, plan: Plan }
+// What the page calls a plan. One that's neither kept nor the first is unnamed.
+pub type PlanName = kept(Text) | first | unnamed
 
-// A plan's `title` is what it was called when the trial began.
-pub data Tried { title: Text, findings: Findings }
+// The quotes tell a kept plan from any other, whatever its name.
+pub fn PlanName.title(self) -> Text {
+  match self {
+    :kept(name) => "“{name}”"
+    :first => "The first plan"
+    :unnamed => "Your plan"
+  }
+}
+
+pub fn PlanName.in_a_sentence(self) -> Text {
+  match self {
+    :kept(_) => @title()
+    :first | :unnamed => @title().lower_ascii()
+  }
+}
+
+pub data Entry { name: PlanName, plan: Plan }
+
+// A plan's `name` is the one that it had when the trial began.
+pub data Tried { name: PlanName, findings: Findings }
 
 // `tried` was the plan in force. A comparison also has a `rival`, and each neighborhood's change.
 pub data Results { outing: Outing, tried: Tried, rival: Tried? = none, changes: List<Change> = [] }
@@ -45,8 +62,10 @@ pub var charted: Service? = none
 pub var picked: Place? = none
 
 // The plans that the one in force can be tried against.
-pub live entries: List<Entry> = keeping.plans.map(kept => entry_for(kept))
-  + [Entry { title: "The first plan", plan: inherited.plan() }]
+pub live entries: List<Entry> = keeping.plans.map(kept => Entry {
+  name: :kept(kept.name),
+  plan: kept.plan,
+}) + [Entry { name: :first, plan: inherited.plan() }]
 
 // A choice that outlived its plan would fall on the next plan of that name.
 tested claim if @chosen_entry is some(chosen) { @entries.has(chosen) }
@@ -57,7 +76,11 @@ pub live is_overtaken = try_a_day.running and @plan_on_trial != planner.plan
 pub live is_out_of_date = @results is some(last) and last.tried.findings.plan != planner.plan
 
 pub fn choose_outing(chosen: Outing) { @chosen_outing = chosen }
-pub fn choose_entry(title: Str) { @chosen_entry = @entries.first_where(it => it.title == title) }
+
+pub fn choose_entry(title: Str) {
+  @chosen_entry = @entries.first_where(it => it.name.title() == title)
+}
+
 pub fn show_rival(is_shown: Bool) { @shows_rival = is_shown }
 
 pub fn forget_deleted_entry() {
@@ -74,7 +97,7 @@ pub action try_a_day() {
   claim never uses Storage.set
 
   (outing, other) = (@chosen_outing, @chosen_entry)
-  ours = Entry { title: title_of(planner.plan), plan: planner.plan }
+  ours = Entry { name: name_of(planner.plan), plan: planner.plan }
   (@plan_on_trial, @progress, @setback) = (ours.plan, 0.0, "")
   if await run_all(ours, other, outing) is some(found) {
     (@results, @shows_rival) = (found, false)
@@ -113,12 +136,9 @@ fn run(entry: Entry, outing: Outing, share: F64) -> (Tried, List<Outcome>)? {
   }
 
   (findings, outcomes) = await elsewhere.run(it => (it.findings(), it.outcomes()))
-  (Tried { title: entry.title, findings }, outcomes)
+  (Tried { name: entry.name, findings }, outcomes)
 }
 
-// The quotes tell a kept plan from any other, whatever its name.
-fn entry_for(kept: Kept) -> Entry { Entry { title: "“{kept.name}”", plan: kept.plan } }
-
-fn title_of(plan: Plan) -> Text {
-  @entries.first_where(it => it.plan == plan)?.title else "Your plan"
+fn name_of(plan: Plan) -> PlanName {
+  @entries.first_where(it => it.plan == plan)?.name else :unnamed
 }
