@@ -37,7 +37,7 @@ expect [-120.0, 0.0, 30.0].map(it => better_or_worse(it))
 
 // A time in a trial, which can run into a third day.
 pub fn time_text(time: Int) -> Text {
-  clock = "{(time % day.day / day.hour).zero_pad(2)}:{(time % day.hour / 60).zero_pad(2)}"
+  clock = day.time_of_day(time)
   if time < day.day { clock } else { "{clock} on day {time / day.day + 1}" }
 }
 

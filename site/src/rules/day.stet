@@ -52,9 +52,13 @@ pub fn Period.headline(self) -> Text {
   }
 }
 
+pub fn time_of_day(now: Int) -> Text {
+  "{(now % day / hour).zero_pad(2)}:{(now % hour / 60).zero_pad(2)}"
+}
+
 pub fn clock_text(now: Int) -> Text {
   weekday = ["Mon", "Tue", "Wed", "Thu", "Fri", "Sat", "Sun"][now / day % 7]
-  "{weekday} {(now % day / hour).zero_pad(2)}:{(now % hour / 60).zero_pad(2)}"
+  "{weekday} {time_of_day(now)}"
 }
 
 fn appeal(stop: Stop) -> Purpose { stop.neighborhood.purpose }
