@@ -10,7 +10,7 @@ import ../rules/services
 import ./figures { minutes, signed }
 import ./focus
 import ./planner
-import ./stop_board { StopPicker }
+import ./stop_picker { StopPicker }
 
 pub view LineBoard(draft: Draft, color: Color) {
   is_new = draft.is_new()

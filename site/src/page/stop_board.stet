@@ -2,13 +2,14 @@
 // tick is the expected result of waiting for the better ones. A bar that passes its tick is out.
 import ../map/paints
 import ../rules/choice { Choice, Offer }
-import ../rules/city { Neighborhood, Stop }
+import ../rules/city { Stop }
 import ../rules/guide { Advice }
 import ../rules/plan { Color }
 import ../rules/services
 import ./figures { minutes }
 import ./focus
 import ./planner
+import ./stop_picker { StopPicker }
 import ./world
 
 pub view StopBoard(at: Stop, to: Stop) {
@@ -46,23 +47,6 @@ pub view StopBoard(at: Stop, to: Stop) {
       }
     </ul>
   </div>
-}
-
-pub view StopPicker(label: Str, except: [Stop], chosen: Stop?, on.pick: Stop) {
-  <select
-    aria-label={label}
-    value={chosen?.name else ""}
-    on.change={if Stop.from_name(value) is some(stop) { on.pick(stop) }}
-  >
-    if chosen is none { <option value="">{label}</option> }
-    for neighborhood in Neighborhood.all {
-      <optgroup label={neighborhood.title}>
-        for stop in neighborhood.stops().filter(it => not except.has(it)) {
-          <option value={stop.name}>{stop.title}</option>
-        }
-      </optgroup>
-    }
-  </select>
 }
 
 fn verdict(advice: Advice) -> Text {
