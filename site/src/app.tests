@@ -9,7 +9,7 @@ import ./map/lanes { Lanes }
 import ./map/paints
 import ./map/people { People }
 import ./map/vehicles
-import ./page/helpers { drawn_calls, pick, tip, twin_after }
+import ./page/helpers { drawn_calls, pick, tip, trade_with, try_with, twin_after }
 import ./rules/city { Stop }
 import ./rules/plan { Color }
 import ./rules/samples
@@ -320,6 +320,31 @@ test "the map zooms about its middle, and follows a drag" {
   moved = Viewer { ..viewer, camera: Camera { ..viewer.camera, zoom: 2, center: vec2(75, 85) } }
   pitch = moved.color_at(landmarks.stadium + vec2(1.5, 0.5))
   expect pitch.g > pitch.r + 50
+}
+
+test "the README's example runs as shown" {
+  set_time_limit(5m)
+  tab = open_tab("/")
+  tab.set_frame_rate(4)
+  for button in ["The Orchards", "Cider Press"] { tab.click(button) }
+  tab.type("Going to", "exchange")
+  expect tab.is_visible("Take Orange or Red, whichever comes first. Expect 17.8 min in all.")
+  expect tab.texts(css(".offers .share")) == ["46% board", "54% board"]
+  expect tab.texts(css(".scores b"))[1] == "28.7 min"
+
+  trade_with(tab, "green")
+  for _ in 0..6 { tab.click("Add a bus to Orange") }
+  expect tab.texts(css(".name"))[1] == "Orange every 4.3 min"
+  expect tab.is_visible("Take Orange or Red, whichever comes first. Expect 16.4 min in all.")
+  expect tab.texts(css(".offers .share")) == ["61% board", "39% board"]
+  expect tab.texts(css(".scores b"))[1] == "29.4 min"
+
+  tab.click("Try a day…")
+  tab.type("Against", "The first plan")
+  try_with(tab, :fair)
+  expect tab.is_visible("Your plan is 4.9 min worse on the average journey.")
+  expect tab.texts(css(".figures td"))[12..15] == ["Average journey", "31.8 min", "26.9 min"]
+  expect tab.texts(css(".places b"))[0] == "Violet toward Shipyard at Boathouse"
 }
 
 test "no sequence of clicks makes the page panic" {
